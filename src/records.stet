@@ -1,0 +1,40 @@
+// The records that the build server and the ticket server send.
+import json { Json }
+
+pub type BuildId = distinct Text
+pub type ChangeId = distinct Text
+pub type TicketId = distinct Text
+pub type Board = distinct Text
+
+// An empty list could mean every board or no board, so it's refused.
+pub type Boards = List<Board> where it.size > 0, "must name at least one board"
+
+pub data Build is Json {
+  id: BuildId,
+  // A first build has to say null. If a missing field ended a history, old fixes would vanish.
+  predecessor: BuildId??,
+  boards: Boards,
+  changes: List<Change>,  // in the order that they were made
+} where predecessor is not none, "needs a predecessor, which is null for a first build"
+
+pub data Change is Json {
+  id: ChangeId,
+  tickets: List<TicketId> = [],
+  boards: Boards? = none,
+  copy_of: ChangeId? = none,
+  undoes: ChangeId? = none,
+} where copy_of is none or undoes is none, "can't have both copy_of and undoes"
+
+pub data Ticket is Json { id: TicketId, title: Text, requires: List<Requirement> }
+
+// With `boards`, only those boards need the change.
+pub data Requirement is Json { change: ChangeId, boards: Boards? = none }
+
+// Returns the change that this one copies or undoes.
+pub fn Change.source(self) -> ChangeId? { @copy_of else @undoes }
+
+// Whether a limit to certain boards lets this one through. None is no limit.
+pub fn allows(limit: List<Board>?, board: Board) -> Bool {
+  boards = limit else return true
+  boards.has(board)
+}
