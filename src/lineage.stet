@@ -1,0 +1,82 @@
+// Traces copies and undos back to the original change that they're about.
+import ./records { Board, Change, ChangeId }
+
+// What a change does to its original. An undo and all its copies hold the undo's id, and a redo
+// holds the id of the undo that it reverses. Undoing a redo brings that same undo back.
+pub type Action = make | undo(ChangeId) | redo(ChangeId)
+
+pub data Effect {
+  original: ChangeId,
+  action: Action,
+  // The boards that the change names, or else those that the change it's a copy of names.
+  limit: List<Board>? = none,
+  // For an undo or a redo, the boards that had what it reverses.
+  target_limit: List<Board>? = none,
+}
+
+pub type BrokenLink = unknown(ChangeId) | circular(ChangeId)
+
+pub BrokenLink is Shown {
+  fn text(self) -> LogLine {
+    match self {
+      :unknown(id) => "change {Str(id)} is copied or undone, but the build server doesn't have it"
+      :circular(id) => "change {Str(id)} is, in the end, a copy or an undo of itself"
+    }
+  }
+}
+
+// Returns the effect of each of the changes.
+pub fn effects_of(changes: Map<ChangeId, Change>) -> Map<ChangeId, Effect> {
+  var effects = Map<ChangeId, Effect>()
+  for id, _ in changes {
+    for link in reverse untraced_chain(id, changes, effects) {
+      change = changes[link]
+      effects[link] = match (change.copy_of, change.undoes) {
+        (some(source), _) => effects[source].copied_by(change)
+        (none, some(target)) => effects[target].undone_by(change)
+        (none, none) => Effect { original: link, action: :make, limit: change.boards }
+      }
+    }
+  }
+
+  effects
+}
+
+// Returns `start`, its source and so on, as far as an original or a change whose effect is known.
+fn untraced_chain(
+  start: ChangeId,
+  changes: Map<ChangeId, Change>,
+  effects: Map<ChangeId, Effect>,
+) -> List<ChangeId> {
+  var chain = Set<ChangeId>(), id = start
+  while not effects.has(id) {
+    if not chain.add(id) { fail BrokenLink.circular(id) }
+    change = changes.get(id) else fail BrokenLink.unknown(id)
+    id = change.source() else break
+  }
+
+  chain.into_list()
+}
+
+// A copy that names its boards has been ported to them, whichever boards its source was for.
+fn Effect.copied_by(self, change: Change) -> Effect {
+  if change.boards is none { return self }
+  Effect { original: @original, action: @action, limit: change.boards }
+}
+
+fn Effect.undone_by(self, change: Change) -> Effect {
+  action: Action = match @action {
+    :make => :undo(change.id)
+    :undo(id) => :redo(id)
+    :redo(id) => :undo(id)
+  }
+
+  target_limit = both(@limit, @target_limit)
+  Effect { original: @original, action, limit: change.boards, target_limit }
+}
+
+// Returns the limit that allows just the boards that both of these allow.
+fn both(first: List<Board>?, second: List<Board>?) -> List<Board>? {
+  boards = first else return second
+  boards.filter(board => records.allows(second, board))
+}
