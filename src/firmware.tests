@@ -1,0 +1,64 @@
+import ./records { Change }
+import ./samples { by_id, copied, history_of, made, undid }
+
+// The status of the change "a" for the board Z1. `elsewhere` has changes from other lines.
+fn status_of_a(changes: [Change], elsewhere: [Change] = []) -> Status {
+  effects = lineage.effects_of(by_id(changes + elsewhere))
+  Firmware("Z1", history_of(changes), effects).status("a")
+}
+
+test "a change is made, undone, redone and undone again" {
+  changes = [made("a"), undid("u", "a"), undid("r", "u"), undid("v", "r"), copied("r2", "r")]
+  expect status_of_a(changes[..0]) == :absent
+  expect status_of_a(changes[..1]) == :in_effect
+  expect status_of_a(changes[..2]) == :withdrawn
+  expect status_of_a(changes[..3]) == :in_effect
+  expect status_of_a(changes[..4]) == :withdrawn
+  expect status_of_a(changes) == :in_effect
+}
+
+test "a fresh copy brings back a change that was undone" {
+  expect status_of_a([made("a"), undid("u", "a"), copied("b", "a")]) == :in_effect
+}
+
+test "one undo withdraws a change, however often it was copied" {
+  expect status_of_a([made("a"), copied("b", "a"), copied("c", "b"), undid("u", "b")]) == :withdrawn
+}
+
+test "a change or an undo for other boards does nothing" {
+  expect status_of_a([made("a", ["Z2"])]) == :absent
+  expect status_of_a([made("a"), undid("u", "a", ["Z2"])]) == :in_effect
+  expect status_of_a([made("a"), undid("u", "a"), undid("r", "u", ["Z2"])]) == :withdrawn
+}
+
+test "undoing the port to another board leaves this board's change" {
+  expect status_of_a([made("a", ["Z1"]), copied("b", "a", ["Z2"]), undid("u", "b")]) == :in_effect
+}
+
+test "an undo that names this board withdraws the port, even if it points at the original" {
+  expect status_of_a([made("a", ["Z2"]), copied("b", "a", ["Z1"]), undid("u", "a", ["Z1"])])
+    == :withdrawn
+}
+
+test "an undo and a redo from a line with other boards act on the port" {
+  elsewhere = [made("a", ["Q7"]), undid("u", "a"), undid("r", "u")]
+  changes = [copied("a2", "a", ["Z1"]), copied("u2", "u"), copied("r2", "r")]
+  expect status_of_a(changes[..2], elsewhere) == :withdrawn
+  expect status_of_a(changes, elsewhere) == :in_effect
+}
+
+test "a redo that's copied without its undo counts as a copy of the original" {
+  expect status_of_a([copied("r2", "r")], [made("a"), undid("u", "a"), undid("r", "u")])
+    == :in_effect
+  expect status_of_a([copied("r2", "r")], [made("a", ["Z2"]), undid("u", "a"), undid("r", "u")])
+    == :absent
+}
+
+test "a redo doesn't bring a change to a board that never had it" {
+  expect status_of_a([made("a", ["Z2"]), undid("u", "a", ["Z1", "Z2"]), undid("r", "u")]) == :absent
+}
+
+test "a redo for all boards leaves an earlier undo for this one standing" {
+  expect status_of_a([made("a"), undid("u", "a", ["Z1"]), undid("v", "a"), undid("r", "v")])
+    == :withdrawn
+}

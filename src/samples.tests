@@ -1,0 +1,26 @@
+// Short ways for tests to write records.
+import ./records { Board, Boards, Build, BuildId, Change, ChangeId, TicketId }
+
+pub fn made(take id: ChangeId, take boards: Boards? = none) -> Change { Change { id, boards } }
+
+pub fn copied(take id: ChangeId, take source: ChangeId, take boards: Boards? = none) -> Change {
+  Change { id, copy_of: source, boards }
+}
+
+pub fn undid(take id: ChangeId, take target: ChangeId, take boards: Boards? = none) -> Change {
+  Change { id, undoes: target, boards }
+}
+
+// A history for the boards Z1 and Z2, with one change in each build.
+pub fn history_of(changes: [Change]) -> List<Build> {
+  List.filled_by(changes.size, at => Build {
+    id: BuildId("{at}"),
+    predecessor: some(if at > 0 { BuildId("{at - 1}") } else { none }),
+    boards: ["Z1", "Z2"],
+    changes: [changes[at]],
+  })
+}
+
+pub fn by_id(changes: [Change]) -> Map<ChangeId, Change> {
+  Map.of(changes, change => (change.id, change))
+}
