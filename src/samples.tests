@@ -1,5 +1,5 @@
 // Short ways for tests to write records.
-import ./records { Board, Boards, Build, BuildId, Change, ChangeId, TicketId }
+import ./records { Boards, Build, BuildId, Change, ChangeId, Requirement, Ticket, TicketId }
 
 pub fn made(take id: ChangeId, take boards: Boards? = none) -> Change { Change { id, boards } }
 
@@ -23,4 +23,8 @@ pub fn history_of(changes: [Change]) -> List<Build> {
 
 pub fn by_id(changes: [Change]) -> Map<ChangeId, Change> {
   Map.of(changes, change => (change.id, change))
+}
+
+pub fn ticket(take id: TicketId, required: [ChangeId]) -> Ticket {
+  Ticket { title: "About {Str(id)}", id, requires: required.map(change => Requirement { change }) }
 }
