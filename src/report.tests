@@ -1,0 +1,48 @@
+fn gained(take id: TicketId, title: Str = "Fan stalls") -> Entry {
+  Entry { id, title, outcome: :gained, progress: Progress { required: 1, before: 0, after: 1 } }
+}
+
+test "each outcome has a section, in which tickets are in the order of their numbers" {
+  entries = [
+    gained("FW-10"),
+    Entry {
+      id: "FW-3",
+      title: "Slow wake",
+      outcome: :partial,
+      progress: Progress { required: 3, before: 0, after: 2 },
+    },
+    gained("FW-9"),
+    gained("BMC-100"),
+  ]
+  expect notes("Z1", "1.0", "1.1", entries) == """
+    Release notes for Z1, from build 1.0 to build 1.1
+
+    Fixes you gain
+      BMC-100: Fan stalls
+      FW-9: Fan stalls
+      FW-10: Fan stalls
+
+    Fixes you lose
+      None.
+
+    Fixes you receive only in part
+      FW-3: Slow wake (2 of 3 changes, was 0)
+
+    """
+}
+
+test remark {
+  Progress { required: 2, before: 0, after: 2 } => ""
+  Progress { required: 2, before: 2, after: 0 } => ""
+  Progress { required: 2, before: 1, after: 2 } => " (2 of 2 changes, was 1)"
+  Progress { required: 2, before: 1, after: 0 } => " (0 of 2 changes, was 1)"
+}
+
+test "a title can't pass for another ticket's line" {
+  text = notes("Z1", "1.0", "1.1", [gained("FW-1", "Fan\n  FW-2: Boot")])
+  expect text.contains("  FW-1: Fan\u{fffd}  FW-2: Boot\n")
+}
+
+test "any ticket takes exactly one line" (id: TicketId, title: Text) {
+  expect notes("Z1", "1.0", "1.1", [gained(id, title)]).count("\n") == 10
+}
