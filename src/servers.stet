@@ -1,0 +1,71 @@
+// Fetches single records from the build server and the ticket server.
+import error
+import settings
+import web
+import ./records { Build, BuildId, Change, ChangeId, Ticket, TicketId }
+
+pub type Servers { builds: web.Client, tickets: web.Client }
+
+pub fn from_settings() -> Servers {
+  builds = settings.url("BUILDS_URL") else fail error.other("BUILDS_URL isn't set")
+  tickets = settings.url("TICKETS_URL") else fail error.other("TICKETS_URL isn't set")
+  Servers { builds: client_for(builds), tickets: client_for(tickets) }
+}
+
+// Every call only reads, so it's safe to try again even after a 500.
+fn client_for(url: Url) -> web.Client {
+  web.Client { site: web.site(url), retry: web.Retry { statuses: [429, 500, 502, 503, 504] } }
+}
+
+pub type Kind = build | change | ticket
+pub type Reason = missing | other_id(Text) | call_failed(error.Error)
+pub data Unreadable { kind: Kind, id: Text, reason: Reason }
+
+pub Unreadable is Shown {
+  fn text(self) -> LogLine {
+    reason: LogLine = match @reason {
+      :missing => "the server doesn't have it"
+      :other_id(other) => "the server sent {other} instead"
+      :call_failed(e) => "{e}"
+    }
+
+    "can't read {@kind.name} {@id}: {reason}"
+  }
+}
+
+pub fn Servers.build(self, id: BuildId) -> Build {
+  build = @builds.get_json<Build>("/builds/{Str(id)}") catch e {
+    fail unreadable(:build, Str(id), e)
+  }
+
+  check_id(:build, Str(id), Str(build.id))
+  build
+}
+
+// Returns none if the build server has never seen this change.
+pub fn Servers.change(self, id: ChangeId) -> Change? {
+  change = @builds.get_json<Change>("/changes/{Str(id)}") catch e {
+    if e.cause is :missing { return none }
+    fail unreadable(:change, Str(id), e)
+  }
+
+  check_id(:change, Str(id), Str(change.id))
+  change
+}
+
+pub fn Servers.ticket(self, id: TicketId) -> Ticket {
+  ticket = @tickets.get_json<Ticket>("/tickets/{Str(id)}") catch e {
+    fail unreadable(:ticket, Str(id), e)
+  }
+
+  check_id(:ticket, Str(id), Str(ticket.id))
+  ticket
+}
+
+fn unreadable(kind: Kind, id: Str, take e: error.Error) -> Unreadable {
+  Unreadable { kind, id, reason: if e.cause is :missing { :missing } else { :call_failed(e) } }
+}
+
+fn check_id(kind: Kind, id: Str, received: Str) {
+  if received != id { fail Unreadable { kind, id, reason: :other_id(received) } }
+}

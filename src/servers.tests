@@ -1,0 +1,39 @@
+fn lab() -> Servers {
+  Servers {
+    builds: client_for("https://builds.example"),
+    tickets: client_for("https://tickets.example"),
+  }
+}
+
+const fan_ticket = `{"id": "FW-1", "title": "Fan stalls", "requires": [{"change": "a"}]}`
+
+test "a call that fails is tried again" {
+  var http = web.FakeHttp { replies: [web.reply(500), web.reply(503), web.reply(200, fan_ticket)] }
+  with Http = edit http { expect lab().ticket("FW-1").title == "Fan stalls" }
+}
+
+test "a record with another id is refused" {
+  var http = web.FakeHttp { replies: [web.reply(200, fan_ticket)] }
+  with Http = edit http {
+    expect lab().ticket("FW-2") fails Unreadable { reason: :other_id("FW-1"), .. }
+  }
+}
+
+test "only a 404 means that there's no such change" {
+  var http = web.FakeHttp { replies: [web.reply(404), web.reply(403), web.reply(200, "<html>")] }
+  with Http = edit http {
+    expect lab().change("a") is none
+    for _ in 0..2 {
+      expect lab().change("a") fails Unreadable { reason: :call_failed(_), .. }
+    }
+  }
+}
+
+test "an id can't lead to another path on the server" {
+  var http = web.FakeHttp { replies: [] }
+  with Http = edit http {
+    expect lab().build("..") fails Unreadable { reason: :call_failed(_), .. }
+  }
+
+  expect http.sent.is_empty()
+}
