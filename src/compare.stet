@@ -1,10 +1,10 @@
 // Decides which tickets the customer gains, loses or receives only in part.
 import ./firmware { Firmware, Status }
 import ./lineage { Effect }
-import ./records { Board, ChangeId, Ticket, TicketId, allows }
+import ./records { Board, Build, ChangeId, Ticket, TicketId, allows }
 
 // A customer's move from one build to another.
-pub data Move { board: Board, effects: Map<ChangeId, Effect>, before: Firmware, after: Firmware }
+pub type Move { board: Board, effects: Map<ChangeId, Effect>, before: Firmware, after: Firmware }
 
 pub type Outcome = gained | lost | partial
 
@@ -15,6 +15,21 @@ pub data Entry { id: TicketId, title: Text, outcome: Outcome, progress: Progress
 
 // What a required change comes down to, whichever copy of it the ticket names.
 data Goal { original: ChangeId, status: Status }
+
+// `before` and `after` are the two builds' histories, and `effects` has all their changes.
+pub fn Move.new(
+  board: Board,
+  before: [Build],
+  after: [Build],
+  take effects: Map<ChangeId, Effect>,
+) -> Move {
+  Move {
+    board,
+    before: Firmware(board, before, effects),
+    after: Firmware(board, after, effects),
+    effects,
+  }
+}
 
 // Returns an entry for each ticket that the move makes a difference to.
 pub fn Move.entries(self, tickets: Map<TicketId, Ticket>) -> List<Entry> {

@@ -3,13 +3,7 @@ import ./samples { by_id, copied, history_of, made, undid }
 
 // A move on the board Z1, between builds that have these changes in their histories.
 fn move_between(before: [Change], after: [Change]) -> Move {
-  effects = lineage.effects_of(by_id(before + after))
-  Move {
-    board: "Z1",
-    before: Firmware("Z1", history_of(before), effects),
-    after: Firmware("Z1", history_of(after), effects),
-    effects,
-  }
+  Move("Z1", history_of(before), history_of(after), lineage.effects_of(by_id(before + after)))
 }
 
 fn Move.outcome_requiring(self, changes: [ChangeId]) -> Outcome? {

@@ -1,0 +1,1 @@
+{"id": "c2", "tickets": ["FW-2"]}

@@ -1,0 +1,1 @@
+{"id": "s1", "tickets": ["FW-6"]}
