@@ -1,6 +1,6 @@
 // These tests run the real main against fake servers, which begin with the records in example/.
 import server/scenarios {
-  CommandResult, FakeResponse, PeerRequest, Peers, checkpoint, peer_address, run_command,
+  CommandResult, FakeResponse, PeerRequest, Peers, checkpoint, peer_address, run_command, set_peer,
 }
 
 with scenarios
@@ -61,5 +61,115 @@ test "another board gets the whole of a fix that this one gets in part" {
 test "nothing differs between a build and itself" {
   with_lab(() => {
     expect run_command("--board Z1 pro-2.1 pro-2.1").stdout.count("  None.\n") == 3
+  })
+}
+
+test "a ticket may require a change by a copy of a copy in a third line" {
+  Peers.records["tickets/FW-6"] =
+    `{"id": "FW-6", "title": "Network boot times out", "requires": [{"change": "t2"}]}`
+  Peers.records["changes/t2"] = `{"id": "t2", "copy_of": "t1"}`
+  Peers.records["changes/t1"] = `{"id": "t1", "copy_of": "s1"}`
+  with_lab(() => {
+    expect run_command(upgrade) == CommandResult { stdout: upgrade_notes }
+  })
+}
+
+test "a ticket from the shared history is completed by a change that doesn't name it" {
+  Peers.records["tickets/FW-1"] =
+    `{"id": "FW-1", "title": "Drift", "requires": [{"change": "c1"}, {"change": "c6"}]}`
+  with_lab(() => {
+    expect run_command(upgrade).stdout.contains("gain\n  FW-1: Drift (2 of 2 changes, was 1)\n")
+  })
+}
+
+test "a required change that's still being written holds its fix back" {
+  Peers.records["tickets/FW-6"] =
+    `{"id": "FW-6", "title": "Boot", "requires": [{"change": "s1"}, {"change": "next"}]}`
+  with_lab(() => {
+    notes = run_command(upgrade).stdout
+    expect notes.contains("gain\n  None.\n")
+    expect notes.ends_with("  FW-6: Boot (1 of 2 changes, was 0)\n")
+  })
+}
+
+// ## Failures
+
+fn refusal(message: Str) -> CommandResult {
+  CommandResult { exit_code: 1, stderr: "build-notes: {message}\n" }
+}
+
+test "a misspelled build or board is refused" {
+  with_lab(() => {
+    expect run_command("--board Z1 desk-1.1 pro-9")
+      == refusal("can't read build pro-9: the server doesn't have it")
+    expect run_command("--board z1 desk-1.1 pro-2.1")
+      == refusal("build desk-1.1 isn't made for the board z1")
+  })
+}
+
+test "both builds have to be for the board, but their predecessors don't" {
+  Peers.records["builds/mini-1"] =
+    `{"id": "mini-1", "predecessor": "desk-1.0", "boards": ["M1"], "changes": []}`
+  with_lab(() => {
+    expect run_command("--board M1 mini-1 mini-1").exit_code == 0
+    expect run_command("--board M1 mini-1 desk-1.0")
+      == refusal("build desk-1.0 isn't made for the board M1")
+  })
+}
+
+test "a wrong command line or setting exits with 2" {
+  with_lab(() => {
+    expect run_command("desk-1.1 pro-2.1").exit_code == 2
+    expect run_command("BUILDS_URL=nowhere {upgrade}").exit_code == 2
+  })
+}
+
+test "a history that runs in a circle is refused" {
+  Peers.records["builds/desk-1.0"] =
+    `{"id": "desk-1.0", "predecessor": "pro-2.0", "boards": ["Z1"], "changes": []}`
+  with_lab(() => {
+    expect run_command(upgrade) == refusal("build desk-1.0 is among its own predecessors")
+  })
+}
+
+test "two builds may list the same change, but not differently" {
+  build = `{"id": "x", "predecessor": null, "boards": ["Z1"], "changes": [CHANGE]}`
+  with_lab(() => {
+    Peers.records["builds/x"] = build.replace("CHANGE", `{"id": "c1", "tickets": ["FW-1"]}`)
+    expect run_command("--board Z1 desk-1.0 x").stdout.count("  None.\n") == 3
+
+    Peers.records["builds/x"] = build.replace("CHANGE", `{"id": "c1", "boards": ["Z2"]}`)
+    expect run_command("--board Z1 desk-1.0 x")
+      == refusal("the build server has two different records of change c1")
+  })
+}
+
+test "there are no notes if a record is missing" {
+  (path, message) = each(
+    ("builds/desk-1.0", "can't read build desk-1.0: the server doesn't have it"),
+    ("tickets/FW-3", "can't read ticket FW-3: the server doesn't have it"),
+    ("changes/s1", "change s1 is copied or undone, but the build server doesn't have it"),
+  )
+  Peers.records.swap_remove(path)
+  with_lab(() => { expect run_command(upgrade) == refusal(message) })
+}
+
+test "there are no notes if a server doesn't answer" {
+  with_lab(() => {
+    set_peer(each("builds", "tickets"), each(:down, :stall, :drop, :status(401), :status(500)))
+    run = run_command(upgrade)
+    expect run.exit_code == 1 and run.stdout == ""
+    expect run.stderr.starts_with("build-notes: can't read ") and run.stderr.count("\n") == 1
+  })
+}
+
+test "whatever calls fail, the notes are whole or there are none" {
+  with_lab(() => {
+    set_peer(each("builds", "tickets"), :flaky(30))
+    run = simulate(() => run_command(upgrade))
+
+    // The simulation also ends the program by SIGKILL and SIGTERM, which give 137 and 143.
+    expect run.exit_code is 0 | 1 | 137 | 143
+    expect run.stdout == if run.exit_code == 0 { upgrade_notes } else { "" }
   })
 }
