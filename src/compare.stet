@@ -42,6 +42,19 @@ pub fn Move.entries(self, tickets: Map<TicketId, Ticket>) -> List<Entry> {
   entries
 }
 
+// Returns the original changes that the customer gains or loses, but that no entry accounts for.
+pub fn Move.unexplained(self, tickets: Map<TicketId, Ticket>) -> List<ChangeId> {
+  var explained = Set<ChangeId>()
+  for _, ticket in tickets {
+    for goal in @goals(ticket) {
+      if @affects(goal) { explained.add(goal.original) }
+    }
+  }
+
+  originals = Set.of(@before.originals() + @after.originals()).into_list()
+  originals.filter(original => @differs(original) and not explained.has(original))
+}
+
 fn Move.outcome(self, ticket: Ticket) -> Outcome? {
   goals = @goals(ticket)
   if not goals.any(goal => @affects(goal)) { return none }

@@ -66,3 +66,12 @@ test "copies of one change count as one" {
   expect move.entries(tickets)
     == [Entry { id: "FW-1", title: "About FW-1", outcome: :partial, progress }]
 }
+
+test "a change that no ticket requires is unexplained, unless it makes no difference" {
+  move = move_between(
+    [made("shared"), made("dropped")],
+    [made("shared"), made("a"), made("added"), made("b"), undid("u", "b"), made("c", ["Z2"])],
+  )
+  tickets = Map.of_pairs([(TicketId("FW-1"), samples.ticket("FW-1", ["a"]))])
+  expect move.unexplained(tickets) == ["dropped", "added"]
+}

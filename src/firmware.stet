@@ -48,6 +48,9 @@ fn action_for(
   }
 }
 
+// Returns each original change that has been made or undone for this board.
+pub fn Firmware.originals(self) -> List<ChangeId> { @actions.keys() }
+
 pub fn Firmware.status(self, original: ChangeId) -> Status {
   status_after(@actions.get(original) else return :absent)
 }

@@ -26,6 +26,10 @@ fn write_notes(lab: Servers, board: Board, from: BuildId, to: BuildId) {
   gathered = gather.between(lab, board, from, to)
   move = Move(board, gathered.before, gathered.after, lineage.effects_of(gathered.changes))
   io.write_stdout(report.notes(board, from, to, move.entries(gathered.tickets)))
+
+  for id in move.unexplained(gathered.tickets) {
+    Log.line("build-notes: warning: change {Str(id)} differs, but no ticket accounts for it")
+  }
 }
 
 fn main() -> u8 {

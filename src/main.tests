@@ -92,6 +92,15 @@ test "a required change that's still being written holds its fix back" {
   })
 }
 
+test "the lab is warned of a difference that the notes don't show" {
+  Peers.records["tickets/FW-3"] = `{"id": "FW-3", "title": "Keyboard", "requires": []}`
+  with_lab(() => {
+    run = run_command(upgrade)
+    expect run.exit_code == 0 and not run.stdout.contains("FW-3")
+    expect run.stderr == "build-notes: warning: change c3 differs, but no ticket accounts for it\n"
+  })
+}
+
 // ## Failures
 
 fn refusal(message: Str) -> CommandResult {
