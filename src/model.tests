@@ -1,0 +1,187 @@
+// Generates tangled histories, and compares the notes for the board Z1 with those of a slow model.
+// The model knows a change by its place in the story, and calls none of the program's rules.
+import ./compare { Move, Outcome }
+import ./lineage
+import ./records { Boards, Build, Change, ChangeId, TicketId }
+import ./samples
+
+// `both` is the history that the two builds share, and `third` is a line that neither is on.
+type Line = both | old_line | new_line | third
+type Limit = unlimited | only_z1 | only_z2
+
+// How far back in the story a change's source is. One that reaches too far is an original.
+type Distance = Int where 1 <= it <= 4
+type Kind = original | copy_of(Distance) | undoes(Distance)
+
+data Step { line: Line, kind: Kind, limit: Limit }
+type Story = List<Step> where it.size <= 12
+
+// ## The model
+
+fn source(story: [Step], at: Int) -> Int? {
+  match story[at].kind {
+    :copy_of(distance) | :undoes(distance) if distance <= at => at - distance
+    else => none
+  }
+}
+
+fn original_of(story: [Step], at: Int) -> Int {
+  original_of(story, source(story, at) else return at)
+}
+
+// The undos on the way from a change's original to the change itself.
+fn undos_behind(story: [Step], at: Int) -> List<Int> {
+  var undos = undos_behind(story, source(story, at) else return [])
+  if story[at].kind is :undoes(_) { undos.push(at) }
+  undos
+}
+
+fn takes_out(story: [Step], at: Int) -> Bool { undos_behind(story, at).size % 2 == 1 }
+
+fn named_limit(story: [Step], at: Int) -> Limit {
+  if story[at].limit != :unlimited or story[at].kind is :undoes(_) { return story[at].limit }
+  named_limit(story, source(story, at) else return :unlimited)
+}
+
+// Whether a change and all that it comes from, back to the nearest port, are for this board.
+fn traces_to(story: [Step], at: Int, board: Limit) -> Bool {
+  step = story[at]
+  if step.limit != :unlimited and step.limit != board { return false }
+  if step.limit == board and step.kind is :copy_of(_) { return true }
+  traces_to(story, source(story, at) else return true, board)
+}
+
+// Replays a line. Returns whether the change at `wanted`, which may be an undo, ends up in effect.
+fn is_in_effect(story: [Step], line: Line, wanted: Int) -> Bool {
+  var was_made = false, standing = List<Int>(), seen = List<Int>()
+  for at, step in story {
+    if step.line != line and step.line != :both { continue }
+    if original_of(story, at) != original_of(story, wanted) { continue }
+
+    limit = named_limit(story, at)
+    first_undo = undos_behind(story, at).first()
+    if first_undo is some(undo) and takes_out(story, at) {
+      seen.push(undo)
+      is_for_z2_alone = boards_of(step.line).has("Z2")
+        and traces_to(story, at, :only_z2)
+        and not traces_to(story, at, :only_z1)
+      if limit == :only_z1 or (limit == :unlimited and not is_for_z2_alone) { standing.push(undo) }
+    } else if first_undo is some(undo) and seen.has(undo) {
+      if limit != :only_z2 { standing.retain(other => other != undo) }
+    } else if traces_to(story, at, :only_z1) {
+      was_made = true
+      standing.clear()
+    }
+  }
+
+  if takes_out(story, wanted) { not standing.is_empty() } else { was_made and standing.is_empty() }
+}
+
+fn expected_outcome(story: [Step], required: [Int]) -> Outcome? {
+  differs_at = List.filled_by(
+    story.size,
+    at => is_in_effect(story, :old_line, at) != is_in_effect(story, :new_line, at),
+  )
+  news = required.filter(at => differs_at[at] and differs_at[original_of(story, at)])
+  if news.is_empty() { return none }
+  if required.all(at => is_in_effect(story, :new_line, at)) { return :gained }
+  if news.any(at => is_in_effect(story, :new_line, at)) { :partial } else { :lost }
+}
+
+// ## The same story as records
+
+fn boards_of(line: Line) -> Boards {
+  if line == :new_line { ["Z1"] } else { ["Z1", "Z2"] }
+}
+
+fn id_of(at: Int) -> ChangeId { ChangeId("c{at}") }
+
+fn change_at(story: [Step], at: Int) -> Change {
+  boards: Boards? = match story[at].limit {
+    :unlimited => none
+    :only_z1 => ["Z1"]
+    :only_z2 => ["Z2"]
+  }
+
+  from = source(story, at) else return samples.made(id_of(at), boards)
+  if story[at].kind is :undoes(_) { return samples.undid(id_of(at), id_of(from), boards) }
+  samples.copied(id_of(at), id_of(from), boards)
+}
+
+fn history(story: [Step], line: Line) -> List<Build> {
+  places = List
+    .filled_by(story.size, at => at)
+    .filter(at => story[at].line == line or story[at].line == :both)
+  var builds = samples.history_of(places.map(at => change_at(story, at)))
+  for index, at in places { builds[index].boards = boards_of(story[at].line) }
+  builds
+}
+
+fn move_in(story: [Step], from: Line = :old_line, to: Line = :new_line) -> Move {
+  changes = List.filled_by(story.size, at => change_at(story, at))
+  Move("Z1", history(story, from), history(story, to), lineage.effects_of(samples.by_id(changes)))
+}
+
+fn outcome(move: Move, required: [Int]) -> Outcome? {
+  ticket = samples.ticket("FW-1", required.map(at => id_of(at)))
+  move.entries(Map.of_pairs([(TicketId("FW-1"), ticket)])).first()?.outcome
+}
+
+// What each ticket would require, if there were one for each change and each pair of changes.
+fn possible_tickets(story: [Step]) -> List<[Int; 2]> {
+  var tickets = List<[Int; 2]>()
+  for first in 0..story.size {
+    for second in first..story.size { tickets.push([first, second]) }
+  }
+
+  tickets
+}
+
+// ## Tests
+
+fn expect_agreement(story: [Step]) {
+  move = move_in(story)
+  for required in possible_tickets(story) {
+    expect outcome(move, required) == expected_outcome(story, required)
+  }
+}
+
+test "the notes agree with the model" (story: Story) { expect_agreement(story) }
+
+test "they agree on a change that's undone and redone, for any lines and boards" {
+  kinds: [Kind; 3] = [:original, :undoes(1), :undoes(1)]
+  var stories: List<List<Step>> = [[]]
+  for kind in kinds {
+    steps = Line.all.flat_map(line => Limit.all.map(limit => Step { line, kind, limit }))
+    stories = stories.flat_map(story => steps.map(step => story + [step]))
+  }
+
+  for story in stories { expect_agreement(story) }
+}
+
+test "a fix that's gained is lost by going back" (story: Story) {
+  forward = move_in(story)
+  back = move_in(story, :new_line, :old_line)
+  for required in possible_tickets(story) {
+    expect (outcome(forward, required) is none) == (outcome(back, required) is none)
+    if outcome(forward, required) == :gained { expect outcome(back, required) == :lost }
+  }
+}
+
+test "a change that's made, copied and undone might as well be on another line" (
+  story: Story,
+  limit: Limit,
+) {
+  detour = [
+    Step { line: :new_line, kind: :original, limit },
+    Step { line: :new_line, kind: :copy_of(1), limit: :unlimited },
+    Step { line: :new_line, kind: :undoes(2), limit: :unlimited },
+  ]
+  with_detour = move_in(story + detour)
+  without = move_in(story + detour.map(step => Step { ..step, line: :third }))
+  for other in 0..=story.size {
+    expect outcome(with_detour, [story.size, other]) == outcome(without, [story.size, other])
+  }
+
+  expect outcome(with_detour, [story.size]) is none
+}
