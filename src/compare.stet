@@ -1,7 +1,7 @@
 // Decides which tickets the customer gains, loses or receives only in part.
 import ./firmware { Firmware, Status }
 import ./lineage { Effect }
-import ./records { Board, Build, ChangeId, Ticket, TicketId, allows }
+import ./records { Board, Build, ChangeId, Requirement, Ticket, TicketId, allows }
 
 // A customer's move from one build to another.
 pub type Move { board: Board, effects: Map<ChangeId, Effect>, before: Firmware, after: Firmware }
@@ -33,8 +33,40 @@ pub fn Move.new(
 
 // Returns an entry for each ticket that the move makes a difference to.
 pub fn Move.entries(self, tickets: Map<TicketId, Ticket>) -> List<Entry> {
+  // A listed ticket is announced as fixed just when the new build has all that it requires.
+  claim every entry in result {
+    tickets.get(entry.id) is some(ticket)
+      and (entry.outcome == :gained) == is_fixed(self, @after, ticket)
+  }
+
+  // Nothing is listed for changes that are in effect in both builds, or in neither.
+  claim every entry in result {
+    tickets.get(entry.id) is some(ticket) and is_touched(self, ticket)
+  }
+
+  // Each ticket appears once.
+  claim every entry in result { result.count(other => other.id == entry.id) == 1 }
+
+  // No fix comes or goes without a word. For those that require an undo, see `affects`.
+  claim every id, ticket in tickets {
+    if must_be_told(self, ticket) {
+      any entry in result { entry.id == id and entry.outcome != :partial }
+    }
+  }
+
   var entries = List<Entry>()
   for id, ticket in tickets {
+    invariant every entry in entries {
+      not _rest.has(entry.id)
+        and tickets.get(entry.id) is some(listed)
+        and @outcome(listed) == entry.outcome
+    }
+
+    invariant every entry in entries { entries.count(other => other.id == entry.id) == 1 }
+    invariant every done, listed in tickets {
+      _rest.has(done) or @outcome(listed) is none or any entry in entries { entry.id == done }
+    }
+
     outcome = @outcome(ticket) else continue
     entries.push(Entry { id, title: ticket.title, outcome, progress: @progress(ticket) })
   }
@@ -56,6 +88,10 @@ pub fn Move.unexplained(self, tickets: Map<TicketId, Ticket>) -> List<ChangeId> 
 }
 
 fn Move.outcome(self, ticket: Ticket) -> Outcome? {
+  claim if result is some(outcome) { (outcome == :gained) == is_fixed(self, @after, ticket) }
+  claim if result is not none { is_touched(self, ticket) }
+  claim if must_be_told(self, ticket) { result is some(:gained | :lost) }
+
   goals = @goals(ticket)
   if not goals.any(goal => @affects(goal)) { return none }
   if goals.all(goal => goal.is_met(@after)) { return :gained }
@@ -95,4 +131,45 @@ fn Move.affects(self, goal: Goal) -> Bool {
 // Whether this change is in effect in just one of the two builds.
 fn Move.differs(self, original: ChangeId) -> Bool {
   (@before.status(original) == :in_effect) != (@after.status(original) == :in_effect)
+}
+
+// ## What the claims mean
+
+spec fn applies(need: Requirement, board: Board) -> Bool {
+  boards = need.boards else return true
+  boards.has(board)
+}
+
+spec fn original_of(move: Move, change: ChangeId) -> ChangeId {
+  move.effects.get(change)?.original else change
+}
+
+spec fn is_undo(move: Move, change: ChangeId) -> Bool {
+  move.effects.get(change) is some(effect) and effect.action is :undo(_)
+}
+
+spec fn requires_undo(move: Move, ticket: Ticket) -> Bool {
+  any need in ticket.requires { applies(need, move.board) and is_undo(move, need.change) }
+}
+
+spec fn is_fixed(move: Move, firmware: Firmware, ticket: Ticket) -> Bool {
+  every need in ticket.requires {
+    if applies(need, move.board) {
+      firmware.status(original_of(move, need.change))
+        == if is_undo(move, need.change) { :withdrawn } else { :in_effect }
+    }
+  }
+}
+
+spec fn must_be_told(move: Move, ticket: Ticket) -> Bool {
+  not requires_undo(move, ticket)
+    and is_fixed(move, move.before, ticket) != is_fixed(move, move.after, ticket)
+}
+
+spec fn is_touched(move: Move, ticket: Ticket) -> Bool {
+  any need in ticket.requires {
+    applies(need, move.board)
+      and (move.before.status(original_of(move, need.change)) == :in_effect)
+        != (move.after.status(original_of(move, need.change)) == :in_effect)
+  }
 }
