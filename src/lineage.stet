@@ -25,11 +25,40 @@ pub BrokenLink is Shown {
   }
 }
 
+// A copy does just what its source does, and an undo does the opposite, to the same original.
+spec fn is_traced(
+  id: ChangeId,
+  changes: Map<ChangeId, Change>,
+  effects: Map<ChangeId, Effect>,
+) -> Bool {
+  change = changes.get(id) else return false
+  effect = effects.get(id) else return false
+  source_id =
+    (change.copy_of else change.undoes) else return effect.original == id and effect.action == :make
+  source = effects.get(source_id) else return false
+  effect.original == source.original
+    and if change.copy_of is not none {
+      effect.action == source.action
+    } else {
+      (effect.action is :undo(_)) != (source.action is :undo(_))
+    }
+}
+
 // Returns the effect of each of the changes.
 pub fn effects_of(changes: Map<ChangeId, Change>) -> Map<ChangeId, Effect> {
+  claim if succeeds {
+    every id, _ in result { is_traced(id, changes, result) }
+  }
+
   var effects = Map<ChangeId, Effect>()
   for id, _ in changes {
-    for link in reverse untraced_chain(id, changes, effects) {
+    invariant every known, _ in effects { is_traced(known, changes, effects) }
+
+    chain = untraced_chain(id, changes, effects)
+    for at, link in reverse chain {
+      invariant every known, _ in effects { is_traced(known, changes, effects) }
+      invariant every left in 0..at { not effects.has(chain[left]) }
+
       change = changes[link]
       effects[link] = match (change.copy_of, change.undoes) {
         (some(source), _) => effects[source].copied_by(change)
@@ -48,8 +77,20 @@ fn untraced_chain(
   changes: Map<ChangeId, Change>,
   effects: Map<ChangeId, Effect>,
 ) -> List<ChangeId> {
+  claim if succeeds {
+    every link in result { not effects.has(link) }
+  }
+
+  claim if succeeds {
+    every at in 0..result.size {
+      every earlier in 0..at { result[earlier] != result[at] }
+    }
+  }
+
   var chain = Set<ChangeId>(), id = start
   while not effects.has(id) {
+    invariant every link in chain { not effects.has(link) }
+
     if not chain.add(id) { fail BrokenLink.circular(id) }
     change = changes.get(id) else fail BrokenLink.unknown(id)
     id = change.source() else break
