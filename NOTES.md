@@ -18,3 +18,24 @@
 4. If I'm about to gain or lose a fix, I'm told.
 5. A fix that both builds have isn't listed, even if one of them has it as a copy.
 6. I never get notes made from part of the records. If one can't be read, I get an error instead.
+
+## Other rules
+- A ticket that isn't complete in the new build is "in part" if any of its changes arrives, and
+  otherwise "lost" if any goes, even if the customer only ever had a part.
+- A ticket may name a required change by any copy of it. Several copies count as one change.
+- A ticket that requires nothing on this board is never listed.
+- A required change that the build server doesn't have is taken as not yet made.
+- A ticket may require an undo. That's met while the undone change is withdrawn, but it only gets
+  the ticket listed if that change is in effect in one of the two builds.
+- An undo takes out every copy of its change on its boards. It stands until it's undone itself, or
+  the change is copied in again, so redoing one undo leaves any other standing.
+- A redo that's copied to a line without its undo counts as a copy of the original change.
+- Both histories are read back to their first builds, with every ticket that's named by their
+  changes, or by what those copy or undo.
+- A change that differs between the builds, but that no ticket accounts for, gets a warning on
+  standard error, under its original's id. The exit code is still 0.
+- Ids and boards are compared exactly, including case. A record has to have the id that was asked for.
+- An empty list of boards is refused, and so is a change that two builds list differently.
+- Each section is sorted by ticket id, with FW-9 before FW-10. Control characters print as U+FFFD.
+- A call is tried up to four times, for 10 s each. A record may be up to 16 MiB, and redirects
+  aren't followed.
