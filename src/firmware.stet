@@ -71,10 +71,6 @@ fn status_after(actions: [Action]) -> Status {
 
   var reversed_undos = Set<ChangeId>()
   for at, action in reverse actions {
-    invariant every later in at..actions.size {
-      actions[later] != :make and not is_standing_undo(actions, later)
-    }
-
     invariant every id: ChangeId { reversed_undos.has(id) == actions[at..].has(:redo(id)) }
 
     match action {

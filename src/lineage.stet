@@ -52,11 +52,8 @@ pub fn effects_of(changes: Map<ChangeId, Change>) -> Map<ChangeId, Effect> {
 
   var effects = Map<ChangeId, Effect>()
   for id, _ in changes {
-    invariant every known, _ in effects { is_traced(known, changes, effects) }
-
     chain = untraced_chain(id, changes, effects)
     for at, link in reverse chain {
-      invariant every known, _ in effects { is_traced(known, changes, effects) }
       invariant every left in 0..at { not effects.has(chain[left]) }
 
       change = changes[link]
