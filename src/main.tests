@@ -141,6 +141,20 @@ test "a history that runs in a circle is refused" {
   })
 }
 
+test "a change that's a copy of its own copy is refused" {
+  Peers.records["changes/s1"] = `{"id": "s1", "copy_of": "c9"}`
+  with_lab(() => {
+    expect run_command(upgrade) == refusal("change c9 is, in the end, a copy or an undo of itself")
+  })
+}
+
+test "a ticket that answers to two ids is refused, and not listed twice" {
+  Peers.records["tickets/FW-3"] = Peers.records["tickets/FW-6"]
+  with_lab(() => {
+    expect run_command(upgrade) == refusal("can't read ticket FW-3: the server sent FW-6 instead")
+  })
+}
+
 test "two builds may list the same change, but not differently" {
   build = `{"id": "x", "predecessor": null, "boards": ["Z1"], "changes": [CHANGE]}`
   with_lab(() => {
