@@ -51,10 +51,10 @@ These are proved, given which changes are in effect in each build:
   requires an undo, that's only tested.
 
 Two steps of working out what's in effect are proved too. Copies and undos that are traced lead to
-the right original. And of the changes that apply to the board, one is in effect just when it was
-made and none of its undos still stands.
+the right original. And given what has been done to a change for the board, it's in effect just when
+it was made and none of its undos still stands.
 
-The rest is only tested: which of a history's changes apply to the board (against a slow model, on
+The rest is only tested: finding what a history has done for the board (against a slow model, on
 generated histories), fetching the records (against fake servers that fail), the counts and the
 wording. Circular links and conflicting records are checked on every run. A script runs the built
 command on 4,000 builds with 89,000 changes.
