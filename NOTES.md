@@ -7,7 +7,8 @@
   no, unless the ticket itself says that only those boards require the change.
 - **Which boards is a copy or an undo for, if it names none?** We say those of the change that it
   copies or undoes. If that would leave an undo with none of its own build's boards, it's for all of
-  them, since it's safer to hold back a fix than to announce one that was withdrawn.
+  them, since it's safer to hold back a fix than to announce one that was withdrawn. A redo counts
+  as an undo here, and so does a copy of either.
 - **Should a ticket that the server doesn't have stop the notes?** We say yes, even an old one, since
   it might be a fix that the customer loses.
 

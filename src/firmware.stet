@@ -1,6 +1,6 @@
 // Works out which changes are in effect for one board in one build.
 import ./lineage { Action, Effect }
-import ./records { Board, Build, ChangeId, allows }
+import ./records { Board, Build, Change, ChangeId, allows }
 
 pub type Status = absent | in_effect | withdrawn
 
@@ -13,7 +13,7 @@ pub fn Firmware.new(board: Board, history: [Build], effects: Map<ChangeId, Effec
   for build in history {
     for change in build.changes {
       effect = effects[change.id]
-      if action_for(board, effect, build.boards, earlier_undos) is some(action) {
+      if action_for(board, change, effect, build.boards, earlier_undos) is some(action) {
         actions.get_or_insert(effect.original, []).push(action)
       }
 
@@ -27,25 +27,24 @@ pub fn Firmware.new(board: Board, history: [Build], effects: Map<ChangeId, Effec
 // Returns what a change does for this board, or none if it's only for others.
 fn action_for(
   board: Board,
+  change: Change,
   effect: Effect,
   build_boards: [Board],
   earlier_undos: Set<ChangeId>,
 ) -> Action? {
-  if not allows(effect.limit, board) { return none }
+  // An undo or a redo that inherits none of its build's boards has come from another line. It's
+  // meant for the port of its change to this one.
+  is_from_elsewhere = effect.action != :make
+    and change.boards is none
+    and not build_boards.any(other => allows(effect.limit, other))
+  if not allows(effect.limit, board) and not is_from_elsewhere { return none }
 
-  is_targeted = allows(effect.target_limit, board)
-  match effect.action {
-    :make => :make
-    :undo(id) => {
-      // An undo that's aimed at none of its build's boards has come from another line. It's meant
-      // for the port of its change to this one.
-      is_from_elsewhere = not build_boards.any(other => allows(effect.target_limit, other))
-      if effect.limit is not none or is_targeted or is_from_elsewhere { :undo(id) } else { none }
-    }
-    :redo(id) if earlier_undos.has(id) => :redo(id)
-    // This line never had the undo, so here the redo is just a copy of the original.
-    :redo(_) => if is_targeted { :make } else { none }
+  // If this line never had the undo, then here the redo is just a copy of the original.
+  if effect.action is :redo(id) and not earlier_undos.has(id) {
+    return if allows(effect.target_limit, board) and not is_from_elsewhere { :make } else { none }
   }
+
+  effect.action
 }
 
 // Returns each original change that has been made or undone for this board.

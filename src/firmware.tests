@@ -62,3 +62,24 @@ test "a redo for all boards leaves an earlier undo for this one standing" {
   expect status_of_a([made("a"), undid("u", "a", ["Z1"]), undid("v", "a"), undid("r", "v")])
     == :withdrawn
 }
+
+test "redoing another board's undo leaves this board's copy of that undo standing" {
+  changes = [made("a"), undid("u", "a", ["Z2"]), copied("u2", "u", ["Z1"])]
+  expect status_of_a(changes + [undid("r", "u")]) == :withdrawn
+  expect status_of_a(changes + [undid("r", "u2")]) == :in_effect
+}
+
+test "undoing a redo takes the change from the boards that the redo was for, and no others" {
+  ported = [made("a", ["Z2"]), copied("b", "a", ["Z1"])]
+  again = [undid("r", "u"), undid("v", "r")]
+  expect status_of_a(ported + [undid("u", "a", ["Z1", "Z2"])] + again) == :withdrawn
+  expect status_of_a(ported + [undid("u", "b", ["Z2"])] + again) == :in_effect
+}
+
+test "an undo and a redo that name another line's boards act on the port once they're copied" {
+  elsewhere = [made("a", ["Q7"]), undid("u", "a", ["Q7"]), undid("r", "u", ["Q7"])]
+  changes = [copied("a2", "a", ["Z1"]), copied("u2", "u"), copied("r2", "r")]
+  expect status_of_a(changes[..2], elsewhere) == :withdrawn
+  expect status_of_a(changes, elsewhere) == :in_effect
+  expect status_of_a([changes[0], copied("u2", "u", ["Q7"])], elsewhere) == :in_effect
+}

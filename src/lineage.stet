@@ -8,7 +8,7 @@ pub type Action = make | undo(ChangeId) | redo(ChangeId)
 pub data Effect {
   original: ChangeId,
   action: Action,
-  // The boards that the change names, or else those that the change it's a copy of names.
+  // The boards that the change names, or else those of the change that it copies or undoes.
   limit: List<Board>? = none,
   // For an undo or a redo, the boards that had what it reverses.
   target_limit: List<Board>? = none,
@@ -110,7 +110,7 @@ fn Effect.undone_by(self, change: Change) -> Effect {
   }
 
   target_limit = both(@limit, @target_limit)
-  Effect { original: @original, action, limit: change.boards, target_limit }
+  Effect { original: @original, action, limit: change.boards else @limit, target_limit }
 }
 
 // Returns the limit that allows just the boards that both of these allow.

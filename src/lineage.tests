@@ -44,7 +44,7 @@ test "a redo brings a change back only to boards that had it and lost it" {
     Change { id: "r", undoes: "u" },
     Change { id: "u", undoes: "a", boards: ["Z2", "Z3"] },
     Change { id: "a", boards: ["Z1", "Z2"] },
-  ]) == Effect { original: "a", action: :redo("u"), target_limit: ["Z2"] }
+  ]) == Effect { original: "a", action: :redo("u"), limit: ["Z2", "Z3"], target_limit: ["Z2"] }
 }
 
 test "links that lead nowhere, or in a circle, are refused" {

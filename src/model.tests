@@ -38,9 +38,16 @@ fn undos_behind(story: [Step], at: Int) -> List<Int> {
 
 fn takes_out(story: [Step], at: Int) -> Bool { undos_behind(story, at).size % 2 == 1 }
 
-fn named_limit(story: [Step], at: Int) -> Limit {
-  if story[at].limit != :unlimited or story[at].kind is :undoes(_) { return story[at].limit }
-  named_limit(story, source(story, at) else return :unlimited)
+fn inherited_limit(story: [Step], at: Int) -> Limit {
+  if story[at].limit != :unlimited { return story[at].limit }
+  inherited_limit(story, source(story, at) else return :unlimited)
+}
+
+// Whether an undo or a redo is for Z1. One that inherits none of its build's boards is for them
+// all.
+fn reverses_on_z1(story: [Step], at: Int) -> Bool {
+  inherited_limit(story, at) != :only_z2
+    or (story[at].limit == :unlimited and not boards_of(story[at].line).has("Z2"))
 }
 
 // Whether a change and all that it comes from, back to the nearest port, are for this board.
@@ -58,16 +65,12 @@ fn is_in_effect(story: [Step], line: Line, wanted: Int) -> Bool {
     if step.line != line and step.line != :both { continue }
     if original_of(story, at) != original_of(story, wanted) { continue }
 
-    limit = named_limit(story, at)
     first_undo = undos_behind(story, at).first()
     if first_undo is some(undo) and takes_out(story, at) {
       seen.push(undo)
-      is_for_z2_alone = boards_of(step.line).has("Z2")
-        and traces_to(story, at, :only_z2)
-        and not traces_to(story, at, :only_z1)
-      if limit == :only_z1 or (limit == :unlimited and not is_for_z2_alone) { standing.push(undo) }
+      if reverses_on_z1(story, at) { standing.push(undo) }
     } else if first_undo is some(undo) and seen.has(undo) {
-      if limit != :only_z2 { standing.retain(other => other != undo) }
+      if reverses_on_z1(story, at) { standing.retain(other => other != undo) }
     } else if traces_to(story, at, :only_z1) {
       was_made = true
       standing.clear()
