@@ -1,5 +1,5 @@
 // Traces copies and undos back to the original change that they're about.
-import ./records { Board, Change, ChangeId }
+import ./records { Board, Change, ChangeId, covers }
 
 // What a change does to its original. An undo and all its copies hold the undo's id, and a redo
 // holds the id of the undo that it reverses. Undoing a redo brings that same undo back.
@@ -25,36 +25,32 @@ pub BrokenLink is Shown {
   }
 }
 
-// A copy does just what its source does, and an undo does the opposite, to the same original.
-spec fn is_traced(
-  id: ChangeId,
-  changes: Map<ChangeId, Change>,
-  effects: Map<ChangeId, Effect>,
-) -> Bool {
-  change = changes.get(id) else return false
-  effect = effects.get(id) else return false
-  source_id =
-    (change.copy_of else change.undoes) else return effect.original == id and effect.action == :make
-  source = effects.get(source_id) else return false
-  effect.original == source.original
-    and if change.copy_of is not none {
-      effect.action == source.action
-    } else {
-      (effect.action is :undo(_)) != (source.action is :undo(_))
-    }
-}
-
 // Returns the effect of each of the changes.
 pub fn effects_of(changes: Map<ChangeId, Change>) -> Map<ChangeId, Effect> {
+  // Every change is traced to its original, its action and its boards, and nothing else is.
+  claim if succeeds {
+    every id, _ in changes { result.has(id) }
+  }
+
   claim if succeeds {
     every id, _ in result { is_traced(id, changes, result) }
   }
 
+  // Changes are never refused if they could have been made in some order, each after its source.
+  claim every order: Map<ChangeId, Int> {
+    if is_possible_order(changes, order) { succeeds }
+  }
+
   var effects = Map<ChangeId, Effect>()
   for id, _ in changes {
+    invariant every done, _ in changes { _rest.has(done) or effects.has(done) }
+
     chain = untraced_chain(id, changes, effects)
+    spec known = effects
     for at, link in reverse chain {
       invariant every left in 0..at { not effects.has(chain[left]) }
+      invariant every done in at..chain.size { effects.has(chain[done]) }
+      invariant every done, _ in known { effects.has(done) }
 
       change = changes[link]
       effects[link] = match (change.copy_of, change.undoes) {
@@ -74,6 +70,7 @@ fn untraced_chain(
   changes: Map<ChangeId, Change>,
   effects: Map<ChangeId, Effect>,
 ) -> List<ChangeId> {
+  claim if succeeds { effects.has(start) or result.has(start) }
   claim if succeeds {
     every link in result { not effects.has(link) }
   }
@@ -84,9 +81,19 @@ fn untraced_chain(
     }
   }
 
+  claim every order: Map<ChangeId, Int> {
+    if changes.has(start) and is_possible_order(changes, order) { succeeds }
+  }
+
   var chain = Set<ChangeId>(), id = start
   while not effects.has(id) {
+    invariant id == start or chain.has(start)
     invariant every link in chain { not effects.has(link) }
+    invariant every order: Map<ChangeId, Int> {
+      if changes.has(start) and is_possible_order(changes, order) {
+        changes.has(id) and every link in chain { place(order, id) < place(order, link) }
+      }
+    }
 
     if not chain.add(id) { fail BrokenLink.circular(id) }
     change = changes.get(id) else fail BrokenLink.unknown(id)
@@ -118,3 +125,55 @@ fn both(first: List<Board>?, second: List<Board>?) -> List<Board>? {
   boards = first else return second
   boards.filter(board => records.allows(second, board))
 }
+
+// ## What the claims mean
+
+spec fn is_traced(
+  id: ChangeId,
+  changes: Map<ChangeId, Change>,
+  effects: Map<ChangeId, Effect>,
+) -> Bool {
+  change = changes.get(id) else return false
+  effect = effects.get(id) else return false
+  source_id = (change.copy_of else change.undoes)
+    else return effect == Effect { original: id, action: :make, limit: change.boards }
+
+  source = effects.get(source_id) else return false
+  effect.original == source.original
+    and effect.limit == (change.boards else source.limit)
+    and if change.copy_of is not none {
+      is_copy(change, effect, source)
+    } else {
+      is_reversal(change, effect, source)
+    }
+}
+
+// A copy does just what its source does. One that names its boards is a port to them.
+spec fn is_copy(change: Change, effect: Effect, source: Effect) -> Bool {
+  effect.action == source.action
+    and effect.target_limit == if change.boards is none { source.target_limit } else { none }
+}
+
+// An undo does the opposite of its target, and a redo holds the id of the undo that it reverses.
+spec fn is_reversal(change: Change, effect: Effect, target: Effect) -> Bool {
+  is_opposite = match effect.action {
+    :make => false
+    :undo(id) => target.action == :redo(id) or (target.action == :make and id == change.id)
+    :redo(id) => target.action == :undo(id)
+  }
+
+  is_opposite and every board: Board {
+    covers(effect.target_limit, board)
+      == (covers(target.limit, board) and covers(target.target_limit, board))
+  }
+}
+
+spec fn is_possible_order(changes: Map<ChangeId, Change>, order: Map<ChangeId, Int>) -> Bool {
+  every id, change in changes {
+    if (change.copy_of else change.undoes) is some(source) {
+      changes.has(source) and place(order, source) < place(order, id)
+    }
+  }
+}
+
+spec fn place(order: Map<ChangeId, Int>, id: ChangeId) -> Int { order.get(id) else 0 }

@@ -38,3 +38,10 @@ pub fn allows(limit: List<Board>?, board: Board) -> Bool {
   boards = limit else return true
   boards.has(board)
 }
+
+// What `allows` should mean. Claims use this, so that they don't share a slip with the code.
+pub spec fn covers(limit: List<Board>?, board: Board) -> Bool {
+  if limit is some(boards) {
+    any named in boards { named == board }
+  }
+}
