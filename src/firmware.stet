@@ -1,6 +1,9 @@
 // Works out which changes are in effect for one board in one build.
+part proofs/firmware
+
 import ./lineage { Action, Effect }
 import ./records { Board, Build, Change, ChangeId, allows }
+import ./timeline { Event, action_at, events_of, is_withdrawn, status_in }
 
 pub type Status = absent | in_effect | withdrawn
 
@@ -9,19 +12,52 @@ pub type Firmware { actions: Map<ChangeId, List<Action>> }
 
 // `history` runs from a first build to the one that's wanted, and `effects` has all its changes.
 pub fn Firmware.new(board: Board, history: [Build], effects: Map<ChangeId, Effect>) -> Firmware {
+  // Each change has the status that the history gives it on this board.
+  spec events = events_of(board, history, effects)
+  claim every original: ChangeId { result.status(original) == status_in(events, original) }
+
   var actions = Map<ChangeId, List<Action>>(), earlier_undos = Set<ChangeId>()
-  for build in history {
-    for change in build.changes {
+  spec var done = 0
+  for build_at, build in history {
+    invariant done == events_of(board, history[..build_at], effects).size
+    invariant every original: ChangeId {
+      kept(actions, original) == actions_before(events, done, original)
+    }
+
+    invariant every id: ChangeId {
+      earlier_undos.has(id) == timeline.has_undo_before(events, done, id)
+    }
+
+    spec start = done
+    for change_at, change in build.changes {
+      invariant done == start + change_at
+      invariant every original: ChangeId {
+        kept(actions, original) == actions_before(events, done, original)
+      }
+
+      invariant every id: ChangeId {
+        earlier_undos.has(id) == timeline.has_undo_before(events, done, id)
+      }
+
+      proof timeline.event_at(board, history, effects, build_at, change_at)
       effect = effects[change.id]
+      prove action_for(board, change, effect, build.boards, earlier_undos)
+        == action_at(events, done, effect.original)
       if action_for(board, change, effect, build.boards, earlier_undos) is some(action) {
         actions.get_or_insert(effect.original, []).push(action)
       }
 
       if effect.action is :undo(id) { earlier_undos.add(id) }
+      spec done += 1
     }
   }
 
-  Firmware { actions }
+  firmware = Firmware { actions }
+  prove every original: ChangeId { firmware.status(original) == status_in(events, original) } by {
+    status_follows(firmware, events, original)
+  }
+
+  firmware
 }
 
 // Returns what a change does for this board, or none if it's only for others.
@@ -37,11 +73,12 @@ fn action_for(
   is_from_elsewhere = effect.action != :make
     and change.boards is none
     and not build_boards.any(other => allows(effect.limit, other))
-  if not allows(effect.limit, board) and not is_from_elsewhere { return none }
+  is_allowed = allows(effect.limit, board)
+  if not is_allowed and not is_from_elsewhere { return none }
 
   // If this line never had the undo, then here the redo is just a copy of the original.
   if effect.action is :redo(id) and not earlier_undos.has(id) {
-    return if allows(effect.target_limit, board) and not is_from_elsewhere { :make } else { none }
+    return if is_allowed and allows(effect.target_limit, board) { :make } else { none }
   }
 
   effect.action

@@ -83,3 +83,9 @@ test "an undo and a redo that name another line's boards act on the port once th
   expect status_of_a(changes, elsewhere) == :in_effect
   expect status_of_a([changes[0], copied("u2", "u", ["Q7"])], elsewhere) == :in_effect
 }
+
+test "a redo without its undo counts even in a build that's older than the board" {
+  changes = [copied("r2", "r"), made("a", ["Z3"]), undid("u", "a"), undid("r", "u")]
+  effects = lineage.effects_of(by_id(changes))
+  expect Firmware("Z3", history_of(changes[..1]), effects).status("a") == :in_effect
+}

@@ -1,0 +1,91 @@
+// Ties the list of actions that a Firmware keeps for a change to the history that it came from.
+part of firmware
+
+// What the events before `end` do to this original, oldest first.
+spec fn actions_before(events: [Event], end: Int, original: ChangeId) -> [Action] {
+  if end <= 0 { return [] }
+  earlier = actions_before(events, end - 1, original)
+  if action_at(events, end - 1, original) is some(action) { earlier + [action] } else { earlier }
+}
+
+spec fn kept(actions: Map<ChangeId, List<Action>>, original: ChangeId) -> [Action] {
+  actions.get(original) else []
+}
+
+spec fn has_standing(actions: [Action], id: ChangeId) -> Bool {
+  any at in 0..actions.size { actions[at] == :undo(id) and is_standing_undo(actions, at) }
+}
+
+spec fn stands_before(events: [Event], end: Int, original: ChangeId, id: ChangeId) -> Bool {
+  any at in 0..end {
+    action_at(events, at, original) == some(:undo(id))
+      and timeline.is_standing_undo(events, at, end, original)
+  }
+}
+
+proof fn one_more_action(actions: [Action], action: Action, id: ChangeId) {
+  claim has_standing(actions + [action], id)
+    == (action == :undo(id)
+      or (has_standing(actions, id) and action != :make and action != :redo(id)))
+}
+
+proof fn one_more_event(events: [Event], at: Int, original: ChangeId, id: ChangeId) {
+  require at >= 0
+
+  spec action = action_at(events, at, original)
+  claim stands_before(events, at + 1, original, id)
+    == (action == some(:undo(id))
+      or (stands_before(events, at, original, id)
+        and action != some(:make)
+        and action != some(:redo(id))))
+}
+
+proof fn same_undos_stand(events: [Event], end: Int, original: ChangeId, id: ChangeId) {
+  claim has_standing(actions_before(events, end, original), id)
+    == stands_before(events, end, original, id)
+
+  if end > 0 {
+    same_undos_stand(events, end - 1, original, id)
+    one_more_event(events, end - 1, original, id)
+    if action_at(events, end - 1, original) is some(action) {
+      one_more_action(actions_before(events, end - 1, original), action, id)
+    }
+  }
+}
+
+proof fn same_makes(events: [Event], end: Int, original: ChangeId) {
+  claim actions_before(events, end, original).has(:make)
+    == any at in 0..end { action_at(events, at, original) == some(:make) }
+
+  if end > 0 { same_makes(events, end - 1, original) }
+}
+
+proof fn same_withdrawals(events: [Event], original: ChangeId) {
+  spec actions = actions_before(events, events.size, original)
+  claim is_withdrawn(events, original)
+    == any at in 0..actions.size { is_standing_undo(actions, at) }
+
+  prove every at in 0..actions.size {
+    if is_standing_undo(actions, at) { is_withdrawn(events, original) }
+  } by {
+    if actions[at] is :undo(id) { same_undos_stand(events, events.size, original, id) }
+  }
+
+  prove every at in 0..events.size {
+    if timeline.is_standing_undo(events, at, events.size, original) {
+      any place in 0..actions.size { is_standing_undo(actions, place) }
+    }
+  } by {
+    if action_at(events, at, original) is some(:undo(id)) {
+      same_undos_stand(events, events.size, original, id)
+    }
+  }
+}
+
+proof fn status_follows(firmware: Firmware, events: [Event], original: ChangeId) {
+  require kept(firmware.actions, original) == actions_before(events, events.size, original)
+  claim firmware.status(original) == status_in(events, original)
+
+  same_makes(events, events.size, original)
+  same_withdrawals(events, original)
+}

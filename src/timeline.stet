@@ -1,0 +1,98 @@
+// Says what it means for a change to be in effect for a board, after a history of builds. Only
+// claims use this, and it calls none of the code that they're about.
+import ./firmware { Status }
+import ./lineage { Action, Effect }
+import ./records { Board, Build, Change, ChangeId, covers }
+
+// One line of a build's change list, as one board sees it.
+pub data Event {
+  original: ChangeId,
+  action: Action,
+  is_for_board: Bool,
+  is_target_for_board: Bool,  // whether the board had what an undo or a redo reverses
+}
+
+// All of a history's events, oldest first.
+pub spec fn events_of(board: Board, history: [Build], effects: Map<ChangeId, Effect>) -> [Event] {
+  history.flat_map(build => events_in(board, build, effects))
+}
+
+pub spec fn events_in(board: Board, build: Build, effects: Map<ChangeId, Effect>) -> [Event] {
+  build.changes.map(change => event_of(board, build, change, effects))
+}
+
+pub spec fn event_of(
+  board: Board,
+  build: Build,
+  change: Change,
+  effects: Map<ChangeId, Effect>,
+) -> Event {
+  effect = effects.get(change.id) else Effect { original: change.id, action: :make }
+  is_from_another_line = change.boards is none
+    and every other in build.boards { not covers(effect.limit, other) }
+  Event {
+    original: effect.original,
+    action: effect.action,
+    is_for_board: covers(effect.limit, board) or (is_from_another_line and effect.action != :make),
+    is_target_for_board: covers(effect.limit, board) and covers(effect.target_limit, board),
+  }
+}
+
+// What the event at `at` does to this original on the board. A redo whose undo isn't in the history
+// counts as a copy of the original.
+pub spec fn action_at(events: [Event], at: Int, original: ChangeId) -> Action? {
+  event = events.get(at) else return none
+  if event.original != original or not event.is_for_board { return none }
+  if event.action is :redo(id) and not has_undo_before(events, at, id) {
+    return if event.is_target_for_board { :make } else { none }
+  }
+
+  event.action
+}
+
+pub spec fn has_undo_before(events: [Event], end: Int, id: ChangeId) -> Bool {
+  any at, event in events { at < end and event.action == :undo(id) }
+}
+
+// An undo stands until it's undone itself, or its change is made afresh.
+pub spec fn is_standing_undo(events: [Event], at: Int, end: Int, original: ChangeId) -> Bool {
+  action_at(events, at, original) is some(:undo(id)) and every later in at + 1..end {
+    action_at(events, later, original) != some(:make)
+      and action_at(events, later, original) != some(:redo(id))
+  }
+}
+
+pub spec fn is_withdrawn(events: [Event], original: ChangeId) -> Bool {
+  any at in 0..events.size { is_standing_undo(events, at, events.size, original) }
+}
+
+pub spec fn is_made(events: [Event], original: ChangeId) -> Bool {
+  any at in 0..events.size { action_at(events, at, original) == some(:make) }
+}
+
+pub spec fn status_in(events: [Event], original: ChangeId) -> Status {
+  if is_withdrawn(events, original) { return :withdrawn }
+  if is_made(events, original) { :in_effect } else { :absent }
+}
+
+// Says where in a history's events to find a build's change.
+pub proof fn event_at(
+  board: Board,
+  history: [Build],
+  effects: Map<ChangeId, Effect>,
+  build_at: Int,
+  change_at: Int,
+) {
+  require 0 <= build_at < history.size, 0 <= change_at < history[build_at].changes.size
+
+  spec build = history[build_at]
+  spec earlier = events_of(board, history[..build_at], effects)
+  claim events_of(board, history, effects).get(earlier.size + change_at)
+    == event_of(board, build, build.changes[change_at], effects)
+
+  prove history == history[..build_at] + [build] + history[build_at + 1..]
+  prove events_of(board, history, effects)
+    == earlier
+      + events_in(board, build, effects)
+      + events_of(board, history[build_at + 1..], effects)
+}
