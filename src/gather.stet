@@ -26,22 +26,55 @@ pub Mismatch is Shown {
 }
 
 pub fn between(lab: Servers, board: Board, from: BuildId, to: BuildId) -> Gathered {
+  // Each history is whole, and no record of its changes is lost or replaced.
+  claim if succeeds {
+    is_history_of(from, board, result.before) and is_history_of(to, board, result.after)
+  }
+
+  claim if succeeds {
+    has_changes_of(result.changes, result.before) and has_changes_of(result.changes, result.after)
+  }
+
+  // Every ticket that a change in either history names is here.
+  claim if succeeds {
+    has_tickets_of(result.tickets, result.before) and has_tickets_of(result.tickets, result.after)
+  }
+
   var builds = Map<BuildId, Build>()
   before = history(lab, board, from, edit builds)
   after = history(lab, board, to, edit builds)
 
   var changes = listed_changes(builds)
+  prove has_changes_of(changes, before) and has_changes_of(changes, after)
   add_changes(lab, changes.filter_map((_, change) => change.source()), edit changes)
+  prove has_changes_of(changes, before) and has_changes_of(changes, after)
 
   // Tickets from the shared history count too, since one may require a change that doesn't name it.
-  ids = Set.of(changes.values().flat_map(change => change.tickets)).into_list()
-  tickets = tasks.map(ids, max_tasks: max_calls_at_once, id => lab.ticket(id))
+  tickets = named_tickets(lab, changes)
+  prove has_tickets_of(tickets, before) and has_tickets_of(tickets, after)
 
   // A ticket may name a change by its copy in a third line.
-  required = tickets.flat_map(ticket => ticket.requires.map(need => need.change))
+  required = tickets.values().flat_map(ticket => ticket.requires.map(need => need.change))
   add_changes(lab, required, edit changes)
 
-  Gathered { before, after, changes, tickets: Map.of(tickets, ticket => (ticket.id, ticket)) }
+  Gathered { before, after, changes, tickets }
+}
+
+fn named_tickets(lab: Servers, changes: Map<ChangeId, Change>) -> Map<TicketId, Ticket> {
+  claim if succeeds {
+    every _, change in changes {
+      every id in change.tickets { result.get(id)?.id == id }
+    }
+  }
+
+  ids = Set.of(changes.values().flat_map(change => change.tickets)).into_list()
+  tickets = tasks.map(ids, max_tasks: max_calls_at_once, id => lab.ticket(id))
+  prove every _, change in changes {
+    every id in change.tickets { ids.has(id) }
+  }
+
+  prove every at, id in ids { tickets[at].id == id }
+  Map.of(tickets, ticket => (ticket.id, ticket))
 }
 
 // Returns a build and all its predecessors, oldest first. Those in `builds` aren't fetched again.
@@ -51,8 +84,25 @@ fn history(
   newest: BuildId,
   edit builds: Map<BuildId, Build>,
 ) -> List<Build> {
+  proved require every id, build in builds { build.id == id }
+  claim every id, build in builds { build.id == id }
+  claim every id, build in old builds { builds.get(id) == build }
+  claim if succeeds {
+    every build in result { builds.get(build.id) == build }
+  }
+
+  claim if succeeds { is_history_of(newest, board, result) }
+
   var chain = Set<BuildId>(), id = newest
   loop {
+    spec walked = chain.keys() + [id]
+
+    invariant walked[0] == newest
+    invariant chain.is_empty() or (builds.get(newest) is some(build) and build.boards.has(board))
+    invariant every at, link in chain.keys() {
+      builds.get(link) is some(build) and build.predecessor == some(some(walked[at + 1]))
+    }
+
     if not chain.add(id) { fail Mismatch.circular(id) }
     if not builds.has(id) { builds[id] = lab.build(id) }
 
@@ -62,10 +112,23 @@ fn history(
     id = predecessor
   }
 
-  chain.into_list().reversed().map(link => builds[link])
+  oldest_first(chain.into_list(), builds)
+}
+
+fn oldest_first(chain: [BuildId], builds: Map<BuildId, Build>) -> List<Build> {
+  claim result.size == chain.size
+  claim every at, build in result { builds.get(chain[chain.size - 1 - at]) == build }
+
+  chain.reversed().map(link => builds[link])
 }
 
 fn listed_changes(builds: Map<BuildId, Build>) -> Map<ChangeId, Change> {
+  claim if succeeds {
+    every _, build in builds {
+      every change in build.changes { result.get(change.id) == change }
+    }
+  }
+
   var changes = Map<ChangeId, Change>()
   for _, build in builds {
     for change in build.changes {
@@ -79,6 +142,8 @@ fn listed_changes(builds: Map<BuildId, Build>) -> Map<ChangeId, Change> {
 // Fetches those of `ids` that are new, then their sources, and so on. A change that the server
 // doesn't have is left out, and `lineage` refuses any copy or undo of it.
 fn add_changes(lab: Servers, take ids: List<ChangeId>, edit changes: Map<ChangeId, Change>) {
+  claim every id, change in old changes { changes.get(id) == change }
+
   while not ids.is_empty() {
     new_ids = Set.of(ids.filter(id => not changes.has(id))).into_list()
     answers = tasks.map(new_ids, max_tasks: max_calls_at_once, id => lab.change(id))
@@ -86,8 +151,34 @@ fn add_changes(lab: Servers, take ids: List<ChangeId>, edit changes: Map<ChangeI
     ids.clear()
     for answer in answers {
       change = answer else continue
-      changes[change.id] = change
+      _ = changes.get_or_insert(change.id, change)
       if change.source() is some(source) { ids.push(source) }
+    }
+  }
+}
+
+// ## What the claims mean
+
+// Whether these builds run from a first build to `newest`, link by link.
+pub spec fn is_history_of(newest: BuildId, board: Board, builds: [Build]) -> Bool {
+  builds.last() is some(last)
+    and last.id == newest
+    and last.boards.has(board)
+    and builds[0].predecessor is some(none)
+    and every at in 1..builds.size { builds[at].predecessor == some(some(builds[at - 1].id)) }
+}
+
+// Whether `changes` has each change of these builds, just as its build lists it.
+pub spec fn has_changes_of(changes: Map<ChangeId, Change>, builds: [Build]) -> Bool {
+  every build in builds {
+    every change in build.changes { changes.get(change.id) == change }
+  }
+}
+
+pub spec fn has_tickets_of(tickets: Map<TicketId, Ticket>, builds: [Build]) -> Bool {
+  every build in builds {
+    every change in build.changes {
+      every id in change.tickets { tickets.get(id)?.id == id }
     }
   }
 }

@@ -34,6 +34,8 @@ pub Unreadable is Shown {
 }
 
 pub fn Servers.build(self, id: BuildId) -> Build {
+  claim if succeeds { result.id == id }
+
   build = @builds.get_json<Build>("/builds/{Str(id)}") catch e {
     fail unreadable(:build, Str(id), e)
   }
@@ -44,6 +46,8 @@ pub fn Servers.build(self, id: BuildId) -> Build {
 
 // Returns none if the build server has never seen this change.
 pub fn Servers.change(self, id: ChangeId) -> Change? {
+  claim if succeeds and result is some(change) { change.id == id }
+
   change = @builds.get_json<Change>("/changes/{Str(id)}") catch e {
     if e.cause is :missing { return none }
     fail unreadable(:change, Str(id), e)
@@ -54,6 +58,8 @@ pub fn Servers.change(self, id: ChangeId) -> Change? {
 }
 
 pub fn Servers.ticket(self, id: TicketId) -> Ticket {
+  claim if succeeds { result.id == id }
+
   ticket = @tickets.get_json<Ticket>("/tickets/{Str(id)}") catch e {
     fail unreadable(:ticket, Str(id), e)
   }
