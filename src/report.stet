@@ -10,21 +10,77 @@ table heading(outcome: Outcome) -> Str {
 }
 
 pub fn notes(board: Board, from: BuildId, to: BuildId, entries: [Entry]) -> Text {
-  var text = line("Release notes for {Str(board)}, from build {Str(from)} to build {Str(to)}")
+  // Read line by line, the notes have each heading above its own outcome's listing, and no more.
+  claim result.parts('\n')
+    == [title(board, from, to)]
+      + ["", "Fixes you gain"]
+      + listing(entries, :gained)
+      + ["", "Fixes you lose"]
+      + listing(entries, :lost)
+      + ["", "Fixes you receive only in part"]
+      + listing(entries, :partial)
+      + [""]
+
+  var lines: List<Text> = [title(board, from, to)]
   for outcome in Outcome.all {
-    text.add("\n{heading(outcome)}\n")
-    section = entries.filter(entry => entry.outcome == outcome)
-    if section.is_empty() { text.add("  None.\n") }
-    for entry in section.sorted_by(entry => sort_key(entry.id)) {
-      text.add(line("  {Str(entry.id)}: {entry.title}{remark(entry.progress)}"))
-    }
+    lines.append(["", heading(outcome)])
+    lines.append(listing(entries, outcome))
+  }
+
+  page(lines)
+}
+
+fn page(lines: [Text]) -> Text {
+  proved require every line in lines { not line.has('\n') }
+  claim result.parts('\n') == lines + [""]
+
+  var text = ""
+  for at, line in lines {
+    invariant text.parts('\n') == lines[..at] + [""]
+    invariant text.is_empty() or text.ends_with("\n")
+
+    proof one_more_line(text, line)
+
+    text.add("{line}\n")
   }
 
   text
 }
 
+fn title(board: Board, from: BuildId, to: BuildId) -> Text {
+  printable("Release notes for {Str(board)}, from build {Str(from)} to build {Str(to)}")
+}
+
+// Returns the lines that go under an outcome's heading.
+fn listing(entries: [Entry], outcome: Outcome) -> List<Text> {
+  // Each entry with this outcome has one line, and no other entry has any.
+  spec wanted = entries.filter(entry => entry.outcome == outcome)
+  claim if wanted.is_empty() {
+    result == ["  None."]
+  } else {
+    is_permutation(result, wanted.map(entry => entry_line(entry)))
+  }
+
+  // No line can pass for a heading, or for two lines.
+  claim every line in result { line.starts_with("  ") and not line.has('\n') }
+
+  section = entries.filter(entry => entry.outcome == outcome)
+  if section.is_empty() { return ["  None."] }
+  section.sorted_by(entry => sort_key(entry.id)).map(entry => entry_line(entry))
+}
+
+fn entry_line(entry: Entry) -> Text {
+  claim result.starts_with("  ") and not result.has('\n')
+
+  "  " + printable("{Str(entry.id)}: {entry.title}{remark(entry.progress)}")
+}
+
 // Other people write the titles, so they mustn't be able to start a line or control a terminal.
-fn line(text: Str) -> Text { "{printf.replace_control_chars(text)}\n" }
+fn printable(text: Str) -> Text {
+  claim not result.has('\n')
+
+  printf.replace_control_chars(text)
+}
 
 // Says how much of a fix each build has, unless it's all in one and none in the other.
 fn remark(progress: Progress) -> Text {
@@ -38,4 +94,20 @@ fn sort_key(id: TicketId) -> (Text, Int, Text) {
   name = Str(id)
   prefix_size = name.bytes.find_where(byte => byte.is_digit()) else name.size
   (name.first_bytes(prefix_size), name.size, name)
+}
+
+proof fn one_more_line(text: [u8], line: [u8]) {
+  require text.is_empty() or text.ends_with("\n"), not line.has('\n')
+
+  spec parts = text.parts('\n')
+  claim (text + line + ['\n']).parts('\n') == parts[..parts.size - 1] + [line, []]
+
+  parts_join(line, '\n', [])
+  if not text.is_empty() {
+    spec earlier = text[..text.size - 1]
+    prove text == earlier + ['\n'] + []
+    parts_join(earlier, '\n', [])
+    parts_join(earlier, '\n', line)
+    parts_join(text + line, '\n', [])
+  }
 }
