@@ -47,11 +47,25 @@ pub fn Move.entries(self, tickets: Map<TicketId, Ticket>) -> List<Entry> {
   // Each ticket appears once.
   claim every entry in result { result.count(other => other.id == entry.id) == 1 }
 
-  // No fix comes or goes without a word. For those that require an undo, see `affects`.
+  // No fix comes or goes without a word, unless it requires the undo of a change that one of the
+  // builds never had.
   claim every id, ticket in tickets {
     if must_be_told(self, ticket) {
       any entry in result { entry.id == id and entry.outcome != :partial }
     }
+  }
+
+  // Nor does a part of one.
+  claim every id, ticket in tickets {
+    if has_more(self, @after, @before, ticket) or has_more(self, @before, @after, ticket) {
+      any entry in result { entry.id == id }
+    }
+  }
+
+  claim every entry in result {
+    tickets.get(entry.id) is some(ticket)
+      and entry.title == ticket.title
+      and is_right_outcome(self, ticket, entry.outcome)
   }
 
   var entries = List<Entry>()
@@ -60,11 +74,18 @@ pub fn Move.entries(self, tickets: Map<TicketId, Ticket>) -> List<Entry> {
       not _rest.has(entry.id)
         and tickets.get(entry.id) is some(listed)
         and @outcome(listed) == entry.outcome
+        and listed.title == entry.title
     }
 
     invariant every entry in entries { entries.count(other => other.id == entry.id) == 1 }
     invariant every done, listed in tickets {
       _rest.has(done) or @outcome(listed) is none or any entry in entries { entry.id == done }
+    }
+
+    invariant every done, listed in tickets {
+      if not _rest.has(done) and must_be_told(self, listed) {
+        any entry in entries { entry.id == done and entry.outcome != :partial }
+      }
     }
 
     outcome = @outcome(ticket) else continue
@@ -91,6 +112,11 @@ fn Move.outcome(self, ticket: Ticket) -> Outcome? {
   claim if result is some(outcome) { (outcome == :gained) == is_fixed(self, @after, ticket) }
   claim if result is not none { is_touched(self, ticket) }
   claim if must_be_told(self, ticket) { result is some(:gained | :lost) }
+  claim if result is some(outcome) {
+    is_right_outcome(self, ticket, outcome)
+  } else {
+    not has_more(self, @after, @before, ticket) and not has_more(self, @before, @after, ticket)
+  }
 
   goals = @goals(ticket)
   if not goals.any(goal => @affects(goal)) { return none }
@@ -148,22 +174,47 @@ spec fn is_undo(move: Move, change: ChangeId) -> Bool {
   move.effects.get(change) is some(effect) and effect.action is :undo(_)
 }
 
-spec fn requires_undo(move: Move, ticket: Ticket) -> Bool {
-  any need in ticket.requires { applies(need, move.board) and is_undo(move, need.change) }
+spec fn is_met(move: Move, firmware: Firmware, need: Requirement) -> Bool {
+  firmware.status(original_of(move, need.change))
+    == if is_undo(move, need.change) { :withdrawn } else { :in_effect }
 }
 
 spec fn is_fixed(move: Move, firmware: Firmware, ticket: Ticket) -> Bool {
   every need in ticket.requires {
-    if applies(need, move.board) {
-      firmware.status(original_of(move, need.change))
-        == if is_undo(move, need.change) { :withdrawn } else { :in_effect }
-    }
+    if applies(need, move.board) { is_met(move, firmware, need) }
   }
 }
 
+// Whether this is the undo of a change that one of the builds never had.
+spec fn is_moot(move: Move, need: Requirement) -> Bool {
+  original = original_of(move, need.change)
+  is_undo(move, need.change)
+    and (move.before.status(original) == :absent or move.after.status(original) == :absent)
+}
+
 spec fn must_be_told(move: Move, ticket: Ticket) -> Bool {
-  not requires_undo(move, ticket)
-    and is_fixed(move, move.before, ticket) != is_fixed(move, move.after, ticket)
+  is_fixed(move, move.before, ticket) != is_fixed(move, move.after, ticket)
+    and not any need in ticket.requires { applies(need, move.board) and is_moot(move, need) }
+}
+
+// Whether `firmware` has a part of this fix that `other` lacks.
+spec fn has_more(move: Move, firmware: Firmware, other: Firmware, ticket: Ticket) -> Bool {
+  any need in ticket.requires {
+    applies(need, move.board)
+      and not is_moot(move, need)
+      and is_met(move, firmware, need)
+      and not is_met(move, other, need)
+  }
+}
+
+spec fn is_right_outcome(move: Move, ticket: Ticket, outcome: Outcome) -> Bool {
+  is_whole = is_fixed(move, move.after, ticket)
+  part_arrives = has_more(move, move.after, move.before, ticket)
+  match outcome {
+    :gained => part_arrives and is_whole
+    :partial => part_arrives and not is_whole
+    :lost => not part_arrives and has_more(move, move.before, move.after, ticket)
+  }
 }
 
 spec fn is_touched(move: Move, ticket: Ticket) -> Bool {
