@@ -2,6 +2,7 @@
 import ./firmware { Firmware, Status }
 import ./lineage { Effect }
 import ./records { Board, Build, ChangeId, Requirement, Ticket, TicketId, allows }
+import ./timeline { events_of, status_in }
 
 // A customer's move from one build to another.
 pub type Move { board: Board, effects: Map<ChangeId, Effect>, before: Firmware, after: Firmware }
@@ -23,6 +24,11 @@ pub fn Move.new(
   after: [Build],
   take effects: Map<ChangeId, Effect>,
 ) -> Move {
+  // The claims on `entries` are about these two histories, as this board sees them.
+  claim result.board == board and identical(result.effects, effects)
+  claim result.before.events == events_of(board, before, effects)
+  claim result.after.events == events_of(board, after, effects)
+
   Move {
     board,
     before: Firmware(board, before, effects),
@@ -175,7 +181,7 @@ spec fn is_undo(move: Move, change: ChangeId) -> Bool {
 }
 
 spec fn is_met(move: Move, firmware: Firmware, need: Requirement) -> Bool {
-  firmware.status(original_of(move, need.change))
+  status_in(firmware.events, original_of(move, need.change))
     == if is_undo(move, need.change) { :withdrawn } else { :in_effect }
 }
 
@@ -189,7 +195,8 @@ spec fn is_fixed(move: Move, firmware: Firmware, ticket: Ticket) -> Bool {
 spec fn is_moot(move: Move, need: Requirement) -> Bool {
   original = original_of(move, need.change)
   is_undo(move, need.change)
-    and (move.before.status(original) == :absent or move.after.status(original) == :absent)
+    and (status_in(move.before.events, original) == :absent
+      or status_in(move.after.events, original) == :absent)
 }
 
 spec fn must_be_told(move: Move, ticket: Ticket) -> Bool {
@@ -220,7 +227,7 @@ spec fn is_right_outcome(move: Move, ticket: Ticket, outcome: Outcome) -> Bool {
 spec fn is_touched(move: Move, ticket: Ticket) -> Bool {
   any need in ticket.requires {
     applies(need, move.board)
-      and (move.before.status(original_of(move, need.change)) == :in_effect)
-        != (move.after.status(original_of(move, need.change)) == :in_effect)
+      and (status_in(move.before.events, original_of(move, need.change)) == :in_effect)
+        != (status_in(move.after.events, original_of(move, need.change)) == :in_effect)
   }
 }

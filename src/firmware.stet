@@ -8,13 +8,18 @@ import ./timeline { Event, action_at, events_of, is_withdrawn, status_in }
 pub type Status = absent | in_effect | withdrawn
 
 // For each original change, what has been done to it for this board, oldest first.
-pub type Firmware { actions: Map<ChangeId, List<Action>> }
+pub type Firmware {
+  actions: Map<ChangeId, List<Action>>,
+  pub readonly events: ProofOnly<List<Event>>,  // the history that it came from
+}
+  claim every original: ChangeId {
+    kept(@actions, original) == actions_before(@events, @events.size, original)
+  }
 
 // `history` runs from a first build to the one that's wanted, and `effects` has all its changes.
 pub fn Firmware.new(board: Board, history: [Build], effects: Map<ChangeId, Effect>) -> Firmware {
-  // Each change has the status that the history gives it on this board.
   spec events = events_of(board, history, effects)
-  claim every original: ChangeId { result.status(original) == status_in(events, original) }
+  claim result.events == events
 
   var actions = Map<ChangeId, List<Action>>(), earlier_undos = Set<ChangeId>()
   spec var done = 0
@@ -52,12 +57,7 @@ pub fn Firmware.new(board: Board, history: [Build], effects: Map<ChangeId, Effec
     }
   }
 
-  firmware = Firmware { actions }
-  prove every original: ChangeId { firmware.status(original) == status_in(events, original) } by {
-    status_follows(firmware, events, original)
-  }
-
-  firmware
+  Firmware { actions, events: proof_only(events) }
 }
 
 // Returns what a change does for this board, or none if it's only for others.
@@ -88,6 +88,11 @@ fn action_for(
 pub fn Firmware.originals(self) -> List<ChangeId> { @actions.keys() }
 
 pub fn Firmware.status(self, original: ChangeId) -> Status {
+  // Each change has the status that the build's history gives it on this board.
+  claim result == status_in(@events, original)
+
+  proof same_makes(@events, @events.size, original)
+  proof same_withdrawals(@events, original)
   status_after(@actions.get(original) else return :absent)
 }
 

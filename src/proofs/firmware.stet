@@ -81,11 +81,3 @@ proof fn same_withdrawals(events: [Event], original: ChangeId) {
     }
   }
 }
-
-proof fn status_follows(firmware: Firmware, events: [Event], original: ChangeId) {
-  require kept(firmware.actions, original) == actions_before(events, events.size, original)
-  claim firmware.status(original) == status_in(events, original)
-
-  same_makes(events, events.size, original)
-  same_withdrawals(events, original)
-}
