@@ -128,7 +128,7 @@ fn both(first: List<Board>?, second: List<Board>?) -> List<Board>? {
 
 // ## What the claims mean
 
-spec fn is_traced(
+pub spec fn is_traced(
   id: ChangeId,
   changes: Map<ChangeId, Change>,
   effects: Map<ChangeId, Effect>,

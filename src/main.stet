@@ -5,9 +5,8 @@
 import cli
 import client
 import io
-import ./compare { Move }
+import ./difference
 import ./gather
-import ./lineage
 import ./records { Board, BuildId }
 import ./report
 import ./servers { Servers }
@@ -23,11 +22,10 @@ data Options {
 Options is cli.Cli { board as "--board BOARD", from as "FROM", to as "TO" }
 
 fn write_notes(lab: Servers, board: Board, from: BuildId, to: BuildId) {
-  gathered = gather.between(lab, board, from, to)
-  move = Move(board, gathered.before, gathered.after, lineage.effects_of(gathered.changes))
-  io.write_stdout(report.notes(board, from, to, move.entries(gathered.tickets)))
+  found = difference.of(board, gather.between(lab, board, from, to))
+  io.write_stdout(report.notes(board, from, to, found.entries))
 
-  for id in move.unexplained(gathered.tickets) {
+  for id in found.unexplained {
     Log.line("build-notes: warning: change {Str(id)} differs, but no ticket accounts for it")
   }
 }

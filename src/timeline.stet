@@ -27,7 +27,7 @@ pub spec fn event_of(
   change: Change,
   effects: Map<ChangeId, Effect>,
 ) -> Event {
-  effect = effects.get(change.id) else Effect { original: change.id, action: :make }
+  effect = effect_of(effects, change.id)
   is_from_another_line = change.boards is none
     and every other in build.boards { not covers(effect.limit, other) }
   Event {
@@ -36,6 +36,11 @@ pub spec fn event_of(
     is_for_board: covers(effect.limit, board) or (is_from_another_line and effect.action != :make),
     is_target_for_board: covers(effect.limit, board) and covers(effect.target_limit, board),
   }
+}
+
+// A change that the build server doesn't have is an original that nobody has made.
+pub spec fn effect_of(effects: Map<ChangeId, Effect>, id: ChangeId) -> Effect {
+  effects.get(id) else Effect { original: id, action: :make }
 }
 
 // What the event at `at` does to this original on the board. A redo whose undo isn't in the history

@@ -1,0 +1,179 @@
+// Goes from the gathered records to what the notes say. Its claims are about what would mislead the
+// customer. They read the builds' change lists, and don't use `timeline`'s idea of "in effect".
+part proofs/difference
+
+import ./compare { Entry, Move }
+import ./gather { Gathered, has_changes_of }
+import ./lineage { Effect }
+import ./records { Board, Build, Change, ChangeId, Ticket, covers }
+import ./timeline { Event, action_at, effect_of, events_of, status_in }
+
+// `unexplained` has the original changes that differ, but that no entry accounts for.
+pub data Difference { entries: List<Entry>, unexplained: List<ChangeId> }
+
+pub fn of(board: Board, gathered: Gathered) -> Difference {
+  proved require has_changes_of(gathered.changes, gathered.before)
+  proved require has_changes_of(gathered.changes, gathered.after)
+
+  // The entries are just those of `Move.entries`, so its claims hold for them too.
+  claim if lineage.effects_of(gathered.changes) returns effects {
+    succeeds
+      and result.entries
+        == Move(board, gathered.before, gathered.after, effects).entries(gathered.tickets)
+  } else {
+    fails
+  }
+
+  // A fix is never announced if a change that it requires is in no build of the new history, is
+  // there only for other boards, or has been undone.
+  claim if succeeds and lineage.effects_of(gathered.changes) returns effects {
+    every entry in result.entries {
+      gathered.tickets.get(entry.id) is some(ticket)
+        and not (entry.outcome == :gained and lacks_part(board, gathered.after, effects, ticket))
+    }
+  }
+
+  // Nothing is listed for changes that were made and then undone, or that both builds have.
+  claim if succeeds and lineage.effects_of(gathered.changes) returns effects {
+    every entry in result.entries {
+      gathered.tickets.get(entry.id) is some(ticket)
+        and not is_no_news(board, gathered, effects, ticket)
+    }
+  }
+
+  // A fix that plainly arrives is announced, and one that plainly goes is listed as lost.
+  claim if succeeds and lineage.effects_of(gathered.changes) returns effects {
+    every id, ticket in gathered.tickets {
+      if lacks_part(board, gathered.before, effects, ticket)
+          and has_all(board, gathered.after, effects, ticket) {
+        any entry in result.entries { entry.id == id and entry.outcome == :gained }
+      }
+    }
+  }
+
+  claim if succeeds and lineage.effects_of(gathered.changes) returns effects {
+    every id, ticket in gathered.tickets {
+      if has_all(board, gathered.before, effects, ticket)
+          and lacks_part(board, gathered.after, effects, ticket) {
+        any entry in result.entries { entry.id == id and entry.outcome == :lost }
+      }
+    }
+  }
+
+  effects = lineage.effects_of(gathered.changes)
+  proof plain_cases_agree(board, gathered.before, gathered.changes, effects)
+  proof plain_cases_agree(board, gathered.after, gathered.changes, effects)
+
+  move = Move(board, gathered.before, gathered.after, effects)
+  Difference {
+    entries: move.entries(gathered.tickets),
+    unexplained: move.unexplained(gathered.tickets),
+  }
+}
+
+// ## What the claims mean
+
+type Effects = Map<ChangeId, Effect>
+
+spec fn lacks_part(board: Board, history: [Build], effects: Effects, ticket: Ticket) -> Bool {
+  any need in ticket.requires {
+    covers(need.boards, board)
+      and not is_undo(effects, need.change)
+      and is_plainly_out(board, history, effects, original_of(effects, need.change))
+  }
+}
+
+spec fn has_all(board: Board, history: [Build], effects: Effects, ticket: Ticket) -> Bool {
+  every need in ticket.requires {
+    if covers(need.boards, board) {
+      not is_undo(effects, need.change)
+        and is_plainly_in(board, history, effects, original_of(effects, need.change))
+    }
+  }
+}
+
+spec fn is_no_news(board: Board, gathered: Gathered, effects: Effects, ticket: Ticket) -> Bool {
+  every need in ticket.requires {
+    if covers(need.boards, board) {
+      is_plainly_same(board, gathered, effects, original_of(effects, need.change))
+    }
+  }
+}
+
+spec fn is_plainly_same(
+  board: Board,
+  gathered: Gathered,
+  effects: Effects,
+  original: ChangeId,
+) -> Bool {
+  (is_plainly_out(board, gathered.before, effects, original)
+      and is_plainly_out(board, gathered.after, effects, original))
+    or (is_plainly_in(board, gathered.before, effects, original)
+      and is_plainly_in(board, gathered.after, effects, original))
+}
+
+// Whether the history has the original or a copy for this board, with no undo of it afterward.
+spec fn is_plainly_in(
+  board: Board,
+  history: [Build],
+  effects: Effects,
+  original: ChangeId,
+) -> Bool {
+  opaque
+  changes = changes_of(history)
+  any at, change in changes {
+    brings(effects, change, original)
+      and effect_of(effects, change.id).action == :make
+      and covers(boards_of(effects, change), board)
+      and every later in at + 1..changes.size {
+        original_of(effects, changes[later].id) != original
+          or not is_undo(effects, changes[later].id)
+      }
+  }
+}
+
+// Whether the history never brought the original to this board, or undid each change that did.
+spec fn is_plainly_out(
+  board: Board,
+  history: [Build],
+  effects: Effects,
+  original: ChangeId,
+) -> Bool {
+  opaque
+  changes = changes_of(history)
+  is_never_made = every change in changes {
+    not (brings(effects, change, original) and covers(boards_of(effects, change), board))
+  }
+
+  is_never_made or every at, change in changes {
+    if brings(effects, change, original) and may_be_for(board, effects, change) {
+      any later in at + 1..changes.size { undoes_for(board, effects, changes[later], change) }
+    }
+  }
+}
+
+spec fn undoes_for(board: Board, effects: Effects, undo: Change, change: Change) -> Bool {
+  undo.undoes == change.id and covers(undo.boards else boards_of(effects, change), board)
+}
+
+// A redo that names no boards may have come from another line, and so be for all of them.
+spec fn may_be_for(board: Board, effects: Effects, change: Change) -> Bool {
+  covers(boards_of(effects, change), board)
+    or (change.boards is none and effect_of(effects, change.id).action is :redo(_))
+}
+
+spec fn boards_of(effects: Effects, change: Change) -> List<Board>? {
+  change.boards else effect_of(effects, change.id).limit
+}
+
+spec fn brings(effects: Effects, change: Change, original: ChangeId) -> Bool {
+  original_of(effects, change.id) == original and not is_undo(effects, change.id)
+}
+
+spec fn changes_of(history: [Build]) -> [Change] { history.flat_map(build => build.changes) }
+
+spec fn original_of(effects: Effects, id: ChangeId) -> ChangeId { effect_of(effects, id).original }
+
+spec fn is_undo(effects: Effects, id: ChangeId) -> Bool {
+  effect_of(effects, id).action is :undo(_)
+}

@@ -1,0 +1,125 @@
+// Shows that `timeline` gives the expected status to a change that's plainly in or out of a build.
+part of difference
+
+spec fn is_event_of(board: Board, effects: Effects, change: Change, event: Event) -> Bool {
+  effect = effect_of(effects, change.id)
+  event.original == effect.original
+    and event.action == effect.action
+    and if covers(effect.limit, board) {
+      event.is_for_board
+    } else {
+      not event.is_target_for_board
+        and if event.is_for_board { change.boards is none and effect.action != :make }
+    }
+}
+
+proof fn events_match_changes(board: Board, history: [Build], effects: Effects) {
+  spec events = events_of(board, history, effects)
+  claim events.size == changes_of(history).size
+  claim every at, change in changes_of(history) { is_event_of(board, effects, change, events[at]) }
+
+  if history.last() is some(last) {
+    spec earlier = history[..history.size - 1]
+    events_match_changes(board, earlier, effects)
+    prove history == earlier + [last]
+    prove changes_of(history) == changes_of(earlier) + last.changes
+    prove events == events_of(board, earlier, effects) + timeline.events_in(board, last, effects)
+  }
+}
+
+spec fn is_traced_history(
+  history: [Build],
+  known: Map<ChangeId, Change>,
+  effects: Effects,
+) -> Bool {
+  every change in changes_of(history) {
+    known.get(change.id) == change and lineage.is_traced(change.id, known, effects)
+  }
+}
+
+proof fn plain_cases_agree(
+  board: Board,
+  history: [Build],
+  known: Map<ChangeId, Change>,
+  effects: Effects,
+) {
+  require has_changes_of(known, history)
+  require every id, _ in known { lineage.is_traced(id, known, effects) }
+
+  spec events = events_of(board, history, effects)
+  claim every original: ChangeId {
+    if is_plainly_in(board, history, effects, original) {
+      status_in(events, original) == :in_effect
+    }
+  } by {
+    plainly_in(board, history, known, effects, original)
+  }
+
+  claim every original: ChangeId {
+    if is_plainly_out(board, history, effects, original) {
+      status_in(events, original) != :in_effect
+    }
+  } by {
+    plainly_out(board, history, known, effects, original)
+  }
+
+  prove is_traced_history(history, known, effects)
+}
+
+proof fn plainly_in(
+  board: Board,
+  history: [Build],
+  known: Map<ChangeId, Change>,
+  effects: Effects,
+  original: ChangeId,
+) {
+  require is_traced_history(history, known, effects)
+  claim if is_plainly_in(board, history, effects, original) {
+    status_in(events_of(board, history, effects), original) == :in_effect
+  }
+
+  events_match_changes(board, history, effects)
+}
+
+// The last event before `end` that does something to this original, or -1.
+spec fn last_action(events: [Event], end: Int, original: ChangeId) -> Int {
+  claim result == -1 or (0 <= result < end and action_at(events, result, original) is not none)
+  claim every at in result + 1..end { action_at(events, at, original) is none }
+
+  if end <= 0 { return -1 }
+  if action_at(events, end - 1, original) is not none { return end - 1 }
+  last_action(events, end - 1, original)
+}
+
+// If it were in effect, the last thing done to it would have brought it in, and not been undone.
+proof fn plainly_out(
+  board: Board,
+  history: [Build],
+  known: Map<ChangeId, Change>,
+  effects: Effects,
+  original: ChangeId,
+) {
+  require is_traced_history(history, known, effects)
+
+  spec events = events_of(board, history, effects)
+  claim if status_in(events, original) == :in_effect {
+    not is_plainly_out(board, history, effects, original)
+  }
+
+  if status_in(events, original) == :in_effect {
+    events_match_changes(board, history, effects)
+    spec changes = changes_of(history)
+    spec last = last_action(events, events.size, original)
+    prove any change in changes {
+      brings(effects, change, original) and covers(boards_of(effects, change), board)
+    }
+
+    prove last >= 0 and not timeline.is_standing_undo(events, last, events.size, original)
+    prove brings(effects, changes[last], original) and may_be_for(board, effects, changes[last])
+    prove every later in last + 1..changes.size {
+      not undoes_for(board, effects, changes[later], changes[last])
+    } by {
+      prove action_at(events, later, original) is none
+    }
+  }
+}
