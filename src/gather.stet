@@ -40,6 +40,11 @@ pub fn between(lab: Servers, board: Board, from: BuildId, to: BuildId) -> Gather
     has_tickets_of(result.tickets, result.before) and has_tickets_of(result.tickets, result.after)
   }
 
+  // No record that couldn't be read is passed over.
+  claim if succeeds {
+    Servers.build never failed and Servers.change never failed and Servers.ticket never failed
+  }
+
   var builds = Map<BuildId, Build>()
   before = history(lab, board, from, edit builds)
   after = history(lab, board, to, edit builds)

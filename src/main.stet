@@ -22,6 +22,21 @@ data Options {
 Options is cli.Cli { board as "--board BOARD", from as "FROM", to as "TO" }
 
 fn write_notes(lab: Servers, board: Board, from: BuildId, to: BuildId) {
+  // What's printed is the notes for all of the gathered records, and nothing else.
+  claim io.write_stdout.calls.size <= 1
+  claim if succeeds { io.write_stdout returned _ }
+  claim before io.write_stdout(text) {
+    any difference.of(_, _) returned found { text == report.notes(board, from, to, found.entries) }
+  }
+
+  claim before difference.of(compared, all) {
+    compared == board
+      and last gather.between(_, board, from, to) returned gathered
+      and identical(all, gathered)
+  }
+
+  claim never uses Stdout except [io.write_stdout]
+
   found = difference.of(board, gather.between(lab, board, from, to))
   io.write_stdout(report.notes(board, from, to, found.entries))
 
