@@ -1,8 +1,8 @@
 // Generates tangled histories, and compares the notes for the board Z1 with those of a slow model.
 // The model knows a change by its place in the story, and calls none of the program's rules.
-import ./compare { Move, Outcome }
+import ./compare { Entry, Move, Outcome, Progress }
 import ./lineage
-import ./records { Boards, Build, Change, ChangeId, TicketId }
+import ./records { Boards, Build, Change, ChangeId, Ticket, TicketId }
 import ./samples
 
 // `both` is the history that the two builds share, and `third` is a line that neither is on.
@@ -80,15 +80,29 @@ fn is_in_effect(story: [Step], line: Line, wanted: Int) -> Bool {
   if takes_out(story, wanted) { not standing.is_empty() } else { was_made and standing.is_empty() }
 }
 
+fn differs(story: [Step], at: Int) -> Bool {
+  is_in_effect(story, :old_line, at) != is_in_effect(story, :new_line, at)
+}
+
+fn is_news(story: [Step], at: Int) -> Bool {
+  differs(story, at) and differs(story, original_of(story, at))
+}
+
 fn expected_outcome(story: [Step], required: [Int]) -> Outcome? {
-  differs_at = List.filled_by(
-    story.size,
-    at => is_in_effect(story, :old_line, at) != is_in_effect(story, :new_line, at),
-  )
-  news = required.filter(at => differs_at[at] and differs_at[original_of(story, at)])
+  news = required.filter(at => is_news(story, at))
   if news.is_empty() { return none }
   if required.all(at => is_in_effect(story, :new_line, at)) { return :gained }
   if news.any(at => is_in_effect(story, :new_line, at)) { :partial } else { :lost }
+}
+
+fn expected_progress(story: [Step], required: [Int]) -> Progress {
+  // Changes that do the same to one original count as one.
+  parts = Map.of(required, at => ((original_of(story, at), takes_out(story, at)), at)).values()
+  Progress {
+    required: parts.size,
+    before: parts.count(at => is_in_effect(story, :old_line, at)),
+    after: parts.count(at => is_in_effect(story, :new_line, at)),
+  }
 }
 
 // ## The same story as records
@@ -143,10 +157,19 @@ fn possible_tickets(story: [Step]) -> List<[Int; 2]> {
 // ## Tests
 
 fn expect_agreement(story: [Step]) {
-  move = move_in(story)
-  for required in possible_tickets(story) {
-    expect outcome(move, required) == expected_outcome(story, required)
+  var tickets = Map<TicketId, Ticket>(), expected = List<Entry>()
+  for number, required in possible_tickets(story) {
+    id = TicketId("FW-{number}")
+    tickets[id] = samples.ticket(id, required.map(at => id_of(at)))
+    expected.push(Entry {
+      id,
+      title: "About FW-{number}",
+      outcome: expected_outcome(story, required) else continue,
+      progress: expected_progress(story, required),
+    })
   }
+
+  expect move_in(story).entries(tickets) == expected
 }
 
 test "the notes agree with the model" (story: Story) { expect_agreement(story) }
