@@ -2,19 +2,22 @@
 import server/scenarios {
   CommandResult, FakeResponse, PeerRequest, Peers, checkpoint, peer_address, run_command, set_peer,
 }
+import ./generated_lab { Plan }
 
 with scenarios
 
 const example = embed "../example/"
 
 // Each record is under its path, such as "builds/desk-1.0".
-shared type Lab { records: Map<Text, Text> }
+shared type Lab { records: Map<Text, Text>, asked: List<Text> = [] }
 
 Lab is Peers {
   fn respond(edit self, request: PeerRequest) -> FakeResponse {
     expect request.route[0] == "GET"
     expect (request.peer == "tickets") == (request.route[1] == "tickets")
-    body = @records.get(request.route[1..].join("/")) else return FakeResponse { status: 404 }
+    path = request.route[1..].join("/")
+    @asked.push(path)
+    body = @records.get(path) else return FakeResponse { status: 404 }
     FakeResponse { body }
   }
 }
@@ -101,6 +104,17 @@ test "the lab is warned of a difference that the notes don't show" {
   })
 }
 
+test "on generated records, it fetches and prints just what the model says" (plan: Plan) {
+  Peers.records = plan.records()
+  with_lab(() => {
+    run = run_command("--board Z1 old new")
+    expect run.exit_code == 0
+    expect run.stdout == plan.expected_notes()
+    expect run.stderr.lines().map(line => copy line).sorted() == plan.expected_warnings()
+    expect Peers.asked.sorted() == plan.expected_calls()
+  })
+}
+
 // ## Failures
 
 fn refusal(message: Str) -> CommandResult {
@@ -175,6 +189,17 @@ test "there are no notes if a record is missing" {
   )
   Peers.records.swap_remove(path)
   with_lab(() => { expect run_command(upgrade) == refusal(message) })
+}
+
+test "there are no notes if any record that it needs is cut short" (plan: Plan, pick: u8) {
+  paths = plan.expected_calls()
+  Peers.records = plan.records()
+  Peers.records[paths[Int(pick) % paths.size]] = `{"id": `
+  with_lab(() => {
+    run = run_command("--board Z1 old new")
+    expect run.exit_code == 1 and run.stdout == ""
+    expect run.stderr.starts_with("build-notes: can't read ") and run.stderr.count("\n") == 1
+  })
 }
 
 test "there are no notes if a server doesn't answer" {

@@ -6,26 +6,28 @@ import ./records { Boards, Build, Change, ChangeId, Ticket, TicketId }
 import ./samples
 
 // `both` is the history that the two builds share, and `third` is a line that neither is on.
-type Line = both | old_line | new_line | third
-type Limit = unlimited | only_z1 | only_z2
+pub type Line = both | old_line | new_line | third
+pub type Limit = unlimited | only_z1 | only_z2
 
 // How far back in the story a change's source is. One that reaches too far is an original.
-type Distance = Int where 1 <= it <= 4
-type Kind = original | copy_of(Distance) | undoes(Distance)
+pub type Distance = Int where 1 <= it <= 4
+pub type Kind = original | copy_of(Distance) | undoes(Distance)
 
-data Step { line: Line, kind: Kind, limit: Limit }
+pub data Step { line: Line, kind: Kind, limit: Limit }
 type Story = List<Step> where it.size <= 12
 
 // ## The model
 
-fn source(story: [Step], at: Int) -> Int? {
-  match story[at].kind {
+// A place past the story's end is an original that hasn't been written yet.
+pub fn source(story: [Step], at: Int) -> Int? {
+  step = try story.get(at)
+  match step.kind {
     :copy_of(distance) | :undoes(distance) if distance <= at => at - distance
     else => none
   }
 }
 
-fn original_of(story: [Step], at: Int) -> Int {
+pub fn original_of(story: [Step], at: Int) -> Int {
   original_of(story, source(story, at) else return at)
 }
 
@@ -84,18 +86,18 @@ fn differs(story: [Step], at: Int) -> Bool {
   is_in_effect(story, :old_line, at) != is_in_effect(story, :new_line, at)
 }
 
-fn is_news(story: [Step], at: Int) -> Bool {
+pub fn is_news(story: [Step], at: Int) -> Bool {
   differs(story, at) and differs(story, original_of(story, at))
 }
 
-fn expected_outcome(story: [Step], required: [Int]) -> Outcome? {
+pub fn expected_outcome(story: [Step], required: [Int]) -> Outcome? {
   news = required.filter(at => is_news(story, at))
   if news.is_empty() { return none }
   if required.all(at => is_in_effect(story, :new_line, at)) { return :gained }
   if news.any(at => is_in_effect(story, :new_line, at)) { :partial } else { :lost }
 }
 
-fn expected_progress(story: [Step], required: [Int]) -> Progress {
+pub fn expected_progress(story: [Step], required: [Int]) -> Progress {
   // Changes that do the same to one original count as one.
   parts = Map.of(required, at => ((original_of(story, at), takes_out(story, at)), at)).values()
   Progress {
@@ -107,19 +109,22 @@ fn expected_progress(story: [Step], required: [Int]) -> Progress {
 
 // ## The same story as records
 
-fn boards_of(line: Line) -> Boards {
+pub fn boards_of(line: Line) -> Boards {
   if line == :new_line { ["Z1"] } else { ["Z1", "Z2"] }
 }
 
-fn id_of(at: Int) -> ChangeId { ChangeId("c{at}") }
+pub fn id_of(at: Int) -> ChangeId { ChangeId("c{at}") }
 
-fn change_at(story: [Step], at: Int) -> Change {
-  boards: Boards? = match story[at].limit {
+pub fn Limit.boards(self) -> Boards? {
+  match self {
     :unlimited => none
     :only_z1 => ["Z1"]
     :only_z2 => ["Z2"]
   }
+}
 
+pub fn change_at(story: [Step], at: Int) -> Change {
+  boards = story[at].limit.boards()
   from = source(story, at) else return samples.made(id_of(at), boards)
   if story[at].kind is :undoes(_) { return samples.undid(id_of(at), id_of(from), boards) }
   samples.copied(id_of(at), id_of(from), boards)

@@ -1,0 +1,157 @@
+// Turns a generated story into the two servers' records, and says from the model what the command
+// should fetch and print for a move from the build "old" to the build "new".
+import json
+import ./compare { Outcome, Progress }
+import ./model { Limit, Line, Step, id_of }
+import ./records { Build, BuildId, Change, Requirement, Ticket, TicketId }
+
+// The tickets are FW-8 to FW-11, so that their order isn't that of their texts.
+const first_number = 8
+type Number = Int where 8 <= it <= 11
+
+data Commit { step: Step, names: [Number?; 2], ends_build: Bool }
+type Commits = List<Commit> where it.size <= 10
+
+// `pick` chooses a place in the story, or the one after its end for a change that isn't written
+// yet.
+data Need { pick: u8, limit: Limit }
+type Needs = List<Need> where it.size <= 4
+
+pub data Plan { commits: Commits, tickets: [Needs; 4] }
+
+fn Plan.story(self) -> List<Step> { @commits.map(commit => commit.step) }
+
+fn Plan.places(self) -> List<Int> { List.filled_by(@commits.size, at => at) }
+
+fn Plan.place_of(self, need: Need) -> Int { Int(need.pick) % (@commits.size + 1) }
+
+fn Plan.named_by(self, at: Int) -> List<Number> { @commits[at].names.filter_map(name => name) }
+
+// ## The records
+
+// Each record is under its path, such as "builds/old".
+pub fn Plan.records(self) -> Map<Text, Text> {
+  var bodies = Map<Text, Text>()
+  for build in @builds() { bodies["builds/{Str(build.id)}"] = json.encode(build) }
+  for at in @places() { bodies["changes/c{at}"] = json.encode(@change(at)) }
+  for index, needs in @tickets {
+    id = "FW-{first_number + index}"
+    requires =
+      needs.map(need => Requirement { change: id_of(@place_of(need)), boards: need.limit.boards() })
+    bodies["tickets/{id}"] = json.encode(Ticket { id: TicketId(id), title: "About {id}", requires })
+  }
+
+  bodies
+}
+
+// The lines fork at the first step that they don't share, and both list any shared step after that.
+// The third line goes on from the new build.
+fn Plan.builds(self) -> List<Build> {
+  story = @story()
+  fork = story.find_where(step => step.line != :both) else story.size
+  later = @places().filter(at => at >= fork)
+  @builds_up_to("fork", none, @places()[..fork])
+    + @builds_up_to("old", "fork", later.filter(at => story[at].line is :old_line | :both))
+    + @builds_up_to("new", "fork", later.filter(at => story[at].line is :new_line | :both))
+    + @builds_up_to("third", "new", later.filter(at => story[at].line == :third))
+}
+
+// Shares out these changes among builds, of which the last is `tip`.
+fn Plan.builds_up_to(self, tip: Str, base: BuildId?, places: [Int]) -> List<Build> {
+  var builds = List<Build>(), changes = List<Change>(), predecessor = base
+  for index, at in places {
+    changes.push(@change(at))
+    line = @commits[at].step.line
+    next = places.get(index + 1)
+    if next is some(other) and @commits[other].step.line == line and not @commits[at].ends_build {
+      continue
+    }
+
+    id = BuildId(if next is none { "{tip}" } else { "{tip}.{at}" })
+    builds.push(Build {
+      id,
+      predecessor: some(predecessor),
+      boards: model.boards_of(line),
+      changes,
+    })
+
+    changes = []
+    predecessor = id
+  }
+
+  if not builds.is_empty() { return builds }
+  [Build { id: BuildId(tip), predecessor: some(base), boards: ["Z1"], changes: [] }]
+}
+
+fn Plan.change(self, at: Int) -> Change {
+  tickets = @named_by(at).map(number => TicketId("FW-{number}"))
+  Change { ..model.change_at(@story(), at), tickets }
+}
+
+// ## What the command should do
+
+fn Plan.in_histories(self) -> List<Int> { @places().filter(at => @commits[at].step.line != :third) }
+
+fn Plan.with_sources(self, places: [Int]) -> List<Int> {
+  if places.is_empty() { return [] }
+  places + @with_sources(places.filter_map(at => model.source(@story(), at)))
+}
+
+fn Plan.found_tickets(self) -> List<Number> {
+  Set.of(@with_sources(@in_histories()).flat_map(at => @named_by(at))).into_list().sorted()
+}
+
+fn Plan.required_on_z1(self, number: Number) -> List<Int> {
+  @tickets[number - first_number]
+    .filter(need => need.limit != :only_z2)
+    .map(need => @place_of(need))
+}
+
+// The paths that it should ask for, sorted.
+pub fn Plan.expected_calls(self) -> List<Text> {
+  needs = @found_tickets().flat_map(number => @tickets[number - first_number])
+  wanted = @with_sources(@in_histories() + needs.map(need => @place_of(need)))
+  paths = @builds()
+      .map(build => "builds/{Str(build.id)}")
+      .filter(path => not path.contains("third"))
+    + wanted.filter(at => not @in_histories().has(at)).map(at => "changes/c{at}")
+    + @found_tickets().map(number => "tickets/FW-{number}")
+  Set.of(paths).into_list().sorted()
+}
+
+pub fn Plan.expected_notes(self) -> Text {
+  "Release notes for Z1, from build old to build new\n"
+    + "\nFixes you gain\n{@section(:gained)}"
+    + "\nFixes you lose\n{@section(:lost)}"
+    + "\nFixes you receive only in part\n{@section(:partial)}"
+}
+
+fn Plan.section(self, outcome: Outcome) -> Text {
+  var text = ""
+  for number in @found_tickets() {
+    parts = @required_on_z1(number)
+    if model.expected_outcome(@story(), parts) != outcome { continue }
+
+    Progress { required, before, after } = model.expected_progress(@story(), parts)
+    is_all_or_nothing = (before, after) == (0, required) or (before, after) == (required, 0)
+    counts = if is_all_or_nothing { "" } else { " ({after} of {required} changes, was {before})" }
+    text.add("  FW-{number}: About FW-{number}{counts}\n")
+  }
+
+  if text.is_empty() { "  None.\n" } else { text }
+}
+
+// The lines of standard error, sorted.
+pub fn Plan.expected_warnings(self) -> List<Text> {
+  story = @story()
+  explained = @found_tickets()
+    .flat_map(number => @required_on_z1(number))
+    .filter(at => model.is_news(story, at))
+    .map(at => model.original_of(story, at))
+  @places()
+    .filter(
+      at => model.source(story, at) is none and model.is_news(story, at) and not explained.has(at)
+    )
+    .map(at => "build-notes: warning: change c{at} differs, but no ticket accounts for it")
+    .sorted()
+}
