@@ -179,15 +179,29 @@ fn expect_agreement(story: [Step]) {
 
 test "the notes agree with the model" (story: Story) { expect_agreement(story) }
 
-test "they agree on a change that's undone and redone, for any lines and boards" {
-  kinds: [Kind; 3] = [:original, :undoes(1), :undoes(1)]
+// Returns each story that has these kinds of step, on any of these lines and for any boards.
+fn every_story(kinds: [Kind], lines: [Line]) -> List<List<Step>> {
   var stories: List<List<Step>> = [[]]
   for kind in kinds {
-    steps = Line.all.flat_map(line => Limit.all.map(limit => Step { line, kind, limit }))
+    steps = lines.flat_map(line => Limit.all.map(limit => Step { line, kind, limit }))
     stories = stories.flat_map(story => steps.map(step => story + [step]))
   }
 
-  for story in stories { expect_agreement(story) }
+  stories
+}
+
+test "they agree on a change that's undone and redone, for any lines and boards" {
+  for story in every_story([:original, :undoes(1), :undoes(1)], Line.all) {
+    expect_agreement(story)
+  }
+}
+
+// Generated stories seldom have a chain this long.
+test "they agree on the boards of a port's undo, a copy of that, a redo and a second undo" {
+  kinds: [Kind; 6] = [:original, :copy_of(1), :undoes(2), :copy_of(1), :undoes(2), :undoes(1)]
+  for story in every_story(kinds[..each(4, 5, 6)], [each(Line.old_line, Line.new_line)]) {
+    expect outcome(move_in(story), [0]) == expected_outcome(story, [0])
+  }
 }
 
 test "a fix that's gained is lost by going back" (story: Story) {
