@@ -147,6 +147,15 @@ test "a wrong command line or setting exits with 2" {
   })
 }
 
+test "each server's setting is needed" {
+  (given, missing) = each(("BUILDS_URL", "TICKETS_URL"), ("TICKETS_URL", "BUILDS_URL"))
+  settings: [Str] = ["{given}={peer_address("builds")}"]
+  scenarios.run(main, autostart: false, settings: settings, () => {
+    expect run_command(upgrade)
+      == CommandResult { exit_code: 2, stderr: "build-notes: {missing} isn't set\n" }
+  })
+}
+
 test "a history that runs in a circle is refused" {
   Peers.records["builds/desk-1.0"] =
     `{"id": "desk-1.0", "predecessor": "pro-2.0", "boards": ["Z1"], "changes": []}`

@@ -31,6 +31,11 @@ test "each outcome has a section, in which tickets are in the order of their num
     """
 }
 
+test "an id with no number is sorted by its letters" {
+  expect listing([gained("USB"), gained("FW-9"), gained("BOOT")], :gained)
+    == ["  BOOT: Fan stalls", "  FW-9: Fan stalls", "  USB: Fan stalls"]
+}
+
 test remark {
   Progress { required: 2, before: 0, after: 2 } => ""
   Progress { required: 2, before: 2, after: 0 } => ""

@@ -12,6 +12,15 @@ test "a call that fails is tried again" {
   with Http = edit http { expect lab().ticket("FW-1").title == "Fan stalls" }
 }
 
+test "a call is tried four times at most" {
+  var http = web.FakeHttp { replies: List.filled_by(5, _ => web.reply(503)) }
+  with Http = edit http {
+    expect lab().ticket("FW-1") fails Unreadable { reason: :call_failed(_), .. }
+  }
+
+  expect http.sent.size == 4
+}
+
 test "a record with another id is refused" {
   var http = web.FakeHttp { replies: [web.reply(200, fan_ticket)] }
   with Http = edit http {
