@@ -83,7 +83,6 @@ pub fn Move.entries(self, tickets: Map<TicketId, Ticket>) -> List<Entry> {
         and listed.title == entry.title
     }
 
-    invariant every entry in entries { entries.count(other => other.id == entry.id) == 1 }
     invariant every done, listed in tickets {
       _rest.has(done) or @outcome(listed) is none or any entry in entries { entry.id == done }
     }

@@ -48,8 +48,9 @@ pub fn effects_of(changes: Map<ChangeId, Change>) -> Map<ChangeId, Effect> {
     chain = untraced_chain(id, changes, effects)
     spec known = effects
     for at, link in reverse chain {
-      invariant every left in 0..at { not effects.has(chain[left]) }
+      // The chain is traced from its far end, so each link's source comes before it.
       invariant every done in at..chain.size { effects.has(chain[done]) }
+      invariant every left in 0..at { not effects.has(chain[left]) }
       invariant every done, _ in known { effects.has(done) }
 
       change = changes[link]

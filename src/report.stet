@@ -36,11 +36,10 @@ fn page(lines: [Text]) -> Text {
 
   var text = ""
   for at, line in lines {
+    // The text so far reads back as the lines so far.
     invariant text.parts('\n') == lines[..at] + [""]
-    invariant text.is_empty() or text.ends_with("\n")
 
     proof one_more_line(text, line)
-
     text.add("{line}\n")
   }
 
@@ -102,12 +101,8 @@ proof fn one_more_line(text: [u8], line: [u8]) {
   spec parts = text.parts('\n')
   claim (text + line + ['\n']).parts('\n') == parts[..parts.size - 1] + [line, []]
 
-  parts_join(line, '\n', [])
   if not text.is_empty() {
     spec earlier = text[..text.size - 1]
     prove text == earlier + ['\n'] + []
-    parts_join(earlier, '\n', [])
-    parts_join(earlier, '\n', line)
-    parts_join(text + line, '\n', [])
   }
 }

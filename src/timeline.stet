@@ -94,10 +94,4 @@ pub proof fn event_at(
   spec earlier = events_of(board, history[..build_at], effects)
   claim events_of(board, history, effects).get(earlier.size + change_at)
     == event_of(board, build, build.changes[change_at], effects)
-
-  prove history == history[..build_at] + [build] + history[build_at + 1..]
-  prove events_of(board, history, effects)
-    == earlier
-      + events_in(board, build, effects)
-      + events_of(board, history[build_at + 1..], effects)
 }

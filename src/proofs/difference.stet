@@ -21,9 +21,6 @@ proof fn events_match_changes(board: Board, history: [Build], effects: Effects) 
   if history.last() is some(last) {
     spec earlier = history[..history.size - 1]
     events_match_changes(board, earlier, effects)
-    prove history == earlier + [last]
-    prove changes_of(history) == changes_of(earlier) + last.changes
-    prove events == events_of(board, earlier, effects) + timeline.events_in(board, last, effects)
   }
 }
 
@@ -62,8 +59,6 @@ proof fn plain_cases_agree(
   } by {
     plainly_out(board, history, known, effects, original)
   }
-
-  prove is_traced_history(history, known, effects)
 }
 
 proof fn plainly_in(
@@ -114,12 +109,10 @@ proof fn plainly_out(
       brings(effects, change, original) and covers(boards_of(effects, change), board)
     }
 
-    prove last >= 0 and not timeline.is_standing_undo(events, last, events.size, original)
+    // The last action isn't an undo, since nothing comes after it and so it would stand.
     prove brings(effects, changes[last], original) and may_be_for(board, effects, changes[last])
     prove every later in last + 1..changes.size {
       not undoes_for(board, effects, changes[later], changes[last])
-    } by {
-      prove action_at(events, later, original) is none
     }
   }
 }

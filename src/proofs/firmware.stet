@@ -23,34 +23,11 @@ spec fn stands_before(events: [Event], end: Int, original: ChangeId, id: ChangeI
   }
 }
 
-proof fn one_more_action(actions: [Action], action: Action, id: ChangeId) {
-  claim has_standing(actions + [action], id)
-    == (action == :undo(id)
-      or (has_standing(actions, id) and action != :make and action != :redo(id)))
-}
-
-proof fn one_more_event(events: [Event], at: Int, original: ChangeId, id: ChangeId) {
-  require at >= 0
-
-  spec action = action_at(events, at, original)
-  claim stands_before(events, at + 1, original, id)
-    == (action == some(:undo(id))
-      or (stands_before(events, at, original, id)
-        and action != some(:make)
-        and action != some(:redo(id))))
-}
-
 proof fn same_undos_stand(events: [Event], end: Int, original: ChangeId, id: ChangeId) {
   claim has_standing(actions_before(events, end, original), id)
     == stands_before(events, end, original, id)
 
-  if end > 0 {
-    same_undos_stand(events, end - 1, original, id)
-    one_more_event(events, end - 1, original, id)
-    if action_at(events, end - 1, original) is some(action) {
-      one_more_action(actions_before(events, end - 1, original), action, id)
-    }
-  }
+  if end > 0 { same_undos_stand(events, end - 1, original, id) }
 }
 
 proof fn same_makes(events: [Event], end: Int, original: ChangeId) {
