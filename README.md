@@ -43,18 +43,51 @@ Each answers a GET with JSON. Fields marked `?` may be left out, and any others 
 A change is redone by undoing its undo, or by copying it in again.
 
 ## What's proved and what's tested
-These are proved, given which changes are in effect in each build:
-- A ticket is announced as fixed only if every change that it requires for the board is in effect.
+The proofs begin at the records as they were read, and end at the lines on standard output. They
+don't rule out a panic, or say how long a run takes.
+
+**Proved about gathering** (src/gather.stet, src/lineage.stet)
+- Each history runs link by link from a first build to the one that was asked for. Every ticket that
+  its changes name is fetched, and no notes are printed if a fetch fails for good. A 404 for a change
+  doesn't count as a failure.
+- Every change is traced to its original and its boards, and a redo to the undo that it reverses.
+  Tracing never refuses changes whose links are all there and run in no circle.
+
+**Proved about what's in effect** (src/firmware.stet, by the definition in src/timeline.stet)
+- A change is in effect just when the build's history made it for the board, and no undo of it for
+  that board still stands.
+
+**Proved about the fetched tickets** (src/compare.stet)
+- A ticket is announced as fixed only if every change that it requires for the board is in effect. A
+  required undo has to stand.
 - A ticket is listed only if a change that it depends on is in effect in just one of the two builds.
 - Each ticket is listed at most once.
-- A fix that's complete in just one of the builds is listed as gained or lost. For a fix that
-  requires an undo, that's only tested.
+- If a part of a fix arrives, the ticket is listed as gained if the fix is then whole, and otherwise
+  as in part. If parts only go, it's listed as lost. The undo of a change that one of the builds
+  never had doesn't count as arriving or going.
 
-Two steps of working out what's in effect are proved too. Copies and undos that are traced lead to
-the right original. And given what has been done to a change for the board, it's in effect just when
-it was made and none of its undos still stands.
+**Proved again from the change lists,** in case that definition is wrong (src/difference.stet)
+- A fix isn't announced if one of its changes is in no build of the new history, is there only for
+  other boards, or was undone each time that it was made, copied or redone. A required undo is left
+  to the rules above.
+- A ticket isn't listed if each of its changes is missing from both builds in one of those ways, or
+  is in both with no later undo. So a change that was made and then undone lists nothing.
+- If one build has all of a fix's changes with no later undo, and the other is missing one in one of
+  those ways, the fix is listed as gained or lost.
 
-The rest is only tested: finding what a history has done for the board (against a slow model, on
-generated histories), fetching the records (against fake servers that fail), the counts and the
-wording. Circular links and conflicting records are checked on every run. A script runs the built
-command on 4,000 builds with 89,000 changes.
+**Proved about printing** (src/report.stet, src/main.stet)
+- The notes are written once. Each listed ticket gets exactly one line, under its own heading, and
+  no title can add a line or pass for a heading.
+
+**Only tested**
+- Reading the command line, the HTTP calls and their JSON, and that a record is passed on as it was
+  sent. These run against fake servers, which also fail.
+- Fetching changes from a third line, and the tickets that only they name.
+- The words on a ticket's line, its "(1 of 2 changes, was 0)" counts, the order within a section and
+  the warnings.
+
+For those, the whole command runs on generated builds and tickets, and its calls, notes and warnings
+are compared with a slow model's. A script runs the built command on 4,000 builds with 89,000 changes.
+
+**Checked on every run:** circular links, a copy or an undo of a missing change, a change that two
+builds list differently, a record with the wrong id, and that both builds are made for the board.
