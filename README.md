@@ -83,8 +83,8 @@ don't rule out a panic, or say how long a run takes.
 - Reading the command line, the HTTP calls and their JSON, and that a record is passed on as it was
   sent. These run against fake servers, which also fail.
 - Fetching changes from a third line, and the tickets that only they name.
-- The words on a ticket's line, its "(1 of 2 changes, was 0)" counts, the order within a section and
-  the warnings.
+- The words of the first line and of each ticket's, the "(1 of 2 changes, was 0)" counts, the order
+  within a section and the warnings.
 
 For those, the whole command runs on generated builds and tickets, and its calls, notes and warnings
 are compared with a slow model's. A script runs the built command on 4,000 builds with 89,000 changes.
