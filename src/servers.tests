@@ -38,6 +38,11 @@ test "only a 404 means that there's no such change" {
   }
 }
 
+test "a change whose record is gone isn't taken for one that was never made" {
+  var http = web.FakeHttp { replies: [web.reply(410)] }
+  with Http = edit http { expect lab().change("a") fails Unreadable { .. } }
+}
+
 test "an id can't lead to another path on the server" {
   var http = web.FakeHttp { replies: [] }
   with Http = edit http {
