@@ -43,6 +43,17 @@ test "a change whose record is gone isn't taken for one that was never made" {
   with Http = edit http { expect lab().change("a") fails Unreadable { .. } }
 }
 
+test "every other redirect or error status is a failure, for each kind of record" {
+  for status in u16(300)..600 {
+    var http = web.FakeHttp { replies: List.filled_by(12, _ => web.reply(status)) }
+    with Http = edit http {
+      expect lab().build("1.0") fails Unreadable { .. }
+      expect lab().ticket("FW-1") fails Unreadable { .. }
+      if status != 404 { expect lab().change("a") fails Unreadable { .. } }
+    }
+  }
+}
+
 test "an id can't lead to another path on the server" {
   var http = web.FakeHttp { replies: [] }
   with Http = edit http {
