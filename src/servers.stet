@@ -49,7 +49,8 @@ pub fn Servers.change(self, id: ChangeId) -> Change? {
   claim if succeeds and result is some(change) { change.id == id }
 
   change = @builds.get_json<Change>("/changes/{Str(id)}") catch e {
-    if e.cause is :missing { return none }
+    // A 410 is :missing too, but that change was made, and may be a copy of one that matters.
+    if e.cause is :missing and e.code == "404" { return none }
     fail unreadable(:change, Str(id), e)
   }
 
