@@ -89,3 +89,16 @@ test "a redo without its undo counts even in a build that's older than the board
   effects = lineage.effects_of(by_id(changes))
   expect Firmware("Z3", history_of(changes[..1]), effects).status("a") == :in_effect
 }
+
+test "a redo that's ported to this board counts, even in the line that has its undo" {
+  redone = [made("a", ["Z2"]), undid("u", "a"), undid("r", "u")]
+  port = [copied("r2", "r", ["Z1"])]
+  expect status_of_a(port, redone) == :in_effect
+  expect status_of_a(redone[..] + port) == :in_effect
+}
+
+test "copying a redo in again brings the change back, whichever copy of it was undone" {
+  redone = [made("a"), undid("u", "a"), undid("r", "u")]
+  undo = undid("v", each(ChangeId("r"), ChangeId("a")))
+  expect status_of_a(redone + [undo, copied("r2", "r")]) == :in_effect
+}
