@@ -112,7 +112,7 @@ spec fn is_plainly_same(
       and is_plainly_in(board, gathered.after, effects, original))
 }
 
-// Whether the history has the original or a copy for this board, with no undo of it afterward.
+// Whether the history brings the original to this board afresh, with no undo of it afterward.
 spec fn is_plainly_in(
   board: Board,
   history: [Build],
@@ -123,12 +123,24 @@ spec fn is_plainly_in(
   changes = changes_of(history)
   any at, change in changes {
     brings(effects, change, original)
-      and effect_of(effects, change.id).action == :make
+      and is_fresh(board, effects, changes, at)
       and covers(boards_of(effects, change), board)
       and every later in at + 1..changes.size {
         original_of(effects, changes[later].id) != original
           or not is_undo(effects, changes[later].id)
       }
+  }
+}
+
+// A redo is as good as a copy if it has the change for this board, which never got its undo.
+spec fn is_fresh(board: Board, effects: Effects, changes: [Change], at: Int) -> Bool {
+  change = changes.get(at) else return false
+  effect = effect_of(effects, change.id)
+  if effect.action is :redo(id) {
+    covers(effect.target_limit, board) and every earlier in 0..at {
+      effect_of(effects, changes[earlier].id).action != :undo(id)
+        or not covers(boards_of(effects, changes[earlier]), board)
+    }
   }
 }
 

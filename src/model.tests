@@ -230,3 +230,39 @@ test "a change that's made, copied and undone might as well be on another line" 
 
   expect outcome(with_detour, [story.size]) is none
 }
+
+// ## Laws that don't use the model's idea of what's in effect
+
+// Later changes of the new line, which all come from its first.
+data Sequel { is_undo: Bool, distance: Distance, limit: Limit }
+type Sequels = List<Sequel> where it.size <= 5
+
+fn new_step(kind: Kind, limit: Limit) -> Step { Step { line: :new_line, kind, limit } }
+
+// Each story in which a change is made, undone and redone, for any boards, and then has these
+// sequels. A Story seldom has so much happen to one change.
+fn after_a_redo(sequels: [Sequel]) -> List<List<Step>> {
+  var rest = List<Step>()
+  for at, sequel in sequels {
+    distance = min(sequel.distance, 3 + at)
+    rest.push(
+      new_step(if sequel.is_undo { :undoes(distance) } else { :copy_of(distance) }, sequel.limit)
+    )
+  }
+
+  every_story([:original, :undoes(1), :undoes(1)], [:new_line]).map(start => start + rest)
+}
+
+fn is_first_announced(story: [Step]) -> Bool { outcome(move_in(story), [0]) == :gained }
+
+test "a withdrawn fix comes back with a new port of whatever brought it" (sequels: Sequels) {
+  for story in after_a_redo(sequels) {
+    for distance in 1..=min(story.size, 4) {
+      if takes_out(story, story.size - distance) { continue }
+
+      port = new_step(:copy_of(distance), :only_z1)
+      undone = story + [port, new_step(:undoes(2), :only_z1)]
+      expect is_first_announced(undone + [new_step(:copy_of(2), :only_z1)])
+    }
+  }
+}

@@ -5,11 +5,12 @@ spec fn is_event_of(board: Board, effects: Effects, change: Change, event: Event
   effect = effect_of(effects, change.id)
   event.original == effect.original
     and event.action == effect.action
+    and event.is_target_for_board
+      == (covers(effect.limit, board) and covers(effect.target_limit, board))
     and if covers(effect.limit, board) {
       event.is_for_board
     } else {
-      not event.is_target_for_board
-        and if event.is_for_board { change.boards is none and effect.action != :make }
+      if event.is_for_board { change.boards is none and effect.action != :make }
     }
 }
 
