@@ -30,7 +30,9 @@
   the ticket listed if that change is in effect in one of the two builds.
 - An undo takes out every copy of its change on its boards. It stands until it's undone itself, or
   the change is copied in again, so redoing one undo leaves any other standing.
-- A redo that's copied to a line without its undo counts as a copy of the original change.
+- A redo counts as a copy of the original change if its undo was never made for this board in this
+  line, or has been redone already. Otherwise it only cancels that undo, and so brings nothing to a
+  line that never had the change.
 - Both histories are read back to their first builds, with every ticket that's named by their
   changes, or by what those copy or undo.
 - A change that differs between the builds, but that no ticket accounts for, gets a warning on

@@ -21,7 +21,8 @@ pub fn Firmware.new(board: Board, history: [Build], effects: Map<ChangeId, Effec
   spec events = events_of(board, history, effects)
   claim result.events == events
 
-  var actions = Map<ChangeId, List<Action>>(), earlier_undos = Set<ChangeId>()
+  var actions = Map<ChangeId, List<Action>>()
+  var open_undos = Set<ChangeId>()  // those that were made for this board, and not redone for it
   spec var done = 0
   for build_at, build in history {
     invariant done == events_of(board, history[..build_at], effects).size
@@ -30,7 +31,7 @@ pub fn Firmware.new(board: Board, history: [Build], effects: Map<ChangeId, Effec
     }
 
     invariant every id: ChangeId {
-      earlier_undos.has(id) == timeline.has_undo_before(events, done, id)
+      open_undos.has(id) == timeline.is_open_undo(events, done, id)
     }
 
     spec start = done
@@ -41,18 +42,22 @@ pub fn Firmware.new(board: Board, history: [Build], effects: Map<ChangeId, Effec
       }
 
       invariant every id: ChangeId {
-        earlier_undos.has(id) == timeline.has_undo_before(events, done, id)
+        open_undos.has(id) == timeline.is_open_undo(events, done, id)
       }
 
       proof timeline.event_at(board, history, effects, build_at, change_at)
       effect = effects[change.id]
-      prove action_for(board, change, effect, build.boards, earlier_undos)
+      prove action_for(board, change, effect, build.boards, open_undos)
         == action_at(events, done, effect.original)
-      if action_for(board, change, effect, build.boards, earlier_undos) is some(action) {
+      if action_for(board, change, effect, build.boards, open_undos) is some(action) {
         actions.get_or_insert(effect.original, []).push(action)
       }
 
-      if effect.action is :undo(id) { earlier_undos.add(id) }
+      if allows(effect.limit, board) {
+        if effect.action is :undo(id) { open_undos.add(id) }
+        if effect.action is :redo(id) { open_undos.swap_remove(id) }
+      }
+
       spec done += 1
     }
   }
@@ -66,7 +71,7 @@ fn action_for(
   change: Change,
   effect: Effect,
   build_boards: [Board],
-  earlier_undos: Set<ChangeId>,
+  open_undos: Set<ChangeId>,
 ) -> Action? {
   // An undo or a redo that inherits none of its build's boards has come from another line. It's
   // meant for the port of its change to this one.
@@ -76,12 +81,9 @@ fn action_for(
   is_allowed = allows(effect.limit, board)
   if not is_allowed and not is_from_elsewhere { return none }
 
-  // If this line never had the undo, then here the redo is just a copy of the original.
-  if effect.action is :redo(id) and not earlier_undos.has(id) {
-    return if is_allowed and allows(effect.target_limit, board) { :make } else { none }
-  }
-
-  effect.action
+  // With no undo to reverse on this board, a redo is just a copy of the original.
+  is_copy = effect.action is :redo(id) and not open_undos.has(id)
+  if is_copy and is_allowed and allows(effect.target_limit, board) { :make } else { effect.action }
 }
 
 // Returns each original change that has been made or undone for this board.

@@ -62,20 +62,22 @@ fn traces_to(story: [Step], at: Int, board: Limit) -> Bool {
 
 // Replays a line. Returns whether the change at `wanted`, which may be an undo, ends up in effect.
 fn is_in_effect(story: [Step], line: Line, wanted: Int) -> Bool {
-  var was_made = false, standing = List<Int>(), seen = List<Int>()
+  var was_made = false, standing = List<Int>(), not_redone = List<Int>()
   for at, step in story {
     if step.line != line and step.line != :both { continue }
     if original_of(story, at) != original_of(story, wanted) { continue }
 
-    first_undo = undos_behind(story, at).first()
-    if first_undo is some(undo) and takes_out(story, at) {
-      seen.push(undo)
-      if reverses_on_z1(story, at) { standing.push(undo) }
-    } else if first_undo is some(undo) and seen.has(undo) {
-      if reverses_on_z1(story, at) { standing.retain(other => other != undo) }
-    } else if traces_to(story, at, :only_z1) {
+    undo = undos_behind(story, at).first()
+    has_z1 = inherited_limit(story, at) != :only_z2
+    if undo is some(id) and takes_out(story, at) {
+      if has_z1 { not_redone.push(id) }
+      if reverses_on_z1(story, at) { standing.push(id) }
+    } else if not_redone.all(id => id != undo) and traces_to(story, at, :only_z1) {
       was_made = true
       standing.clear()
+    } else {
+      if has_z1 { not_redone.retain(id => id != undo) }
+      if reverses_on_z1(story, at) { standing.retain(id => id != undo) }
     }
   }
 
@@ -255,14 +257,23 @@ fn after_a_redo(sequels: [Sequel]) -> List<List<Step>> {
 
 fn is_first_announced(story: [Step]) -> Bool { outcome(move_in(story), [0]) == :gained }
 
+// How far back the next step could find the original, a copy of it or a redo.
+fn distances_to_fix(story: [Step]) -> List<Distance> {
+  distances: [Distance; 4] = [1, 2, 3, 4]
+  distances.filter(back => back <= story.size and not takes_out(story, story.size - back))
+}
+
 test "a withdrawn fix comes back with a new port of whatever brought it" (sequels: Sequels) {
   for story in after_a_redo(sequels) {
-    for distance in 1..=min(story.size, 4) {
-      if takes_out(story, story.size - distance) { continue }
+    for to_source in distances_to_fix(story) {
+      ported = story + [new_step(:copy_of(to_source), :only_z1)]
+      if not is_first_announced(ported) { continue }
 
-      port = new_step(:copy_of(distance), :only_z1)
-      undone = story + [port, new_step(:undoes(2), :only_z1)]
-      expect is_first_announced(undone + [new_step(:copy_of(2), :only_z1)])
+      for to_target in distances_to_fix(ported) {
+        undone = ported + [new_step(:undoes(to_target), :only_z1)]
+        expect not is_first_announced(undone)
+        expect is_first_announced(undone + [new_step(:copy_of(2), :only_z1)])
+      }
     }
   }
 }

@@ -8,8 +8,9 @@ import ./records { Board, Build, Change, ChangeId, covers }
 pub data Event {
   original: ChangeId,
   action: Action,
-  is_for_board: Bool,
-  is_target_for_board: Bool,  // whether the board had what an undo or a redo reverses
+  is_for_board: Bool,          // by the boards that it names or inherits
+  is_from_another_line: Bool,  // an undo or a redo that inherits none of its build's boards
+  is_target_for_board: Bool,   // whether the board had what an undo or a redo reverses
 }
 
 // All of a history's events, oldest first.
@@ -28,13 +29,14 @@ pub spec fn event_of(
   effects: Map<ChangeId, Effect>,
 ) -> Event {
   effect = effect_of(effects, change.id)
-  is_from_another_line = change.boards is none
-    and every other in build.boards { not covers(effect.limit, other) }
   Event {
     original: effect.original,
     action: effect.action,
-    is_for_board: covers(effect.limit, board) or (is_from_another_line and effect.action != :make),
-    is_target_for_board: covers(effect.limit, board) and covers(effect.target_limit, board),
+    is_for_board: covers(effect.limit, board),
+    is_from_another_line: effect.action != :make
+      and change.boards is none
+      and every other in build.boards { not covers(effect.limit, other) },
+    is_target_for_board: covers(effect.target_limit, board),
   }
 }
 
@@ -43,20 +45,29 @@ pub spec fn effect_of(effects: Map<ChangeId, Effect>, id: ChangeId) -> Effect {
   effects.get(id) else Effect { original: id, action: :make }
 }
 
-// What the event at `at` does to this original on the board. A redo whose undo isn't in the history
-// counts as a copy of the original.
+// What the event at `at` does to this original on the board. A redo that has no undo to reverse
+// there counts as a copy of the original.
 pub spec fn action_at(events: [Event], at: Int, original: ChangeId) -> Action? {
   event = events.get(at) else return none
-  if event.original != original or not event.is_for_board { return none }
-  if event.action is :redo(id) and not has_undo_before(events, at, id) {
-    return if event.is_target_for_board { :make } else { none }
+  if event.original != original { return none }
+  if not event.is_for_board and not event.is_from_another_line { return none }
+  if event.action is :redo(id) and not is_open_undo(events, at, id) {
+    if event.is_for_board and event.is_target_for_board { return :make }
   }
 
   event.action
 }
 
-pub spec fn has_undo_before(events: [Event], end: Int, id: ChangeId) -> Bool {
-  any at, event in events { at < end and event.action == :undo(id) }
+// Whether, before `end`, this undo was made for the board and not then redone for it.
+pub spec fn is_open_undo(events: [Event], end: Int, id: ChangeId) -> Bool {
+  any at in 0..end {
+    does_for_board(events, at, :undo(id))
+      and every later in at + 1..end { not does_for_board(events, later, :redo(id)) }
+  }
+}
+
+spec fn does_for_board(events: [Event], at: Int, action: Action) -> Bool {
+  events.get(at) is some(event) and event.is_for_board and event.action == action
 }
 
 // An undo stands until it's undone itself, or its change is made afresh.

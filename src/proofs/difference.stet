@@ -5,13 +5,9 @@ spec fn is_event_of(board: Board, effects: Effects, change: Change, event: Event
   effect = effect_of(effects, change.id)
   event.original == effect.original
     and event.action == effect.action
-    and event.is_target_for_board
-      == (covers(effect.limit, board) and covers(effect.target_limit, board))
-    and if covers(effect.limit, board) {
-      event.is_for_board
-    } else {
-      if event.is_for_board { change.boards is none and effect.action != :make }
-    }
+    and event.is_for_board == covers(effect.limit, board)
+    and event.is_target_for_board == covers(effect.target_limit, board)
+    and if event.is_from_another_line { change.boards is none and effect.action != :make }
 }
 
 proof fn events_match_changes(board: Board, history: [Build], effects: Effects) {
@@ -70,11 +66,21 @@ proof fn plainly_in(
   original: ChangeId,
 ) {
   require is_traced_history(history, known, effects)
+
+  spec events = events_of(board, history, effects)
   claim if is_plainly_in(board, history, effects, original) {
-    status_in(events_of(board, history, effects), original) == :in_effect
+    status_in(events, original) == :in_effect
   }
 
   events_match_changes(board, history, effects)
+  spec changes = changes_of(history)
+  prove every at, change in changes {
+    if brings(effects, change, original)
+        and is_fresh(board, effects, changes, at)
+        and covers(boards_of(effects, change), board) {
+      action_at(events, at, original) == some(:make)
+    }
+  }
 }
 
 // The last event before `end` that does something to this original, or -1.
