@@ -102,3 +102,8 @@ test "copying a redo in again brings the change back, whichever copy of it was u
   undo = undid("v", each(ChangeId("r"), ChangeId("a")))
   expect status_of_a(redone + [undo, copied("r2", "r")]) == :in_effect
 }
+
+test "a redo for another line's board doesn't reverse an undo for this one" {
+  withdrawn = [made("a"), undid("u", "a")]
+  expect status_of_a(withdrawn + [copied("r2", "r")], [undid("r", "u", ["Q7"])]) == :withdrawn
+}
