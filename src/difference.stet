@@ -122,9 +122,8 @@ spec fn is_plainly_in(
   opaque
   changes = changes_of(history)
   any at, change in changes {
-    brings(effects, change, original)
+    brings(board, effects, change, original)
       and is_fresh(board, effects, changes, at)
-      and covers(boards_of(effects, change), board)
       and every later in at + 1..changes.size {
         original_of(effects, changes[later].id) != original
           or not is_undo(effects, changes[later].id)
@@ -139,12 +138,13 @@ spec fn is_fresh(board: Board, effects: Effects, changes: [Change], at: Int) -> 
   if effect.action is :redo(id) {
     covers(effect.target_limit, board) and every earlier in 0..at {
       effect_of(effects, changes[earlier].id).action != :undo(id)
-        or not covers(boards_of(effects, changes[earlier]), board)
+        or not is_for(board, effects, changes[earlier])
     }
   }
 }
 
-// Whether the history never brought the original to this board, or undid each change that did.
+// Whether each change that brings the original to this board, if there's any, is followed by an
+// undo of it for this board.
 spec fn is_plainly_out(
   board: Board,
   history: [Build],
@@ -153,33 +153,27 @@ spec fn is_plainly_out(
 ) -> Bool {
   opaque
   changes = changes_of(history)
-  is_never_made = every change in changes {
-    not (brings(effects, change, original) and covers(boards_of(effects, change), board))
-  }
-
-  is_never_made or every at, change in changes {
-    if brings(effects, change, original) and may_be_for(board, effects, change) {
-      any later in at + 1..changes.size { undoes_for(board, effects, changes[later], change) }
+  every at, change in changes {
+    if brings(board, effects, change, original) {
+      any later in at + 1..changes.size { takes_out(board, effects, changes[later], original) }
     }
   }
 }
 
-spec fn undoes_for(board: Board, effects: Effects, undo: Change, change: Change) -> Bool {
-  undo.undoes == change.id and covers(undo.boards else boards_of(effects, change), board)
+spec fn brings(board: Board, effects: Effects, change: Change, original: ChangeId) -> Bool {
+  original_of(effects, change.id) == original
+    and not is_undo(effects, change.id)
+    and is_for(board, effects, change)
 }
 
-// A redo that names no boards may have come from another line, and so be for all of them.
-spec fn may_be_for(board: Board, effects: Effects, change: Change) -> Bool {
-  covers(boards_of(effects, change), board)
-    or (change.boards is none and effect_of(effects, change.id).action is :redo(_))
+spec fn takes_out(board: Board, effects: Effects, change: Change, original: ChangeId) -> Bool {
+  original_of(effects, change.id) == original
+    and is_undo(effects, change.id)
+    and is_for(board, effects, change)
 }
 
-spec fn boards_of(effects: Effects, change: Change) -> List<Board>? {
-  change.boards else effect_of(effects, change.id).limit
-}
-
-spec fn brings(effects: Effects, change: Change, original: ChangeId) -> Bool {
-  original_of(effects, change.id) == original and not is_undo(effects, change.id)
+spec fn is_for(board: Board, effects: Effects, change: Change) -> Bool {
+  covers(change.boards else effect_of(effects, change.id).limit, board)
 }
 
 spec fn changes_of(history: [Build]) -> [Change] { history.flat_map(build => build.changes) }

@@ -75,25 +75,30 @@ proof fn plainly_in(
   events_match_changes(board, history, effects)
   spec changes = changes_of(history)
   prove every at, change in changes {
-    if brings(effects, change, original)
-        and is_fresh(board, effects, changes, at)
-        and covers(boards_of(effects, change), board) {
+    if brings(board, effects, change, original) and is_fresh(board, effects, changes, at) {
       action_at(events, at, original) == some(:make)
     }
   }
 }
 
-// The last event before `end` that does something to this original, or -1.
-spec fn last_action(events: [Event], end: Int, original: ChangeId) -> Int {
-  claim result == -1 or (0 <= result < end and action_at(events, result, original) is not none)
-  claim every at in result + 1..end { action_at(events, at, original) is none }
-
-  if end <= 0 { return -1 }
-  if action_at(events, end - 1, original) is not none { return end - 1 }
-  last_action(events, end - 1, original)
+spec fn is_brought_at(events: [Event], at: Int, original: ChangeId) -> Bool {
+  events.get(at) is some(event)
+    and event.original == original
+    and event.is_for_board
+    and event.action is not :undo(_)
 }
 
-// If it were in effect, the last thing done to it would have brought it in, and not been undone.
+// The last event before `end` that brings this original to the board, or -1.
+spec fn last_brought(events: [Event], end: Int, original: ChangeId) -> Int {
+  claim result == -1 or (0 <= result < end and is_brought_at(events, result, original))
+  claim every at in result + 1..end { not is_brought_at(events, at, original) }
+
+  if end <= 0 { return -1 }
+  if is_brought_at(events, end - 1, original) { return end - 1 }
+  last_brought(events, end - 1, original)
+}
+
+// Nothing can reverse an undo that comes after the last change that brought the original.
 proof fn plainly_out(
   board: Board,
   history: [Build],
@@ -104,22 +109,17 @@ proof fn plainly_out(
   require is_traced_history(history, known, effects)
 
   spec events = events_of(board, history, effects)
-  claim if status_in(events, original) == :in_effect {
-    not is_plainly_out(board, history, effects, original)
+  claim if is_plainly_out(board, history, effects, original) {
+    status_in(events, original) != :in_effect
   }
 
-  if status_in(events, original) == :in_effect {
-    events_match_changes(board, history, effects)
-    spec changes = changes_of(history)
-    spec last = last_action(events, events.size, original)
-    prove any change in changes {
-      brings(effects, change, original) and covers(boards_of(effects, change), board)
-    }
-
-    // The last action isn't an undo, since nothing comes after it and so it would stand.
-    prove brings(effects, changes[last], original) and may_be_for(board, effects, changes[last])
-    prove every later in last + 1..changes.size {
-      not undoes_for(board, effects, changes[later], changes[last])
+  events_match_changes(board, history, effects)
+  spec changes = changes_of(history)
+  spec last = last_brought(events, events.size, original)
+  prove if last >= 0 { brings(board, effects, changes[last], original) }
+  prove every at in last + 1..changes.size {
+    if takes_out(board, effects, changes[at], original) {
+      timeline.is_standing_undo(events, at, events.size, original)
     }
   }
 }
