@@ -7,8 +7,9 @@
   no, unless the ticket itself says that only those boards require the change.
 - **Which boards is a copy or an undo for, if it names none?** We say those of the change that it
   copies or undoes. If that would leave an undo with none of its own build's boards, it's for all of
-  them, since it's safer to hold back a fix than to announce one that was withdrawn. A redo counts
-  as an undo here, and so does a copy of either.
+  them, since it's safer to hold back a fix than to announce one that was withdrawn. The same goes
+  for a copy of an undo, even one that was limited to its boards on purpose. A redo that's left with
+  none of its build's boards only reverses an undo that was too, and never one made for this board.
 - **Should a ticket that the server doesn't have stop the notes?** We say yes, even an old one, since
   it might be a fix that the customer loses.
 

@@ -81,9 +81,15 @@ fn action_for(
   is_allowed = allows(effect.limit, board)
   if not is_allowed and not is_from_elsewhere { return none }
 
+  :redo(id) = effect.action else return effect.action
+
+  // An undo that was made for this board can only be reversed by a redo that is too.
+  if open_undos.has(id) {
+    return if is_allowed { effect.action } else { none }
+  }
+
   // With no undo to reverse on this board, a redo is just a copy of the original.
-  is_copy = effect.action is :redo(id) and not open_undos.has(id)
-  if is_copy and is_allowed and allows(effect.target_limit, board) { :make } else { effect.action }
+  if is_allowed and allows(effect.target_limit, board) { :make } else { effect.action }
 }
 
 // Returns each original change that has been made or undone for this board.

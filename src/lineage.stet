@@ -56,7 +56,7 @@ pub fn effects_of(changes: Map<ChangeId, Change>) -> Map<ChangeId, Effect> {
       change = changes[link]
       effects[link] = match (change.copy_of, change.undoes) {
         (some(source), _) => effects[source].copied_by(change)
-        (none, some(target)) => effects[target].undone_by(change)
+        (none, some(target)) => effects[target].undone_by(link, change)
         (none, none) => Effect { original: link, action: :make, limit: change.boards }
       }
     }
@@ -110,11 +110,11 @@ fn Effect.copied_by(self, change: Change) -> Effect {
   Effect { original: @original, action: @action, limit: change.boards }
 }
 
-fn Effect.undone_by(self, change: Change) -> Effect {
+fn Effect.undone_by(self, id: ChangeId, change: Change) -> Effect {
   action: Action = match @action {
-    :make => :undo(change.id)
-    :undo(id) => :redo(id)
-    :redo(id) => :undo(id)
+    :make => :undo(id)
+    :undo(undo) => :redo(undo)
+    :redo(undo) => :undo(undo)
   }
 
   target_limit = both(@limit, @target_limit)
@@ -142,11 +142,17 @@ pub spec fn is_traced(
   source = effects.get(source_id) else return false
   effect.original == source.original
     and effect.limit == (change.boards else source.limit)
+    and holds_own_undo(effect, effects)
     and if change.copy_of is not none {
       is_copy(change, effect, source)
     } else {
-      is_reversal(change, effect, source)
+      is_reversal(id, effect, source)
     }
+}
+
+// The undo whose id an effect holds is about the same original.
+spec fn holds_own_undo(effect: Effect, effects: Map<ChangeId, Effect>) -> Bool {
+  if effect.action is :undo(undo) | :redo(undo) { effects.get(undo)?.original == effect.original }
 }
 
 // A copy does just what its source does. One that names its boards is a port to them.
@@ -156,11 +162,11 @@ spec fn is_copy(change: Change, effect: Effect, source: Effect) -> Bool {
 }
 
 // An undo does the opposite of its target, and a redo holds the id of the undo that it reverses.
-spec fn is_reversal(change: Change, effect: Effect, target: Effect) -> Bool {
+spec fn is_reversal(id: ChangeId, effect: Effect, target: Effect) -> Bool {
   is_opposite = match effect.action {
     :make => false
-    :undo(id) => target.action == :redo(id) or (target.action == :make and id == change.id)
-    :redo(id) => target.action == :undo(id)
+    :undo(undo) => target.action == :redo(undo) or (target.action == :make and undo == id)
+    :redo(undo) => target.action == :undo(undo)
   }
 
   is_opposite and every board: Board {

@@ -77,7 +77,7 @@ fn is_in_effect(story: [Step], line: Line, wanted: Int) -> Bool {
       standing.clear()
     } else {
       if has_z1 { not_redone.retain(id => id != undo) }
-      if reverses_on_z1(story, at) { standing.retain(id => id != undo) }
+      if reverses_on_z1(story, at) { standing.retain(id => id != undo or not_redone.has(id)) }
     }
   }
 

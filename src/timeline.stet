@@ -46,13 +46,15 @@ pub spec fn effect_of(effects: Map<ChangeId, Effect>, id: ChangeId) -> Effect {
 }
 
 // What the event at `at` does to this original on the board. A redo that has no undo to reverse
-// there counts as a copy of the original.
+// there counts as a copy of the original. One from another line only reverses an undo from one.
 pub spec fn action_at(events: [Event], at: Int, original: ChangeId) -> Action? {
   event = events.get(at) else return none
   if event.original != original { return none }
   if not event.is_for_board and not event.is_from_another_line { return none }
-  if event.action is :redo(id) and not is_open_undo(events, at, id) {
-    if event.is_for_board and event.is_target_for_board { return :make }
+  if event.action is :redo(id) {
+    is_open = is_open_undo(events, at, id)
+    if is_open and not event.is_for_board { return none }
+    if not is_open and event.is_for_board and event.is_target_for_board { return :make }
   }
 
   event.action
