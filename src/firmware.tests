@@ -107,3 +107,8 @@ test "a redo for another line's board doesn't reverse an undo for this one" {
   withdrawn = [made("a"), undid("u", "a")]
   expect status_of_a(withdrawn + [copied("r2", "r")], [undid("r", "u", ["Q7"])]) == :withdrawn
 }
+
+test "redoing one undo of a redo leaves another standing" {
+  withdrawn = [made("a"), undid("u", "a"), undid("r", "u"), undid("v", "r", ["Z1"])]
+  expect status_of_a(withdrawn + [undid("w", "r"), undid("x", "w")]) == :withdrawn
+}
