@@ -277,3 +277,12 @@ test "a withdrawn fix comes back with a new port of whatever brought it" (sequel
     }
   }
 }
+
+test "an undo that's made and then undone changes nothing" (sequels: Sequels, limit: Limit) {
+  for story in after_a_redo(sequels) {
+    for to_target in distances_to_fix(story) {
+      detour = [new_step(:undoes(to_target), limit), new_step(:undoes(1), :unlimited)]
+      expect is_first_announced(story + detour) == is_first_announced(story)
+    }
+  }
+}
