@@ -34,6 +34,8 @@
 - A redo counts as a copy of the original change if its undo was never made for this board in this
   line, or has been redone already. Otherwise it only cancels that undo, and so brings nothing to a
   line that never had the change.
+- As a copy, a redo only reaches the boards that it shares with its undo and with what that undid,
+  unless it's ported by a copy that names its own boards.
 - Both histories are read back to their first builds, with every ticket that's named by their
   changes, or by what those copy or undo.
 - A change that differs between the builds, but that no ticket accounts for, gets a warning on

@@ -2,7 +2,7 @@
 import ./records { Board, Change, ChangeId, covers }
 
 // What a change does to its original. An undo and all its copies hold the undo's id, and a redo
-// holds the id of the undo that it reverses. Undoing a redo brings that same undo back.
+// holds the id of the undo that it reverses. The undo of a redo is a new undo, with its own id.
 pub type Action = make | undo(ChangeId) | redo(ChangeId)
 
 pub data Effect {
@@ -112,9 +112,8 @@ fn Effect.copied_by(self, change: Change) -> Effect {
 
 fn Effect.undone_by(self, id: ChangeId, change: Change) -> Effect {
   action: Action = match @action {
-    :make => :undo(id)
+    :make | :redo(_) => :undo(id)
     :undo(undo) => :redo(undo)
-    :redo(undo) => :undo(undo)
   }
 
   target_limit = both(@limit, @target_limit)
@@ -165,7 +164,7 @@ spec fn is_copy(change: Change, effect: Effect, source: Effect) -> Bool {
 spec fn is_reversal(id: ChangeId, effect: Effect, target: Effect) -> Bool {
   is_opposite = match effect.action {
     :make => false
-    :undo(undo) => target.action == :redo(undo) or (target.action == :make and undo == id)
+    :undo(undo) => undo == id and target.action is not :undo(_)
     :redo(undo) => target.action == :undo(undo)
   }
 

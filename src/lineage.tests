@@ -19,7 +19,7 @@ test "undoing a copy undoes the original" {
   ]) == Effect { original: "a", action: :undo("u") }
 }
 
-test "undoing a copy of an undo is a redo, and undoing that brings the undo back" {
+test "undoing a copy of an undo is a redo, and undoing that is a new undo" {
   changes = [
     Change { id: "again", undoes: "r" },
     Change { id: "r", undoes: "u-copy" },
@@ -28,7 +28,7 @@ test "undoing a copy of an undo is a redo, and undoing that brings the undo back
     Change { id: "a" },
   ]
   expect first_effect(changes[1..]) == Effect { original: "a", action: :redo("u") }
-  expect first_effect(changes) == Effect { original: "a", action: :undo("u") }
+  expect first_effect(changes) == Effect { original: "a", action: :undo("again") }
 }
 
 test "a copy has its source's boards unless it names its own" {

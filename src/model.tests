@@ -40,6 +40,11 @@ fn undos_behind(story: [Step], at: Int) -> List<Int> {
 
 fn takes_out(story: [Step], at: Int) -> Bool { undos_behind(story, at).size % 2 == 1 }
 
+// The undo that a change is, copies or reverses.
+fn undo_of(story: [Step], at: Int) -> Int? {
+  undos_behind(story, at).reversed().get(if takes_out(story, at) { 0 } else { 1 })
+}
+
 fn inherited_limit(story: [Step], at: Int) -> Limit {
   if story[at].limit != :unlimited { return story[at].limit }
   inherited_limit(story, source(story, at) else return :unlimited)
@@ -67,7 +72,7 @@ fn is_in_effect(story: [Step], line: Line, wanted: Int) -> Bool {
     if step.line != line and step.line != :both { continue }
     if original_of(story, at) != original_of(story, wanted) { continue }
 
-    undo = undos_behind(story, at).first()
+    undo = undo_of(story, at)
     has_z1 = inherited_limit(story, at) != :only_z2
     if undo is some(id) and takes_out(story, at) {
       if has_z1 { not_redone.push(id) }
