@@ -36,6 +36,15 @@ test "an id with no number is sorted by its letters" {
     == ["  BOOT: Fan stalls", "  FW-9: Fan stalls", "  USB: Fan stalls"]
 }
 
+fn expect_order(ids: [TicketId]) {
+  expect listing(ids.reversed().map(id => gained(id)), :gained)
+    == ids.map(id => "  {Str(id)}: Fan stalls")
+}
+
+test "projects with a digit in their names aren't mixed together" {
+  expect_order(["I2C-9", "I2C-10", "I2S-9", "I2S-10"])
+}
+
 test remark {
   Progress { required: 2, before: 0, after: 2 } => ""
   Progress { required: 2, before: 2, after: 0 } => ""
