@@ -45,6 +45,20 @@ test "projects with a digit in their names aren't mixed together" {
   expect_order(["I2C-9", "I2C-10", "I2S-9", "I2S-10"])
 }
 
+// Ids such as A2B-10, with few choices for the early parts so that those are often equal.
+type Letter = u8 where 'A' <= it <= 'B'
+type Series = Int where 8 <= it <= 11
+type IdParts = (Letter, Series, Letter, u64)
+
+fn id_from(parts: IdParts) -> TicketId {
+  (first, series, last, number) = parts
+  TicketId("{Char(first)}{series}{Char(last)}-{number}")
+}
+
+test "ids are in the order of their parts" (parts: [IdParts; 4]) {
+  expect_order(parts.sorted().map(id => id_from(id)))
+}
+
 test remark {
   Progress { required: 2, before: 0, after: 2 } => ""
   Progress { required: 2, before: 2, after: 0 } => ""
