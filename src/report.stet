@@ -88,11 +88,17 @@ fn remark(progress: Progress) -> Text {
   " ({after} of {required} changes, was {before})"
 }
 
-// Puts FW-9 before FW-10.
-fn sort_key(id: TicketId) -> (Text, Int, Text) {
+// Puts FW-9 before FW-10, by comparing each run of digits as a number.
+fn sort_key(id: TicketId) -> (List<(List<u8>, Int, List<u8>)>, Text) {
   name = Str(id)
-  prefix_size = name.bytes.find_where(byte => byte.is_digit()) else name.size
-  (name.first_bytes(prefix_size), name.size, name)
+  (name.bytes.chunks_by(byte => byte.is_digit()).map(run => run_key(run)), name)
+}
+
+// A number goes where "0" would among other text, and a longer one is larger.
+fn run_key(run: [u8]) -> (List<u8>, Int, List<u8>) {
+  if not run.all(byte => byte.is_digit()) { return (run, 0, []) }
+  digits = run[run.skip(0, "0")..]
+  (['0'], digits.size, digits)
 }
 
 proof fn one_more_line(text: [u8], line: [u8]) {

@@ -45,6 +45,10 @@ test "projects with a digit in their names aren't mixed together" {
   expect_order(["I2C-9", "I2C-10", "I2S-9", "I2S-10"])
 }
 
+test "a number's size counts, and not its zeros or what follows it" {
+  expect_order(["FW-0", "FW-009", "FW-9", "FW-9a", "FW-10", "FW-100000000000000000000"])
+}
+
 // Ids such as A2B-10, with few choices for the early parts so that those are often equal.
 type Letter = u8 where 'A' <= it <= 'B'
 type Series = Int where 8 <= it <= 11
