@@ -77,6 +77,15 @@ test "a ticket may require a change by a copy of a copy in a third line" {
   })
 }
 
+test "a redo from a third line is followed through its undo to the original's ticket" {
+  Peers.records["changes/s1"] = `{"id": "s1", "undoes": "t2"}`
+  Peers.records["changes/t2"] = `{"id": "t2", "undoes": "t1"}`
+  Peers.records["changes/t1"] = `{"id": "t1", "tickets": ["FW-6"]}`
+  with_lab(() => {
+    expect run_command(upgrade) == CommandResult { stdout: upgrade_notes }
+  })
+}
+
 test "a ticket from the shared history is completed by a change that doesn't name it" {
   Peers.records["tickets/FW-1"] =
     `{"id": "FW-1", "title": "Drift", "requires": [{"change": "c1"}, {"change": "c6"}]}`

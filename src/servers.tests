@@ -54,6 +54,12 @@ test "every other redirect or error status is a failure, for each kind of record
   }
 }
 
+test "a change that gets no answer isn't taken for one that was never made" {
+  reply = each(web.SendResult.timed_out, web.SendResult.canceled(none))
+  var http = web.FakeHttp { replies: List.filled_by(4, _ => reply) }
+  with Http = edit http { expect lab().change("a") fails Unreadable { .. } }
+}
+
 test "an id can't lead to another path on the server" {
   var http = web.FakeHttp { replies: [] }
   with Http = edit http {
