@@ -7,9 +7,21 @@
   no, unless the ticket itself says that only those boards require the change.
 - **Which boards is a copy or an undo for, if it names none?** We say those of the change that it
   copies or undoes. If that would leave an undo with none of its own build's boards, it's for all of
-  them, since it's safer to hold back a fix than to announce one that was withdrawn. The same goes
-  for a copy of an undo, even one that was limited to its boards on purpose. A redo that's left with
-  none of its build's boards only reverses an undo that was too, and never one made for this board.
+  them, since it's safer to hold back a fix than to announce one that was withdrawn. A redo that's left
+  with none only reverses such an undo, and never one that was made for this board. The cost is that
+  a Z1 customer is told they lose a fix if a build without Q7 copies an undo that was meant for Q7
+  alone, or undoes the old port to Q7. Naming Q7 on it prevents that. We could refuse such a change.
+- **Does undoing a second copy of a change withdraw the first too?** We say yes, so the fix is listed
+  as lost even if that copy was made and undone between the builds. We could count copies apart.
+- **Should an undo's ticket be listed for a customer who never had what it undoes?** We say no. So a
+  move into a known regression only gets the lab a warning, if no ticket requires the bad change. And
+  a fix that requires the undo and another change stays "in part" in a line that never needed the
+  undo. We could count the undo as met there, and list these as lost and gained.
+- **Does an undo and its redo bring a change to a board that never had it?** We say no, they cancel
+  out. We could count the redo as a copy, as we do when it comes alone.
+- **Should a history be refused if it lists a change after that change's own undo?** We say no, and
+  count it as made afresh. So if the server sent changes newest first, or repeated an old one, a
+  withdrawn fix would be announced. Refusing would also stop a line that merges an original late.
 - **Should a ticket that the server doesn't have stop the notes?** We say yes, even an old one, since
   it might be a fix that the customer loses.
 
@@ -26,16 +38,14 @@
   otherwise "lost" if any goes, even if the customer only ever had a part.
 - A ticket may name a required change by any copy of it. Several copies count as one change.
 - A ticket that requires nothing on this board is never listed.
-- A required change that the build server doesn't have is taken as not yet made.
+- A required change that gets a 404 from the build server is taken as not yet made.
 - A ticket may require an undo. That's met while the undone change is withdrawn, but it only gets
   the ticket listed if that change is in effect in one of the two builds.
 - An undo takes out every copy of its change on its boards. It stands until it's undone itself, or
   the change is copied in again, so redoing one undo leaves any other standing.
 - A redo counts as a copy of the original change if its undo was never made for this board in this
-  line, or has been redone already. Otherwise it only cancels that undo, and so brings nothing to a
-  line that never had the change.
-- As a copy, a redo only reaches the boards that it shares with its undo and with what that undid,
-  unless it's ported by a copy that names its own boards.
+  line, or has been redone already. It then only reaches the boards that it shares with its undo and
+  with what that undid, unless it's ported by a copy that names its own.
 - Both histories are read back to their first builds, with every ticket that's named by their
   changes, or by what those copy or undo.
 - A change that differs between the builds, but that no ticket accounts for, gets a warning on

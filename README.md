@@ -49,7 +49,7 @@ don't rule out a panic, or say how long a run takes.
 **Proved about gathering** (src/gather.stet, src/lineage.stet)
 - Each history runs link by link from a first build to the one that was asked for. Every ticket that
   its changes name is fetched, and no notes are printed if a fetch fails for good. A 404 for a change
-  doesn't count as a failure.
+  doesn't count as a failure. Which answers do count is only tested.
 - Every change is traced to its original and its boards, and a redo to the undo that it reverses.
   Tracing never refuses changes whose links are all there and run in no circle.
 
@@ -59,7 +59,7 @@ don't rule out a panic, or say how long a run takes.
 
 **Proved about the fetched tickets** (src/compare.stet)
 - A ticket is announced as fixed only if every change that it requires for the board is in effect. A
-  required undo has to stand.
+  required undo counts if any undo of that change stands.
 - A ticket is listed only if a change that it depends on is in effect in just one of the two builds.
 - Each ticket is listed at most once.
 - If a part of a fix arrives, the ticket is listed as gained if the fix is then whole, and otherwise
@@ -68,12 +68,14 @@ don't rule out a panic, or say how long a run takes.
 
 **Proved again from the change lists,** in case that definition is wrong (src/difference.stet)
 - A fix isn't announced if one of its changes is in no build of the new history, is there only for
-  other boards, or was undone each time that it was made, copied or redone. A required undo is left
-  to the rules above.
+  other boards, or was undone for this board after it was last made, copied or redone for it. A
+  required undo, and an undo that inherits only other boards, are left to the rules above.
 - A ticket isn't listed if each of its changes is missing from both builds in one of those ways, or
-  is in both with no later undo. So a change that was made and then undone lists nothing.
-- If one build has all of a fix's changes with no later undo, and the other is missing one in one of
-  those ways, the fix is listed as gained or lost.
+  was made or copied for this board in both, with no later undo. So a change that was made and then
+  undone lists nothing, unless the older build already had a copy.
+- If all of a fix's changes were made or copied for this board in one build, with no later undo, and
+  the other is missing one in one of those ways, the fix is listed as gained or lost.
+- In those two rules, a redo of this board's change counts as a copy if the board never got its undo.
 
 **Proved about printing** (src/report.stet, src/main.stet)
 - The notes are written once. Each listed ticket gets exactly one line, under its own heading, and
@@ -82,12 +84,15 @@ don't rule out a panic, or say how long a run takes.
 **Only tested**
 - Reading the command line, the HTTP calls and their JSON, and that a record is passed on as it was
   sent. These run against fake servers, which also fail.
+- That gathering succeeds when the records are sound, and that `main` prints nothing else.
 - Fetching changes from a third line, and the tickets that only they name.
 - The words of the first line and of each ticket's, the "(1 of 2 changes, was 0)" counts, the order
   within a section and the warnings.
 
 For those, the whole command runs on generated builds and tickets, and its calls, notes and warnings
 are compared with a slow model's. A script runs the built command on 4,000 builds with 89,000 changes.
+Two laws are tested without the model: an undo that's then undone changes nothing, and a withdrawn fix
+comes back if what brought it is ported in again.
 
 **Checked on every run:** circular links, a copy or an undo of a missing change, a change that two
 builds list differently, a record with the wrong id, and that both builds are made for the board.
