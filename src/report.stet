@@ -106,9 +106,4 @@ proof fn one_more_line(text: [u8], line: [u8]) {
 
   spec parts = text.parts('\n')
   claim (text + line + ['\n']).parts('\n') == parts[..parts.size - 1] + [line, []]
-
-  if not text.is_empty() {
-    spec earlier = text[..text.size - 1]
-    prove text == earlier + ['\n'] + []
-  }
 }
