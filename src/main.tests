@@ -234,8 +234,13 @@ test "whatever calls fail, the notes are whole or there are none" {
     set_peer(each("builds", "tickets"), :flaky(30))
     run = simulate(() => run_command(upgrade))
 
-    // The simulation also ends the program by SIGKILL and SIGTERM, which give 137 and 143.
+    // The simulation also ends the program by SIGKILL and SIGTERM, which give 137 and 143. Either
+    // may come just after the notes are written.
     expect run.exit_code is 0 | 1 | 137 | 143
-    expect run.stdout == if run.exit_code == 0 { upgrade_notes } else { "" }
+    match run.exit_code {
+      0 => expect run.stdout == upgrade_notes
+      1 => expect run.stdout == ""
+      else => expect run.stdout == upgrade_notes or run.stdout == ""
+    }
   })
 }
