@@ -1,8 +1,11 @@
 // These tests run the real main against fake servers, which begin with the records in example/.
+import json
 import server/scenarios {
   CommandResult, FakeResponse, PeerRequest, Peers, checkpoint, peer_address, run_command, set_peer,
 }
 import ./generated_lab { Plan }
+import ./records { Boards, Build, Change, Ticket }
+import ./samples { copied, ticket, undid }
 
 with scenarios
 
@@ -242,5 +245,80 @@ test "whatever calls fail, the notes are whole or there are none" {
       1 => expect run.stdout == ""
       else => expect run.stdout == upgrade_notes or run.stdout == ""
     }
+  })
+}
+
+// ## Undos
+
+fn build(
+  take id: BuildId,
+  take follows: BuildId?,
+  changes: [Change],
+  take boards: Boards = ["Z1"],
+) -> Build {
+  Build { id, predecessor: some(follows), boards, changes }
+}
+
+// Replaces the example's records with these.
+fn serve(builds: [Build], tickets: [Ticket] = [ticket("T1", ["c"])]) {
+  Peers.records.clear()
+  for served in tickets {
+    Peers.records["tickets/{Str(served.id)}"] = json.encode(served)
+  }
+
+  for served in builds {
+    Peers.records["builds/{Str(served.id)}"] = json.encode(served)
+    for change in served.changes {
+      Peers.records["changes/{Str(change.id)}"] = json.encode(change)
+    }
+  }
+}
+
+const fix = Change { id: "c", tickets: ["T1"] }
+const t1 = "T1: About T1"
+
+// A run for Z1 that succeeds, with these lines under the three headings.
+fn notes_for(
+  from: Str,
+  to: Str,
+  gained: Str = "None.",
+  lost: Str = "None.",
+  in_part: Str = "None.",
+  warnings: [Str] = [],
+) -> CommandResult {
+  CommandResult {
+    stdout: "Release notes for Z1, from build {from} to build {to}\n"
+      + "\nFixes you gain\n  {gained}\n"
+      + "\nFixes you lose\n  {lost}\n"
+      + "\nFixes you receive only in part\n  {in_part}\n",
+    stderr: warnings.map(warning => "build-notes: warning: {warning}\n").join(""),
+  }
+}
+
+const c_after_u = "change c is listed after change u, which undoes it"
+
+test "a build that lists a fix after its undo is refused, whatever their boards" {
+  undo = undid("u", "c", each<Boards?>(none, ["Z1"], ["Q7"]))
+  serve([build("a", none, []), build("b", "a", [undo, fix])])
+  with_lab(() => {
+    expect run_command("--board Z1 {each("a b", "b a", "b b")}") == refusal(c_after_u)
+  })
+}
+
+test "a later build can't list an undone fix again, but may list a copy" {
+  withdrawn = [build("a", none, []), build("m", "a", [fix, undid("u", "c")])]
+  with_lab(() => {
+    serve(withdrawn + [build("b", "m", [fix])])
+    expect run_command("--board Z1 a b") == refusal(c_after_u)
+
+    serve(withdrawn + [build("b", "m", [copied("c2", "c")])])
+    expect run_command("--board Z1 a b") == notes_for("a", "b", gained: t1)
+  })
+}
+
+test "a change may be listed in one history though the other has its undo" {
+  serve([build("a", none, [undid("u", "c")]), build("b", none, [fix])])
+  with_lab(() => {
+    expect run_command("--board Z1 a b") == notes_for("a", "b", gained: t1)
   })
 }
