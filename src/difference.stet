@@ -24,6 +24,9 @@ pub fn of(board: Board, gathered: Gathered) -> Difference {
     fails
   }
 
+  // There are no notes from a history that lists a change after its own undo.
+  claim if succeeds { is_in_order(gathered.before) and is_in_order(gathered.after) }
+
   // A fix is never announced if a change that it requires is in no build of the new history, is
   // there only for other boards, or has been undone.
   claim if succeeds and lineage.effects_of(gathered.changes) returns effects {
@@ -74,6 +77,13 @@ pub fn of(board: Board, gathered: Gathered) -> Difference {
 // ## What the claims mean
 
 type Effects = Map<ChangeId, Effect>
+
+spec fn is_in_order(history: [Build]) -> Bool {
+  changes = changes_of(history)
+  every at, change in changes {
+    every earlier in 0..at { changes[earlier].undoes != change.id }
+  }
+}
 
 spec fn lacks_part(board: Board, history: [Build], effects: Effects, ticket: Ticket) -> Bool {
   any need in ticket.requires {
