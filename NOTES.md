@@ -19,9 +19,6 @@
   undo. We could count the undo as met there, and list these as lost and gained.
 - **Does an undo and its redo bring a change to a board that never had it?** We say no, they cancel
   out. We could count the redo as a copy, as we do when it comes alone.
-- **Should a history be refused if it lists a change after that change's own undo?** We say no, and
-  count it as made afresh. So if the server sent changes newest first, or repeated an old one, a
-  withdrawn fix would be announced. Refusing would also stop a line that merges an original late.
 - **Should a ticket that the server doesn't have stop the notes?** We say yes, even an old one, since
   it might be a fix that the customer loses.
 
@@ -32,6 +29,7 @@
 4. If I'm about to gain or lose a fix, I'm told.
 5. A fix that both builds have isn't listed, even if one of them has it as a copy.
 6. I never get notes made from part of the records. If one can't be read, I get an error instead.
+7. I get no notes from a history that lists a change after its own undo.
 
 ## Other rules
 - A ticket that isn't complete in the new build is "in part" if any of its changes arrives, and
@@ -51,6 +49,8 @@
 - A change that differs between the builds, but that no ticket accounts for, gets a warning on
   standard error, under its original's id. The exit code is still 0.
 - Ids and boards are compared exactly, including case. A record has to have the id that was asked for.
+- A history is out of order if it lists a change after one whose `undoes` is that very id, whatever
+  their boards, and even if the undo has been undone since. The error names both changes.
 - An empty list of boards is refused, and so is a change that two builds list differently.
 - Each section is sorted by ticket id, with FW-9 before FW-10. Control characters print as U+FFFD.
 - A call is tried up to four times, for 10 s each. A record may be up to 16 MiB, and redirects

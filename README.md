@@ -29,7 +29,8 @@ Then, in another terminal:
 FW-2 isn't listed because the pro line has a copy of its fix, and FW-4 because its fix was withdrawn.
 
 It exits with 2 for a wrong command line or setting. It prints no notes, and exits with 1, if a record
-can't be read, the records contradict each other, or FROM or TO isn't made for the board.
+can't be read, the records contradict each other, a history lists a change after its own undo, or FROM
+or TO isn't made for the board.
 
 ## What the servers send
 Each answers a GET with JSON. Fields marked `?` may be left out, and any others are ignored.
@@ -40,7 +41,7 @@ Each answers a GET with JSON. Fields marked `?` may be left out, and any others 
 | `BUILDS_URL/changes/ID` | One change, as in a build's list: `id`, `tickets?`, the `boards?` that it's limited to, and either `copy_of?` or `undoes?`. It's asked only for changes that are in neither build's history |
 | `TICKETS_URL/tickets/ID` | `id`, `title`, and what it `requires`: a list of a `change` and the `boards?` that need it |
 
-A change is redone by undoing its undo, or by copying it in again.
+A change is redone by undoing its undo, or by copying it in again under a new id.
 
 ## What's proved and what's tested
 The proofs begin at the records as they were read, and end at the lines on standard output. They
@@ -65,6 +66,10 @@ don't rule out a panic, or say how long a run takes.
 - If a part of a fix arrives, the ticket is listed as gained if the fix is then whole, and otherwise
   as in part. If parts only go, it's listed as lost. The undo of a change that one of the builds
   never had doesn't count as arriving or going.
+
+**Proved about refusals** (src/order.stet, src/difference.stet)
+- There are no notes if either history lists a change after one that undoes that very id. Once the
+  changes are traced, nothing else is refused.
 
 **Proved again from the change lists,** in case that definition is wrong (src/difference.stet)
 - A fix isn't announced if one of its changes is in no build of the new history, is there only for

@@ -5,7 +5,8 @@ part proofs/difference
 import ./compare { Entry, Move }
 import ./gather { Gathered, has_changes_of }
 import ./lineage { Effect }
-import ./records { Board, Build, Change, ChangeId, Ticket, covers }
+import ./order { is_in_order }
+import ./records { Board, Build, Change, ChangeId, Ticket, changes_of, covers }
 import ./timeline { Event, action_at, effect_of, events_of, status_in }
 
 // `unexplained` has the original changes that differ, but that no entry accounts for.
@@ -15,13 +16,17 @@ pub fn of(board: Board, gathered: Gathered) -> Difference {
   proved require has_changes_of(gathered.changes, gathered.before)
   proved require has_changes_of(gathered.changes, gathered.after)
 
-  // The entries are just those of `Move.entries`, so its claims hold for them too.
-  claim if lineage.effects_of(gathered.changes) returns effects {
-    succeeds
-      and result.entries
-        == Move(board, gathered.before, gathered.after, effects).entries(gathered.tickets)
+  // Records are refused just when their links are broken, or a history can't be trusted.
+  claim if lineage.effects_of(gathered.changes) returns _ {
+    succeeds == (is_in_order(gathered.before) and is_in_order(gathered.after))
   } else {
     fails
+  }
+
+  // The entries are just those of `Move.entries`, so its claims hold for them too.
+  claim if succeeds and lineage.effects_of(gathered.changes) returns effects {
+    result.entries
+      == Move(board, gathered.before, gathered.after, effects).entries(gathered.tickets)
   }
 
   // There are no notes from a history that lists a change after its own undo.
@@ -64,6 +69,9 @@ pub fn of(board: Board, gathered: Gathered) -> Difference {
   }
 
   effects = lineage.effects_of(gathered.changes)
+  order.check(gathered.before)
+  order.check(gathered.after)
+
   proof plain_cases_agree(board, gathered.before, gathered.changes, effects)
   proof plain_cases_agree(board, gathered.after, gathered.changes, effects)
 
@@ -77,13 +85,6 @@ pub fn of(board: Board, gathered: Gathered) -> Difference {
 // ## What the claims mean
 
 type Effects = Map<ChangeId, Effect>
-
-spec fn is_in_order(history: [Build]) -> Bool {
-  changes = changes_of(history)
-  every at, change in changes {
-    every earlier in 0..at { changes[earlier].undoes != change.id }
-  }
-}
 
 spec fn lacks_part(board: Board, history: [Build], effects: Effects, ticket: Ticket) -> Bool {
   any need in ticket.requires {
@@ -185,8 +186,6 @@ spec fn takes_out(board: Board, effects: Effects, change: Change, original: Chan
 spec fn is_for(board: Board, effects: Effects, change: Change) -> Bool {
   covers(change.boards else effect_of(effects, change.id).limit, board)
 }
-
-spec fn changes_of(history: [Build]) -> [Change] { history.flat_map(build => build.changes) }
 
 spec fn original_of(effects: Effects, id: ChangeId) -> ChangeId { effect_of(effects, id).original }
 

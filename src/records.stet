@@ -45,3 +45,6 @@ pub spec fn covers(limit: List<Board>?, board: Board) -> Bool {
     any named in boards { named == board }
   }
 }
+
+// All that a history lists, oldest first.
+pub spec fn changes_of(history: [Build]) -> [Change] { history.flat_map(build => build.changes) }
