@@ -322,3 +322,81 @@ test "a change may be listed in one history though the other has its undo" {
     expect run_command("--board Z1 a b") == notes_for("a", "b", gained: t1)
   })
 }
+
+fn must_name_boards(stray: Str, listed_by: Str) -> CommandResult {
+  refusal(
+    "change {stray} in build {listed_by} has to name its boards: it inherits none of its build's, "
+      + "and may withdraw a change that was brought to this board"
+  )
+}
+
+fn stray_warning(id: Str) -> Text { "change {id} inherits none of its build's boards" }
+
+// Q7's undo is copied into a build without Q7, and the copy names these boards.
+fn serve_copied_undo(boards: Boards?) {
+  serve([
+    build("o", none, [fix], ["Z1", "Q7"]),
+    build("x", "o", [undid("u", "c", ["Q7"])], ["Q7"]),
+    build("a", "o", []),
+    build("b", "a", [copied("u2", "u", boards)]),
+  ])
+}
+
+test "a copy of Q7's undo, in a build without Q7, has to name its boards" {
+  with_lab(() => {
+    serve_copied_undo(none)
+    expect run_command("--board Z1 {each("a b", "b a", "b b")}") == must_name_boards("u2", "b")
+
+    serve_copied_undo(["Q7"])
+    expect run_command("--board Z1 a b") == notes_for("a", "b")
+
+    serve_copied_undo(["Z1"])
+    expect run_command("--board Z1 a b") == notes_for("a", "b", lost: t1)
+  })
+}
+
+test "so does an undo of an old port to Q7, even if the fix has been withdrawn since" {
+  ported = [Change { ..fix, boards: ["Z1"] }, copied("p", "c", ["Q7"])]
+  since = each<List<Change>>([], [undid("u", "c")])
+  serve([build("a", none, ported + since, ["Z1", "Q7"]), build("b", "a", [undid("v", "p")])])
+  with_lab(() => {
+    expect run_command("--board Z1 a b") == must_name_boards("v", "b")
+  })
+}
+
+test "any other stray does nothing, and gets a warning if just one history has it" {
+  serve([
+    build("x", none, [Change { ..fix, boards: ["Q7"] }, undid("u", "c")], ["Q7"]),
+    build("a", none, []),
+    build("b", "a", [copied("p", "c"), copied("u2", "u")]),
+    build("e", "b", []),
+  ])
+  warnings: [Str] = [stray_warning("p"), stray_warning("u2")]
+  with_lab(() => {
+    expect run_command("--board Z1 a b") == notes_for("a", "b", warnings: warnings)
+    expect run_command("--board Z1 b a") == notes_for("b", "a", warnings: warnings)
+    expect run_command("--board Z1 b e") == notes_for("b", "e")
+  })
+}
+
+test "a change that both histories list gets one warning if it's only a stray in one" {
+  port = copied("p", "c")
+  serve([
+    build("a", none, [Change { ..fix, boards: ["Q7"] }, port], ["Z1", "Q7"]),
+    build("b", "a", [port, port]),
+  ])
+  with_lab(() => {
+    expect run_command("--board Z1 a b") == notes_for("a", "b", warnings: [stray_warning("p")])
+  })
+}
+
+test "a stray undo that comes before the port to this board doesn't hold it back" {
+  serve([
+    build("a", none, [Change { ..fix, boards: ["Q7"] }], ["Z1", "Q7"]),
+    build("b", "a", [undid("u", "c"), copied("p", "c", ["Z1"])]),
+  ])
+  with_lab(() => {
+    expect run_command("--board Z1 a b")
+      == notes_for("a", "b", gained: t1, warnings: [stray_warning("u")])
+  })
+}
