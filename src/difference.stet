@@ -123,7 +123,7 @@ spec fn is_plainly_same(
       and is_plainly_in(board, gathered.after, effects, original))
 }
 
-// Whether the history brings the original to this board afresh, with no undo of it afterward.
+// Whether the history brings the original to this board afresh, with no later undo for this board.
 spec fn is_plainly_in(
   board: Board,
   history: [Build],
@@ -136,8 +136,7 @@ spec fn is_plainly_in(
     brings(board, effects, change, original)
       and is_fresh(board, effects, changes, at)
       and every later in at + 1..changes.size {
-        original_of(effects, changes[later].id) != original
-          or not is_undo(effects, changes[later].id)
+        not takes_out(board, effects, changes[later], original)
       }
   }
 }

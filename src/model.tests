@@ -291,3 +291,24 @@ test "an undo that's made and then undone changes nothing" (sequels: Sequels, li
     }
   }
 }
+
+fn expect_other_boards_dont_matter(story: [Step]) {
+  var for_z1 = copy story
+  for at, edit step in for_z1 {
+    if inherited_limit(story, at) == :only_z2 { step.line = :third }
+  }
+
+  with_them = move_in(story)
+  without = move_in(for_z1)
+  for required in possible_tickets(story) {
+    expect outcome(with_them, required) == outcome(without, required)
+  }
+}
+
+test "changes for other boards might as well be on another line" (story: Story) {
+  expect_other_boards_dont_matter(story)
+}
+
+test "so might those that follow a redo" (sequels: Sequels) {
+  for story in after_a_redo(sequels) { expect_other_boards_dont_matter(story) }
+}
