@@ -5,12 +5,6 @@
   It has one predecessor for each build, and no sign-in.
 - **Is a ticket fixed on a board if one of its required changes is limited to other boards?** We say
   no, unless the ticket itself says that only those boards require the change.
-- **Which boards is a copy or an undo for, if it names none?** We say those of the change that it
-  copies or undoes. If that would leave an undo with none of its own build's boards, it's for all of
-  them, since it's safer to hold back a fix than to announce one that was withdrawn. A redo that's left
-  with none only reverses such an undo, and never one that was made for this board. The cost is that
-  a Z1 customer is told they lose a fix if a build without Q7 copies an undo that was meant for Q7
-  alone, or undoes the old port to Q7. Naming Q7 on it prevents that. We could refuse such a change.
 - **Does undoing a second copy of a change withdraw the first too?** We say yes, so the fix is listed
   as lost even if that copy was made and undone between the builds. We could count copies apart.
 - **Should an undo's ticket be listed for a customer who never had what it undoes?** We say no. So a
@@ -30,6 +24,7 @@
 5. A fix that both builds have isn't listed, even if one of them has it as a copy.
 6. I never get notes made from part of the records. If one can't be read, I get an error instead.
 7. I get no notes from a history that lists a change after its own undo.
+8. A change that's limited to other boards, by name or inheritance, never brings or takes away my fix.
 
 ## Other rules
 - A ticket that isn't complete in the new build is "in part" if any of its changes arrives, and
@@ -39,6 +34,10 @@
 - A required change that gets a 404 from the build server is taken as not yet made.
 - A ticket may require an undo. That's met while the undone change is withdrawn, but it only gets
   the ticket listed if that change is in effect in one of the two builds.
+- A copy or an undo that names no boards inherits those of the change that it copies or undoes.
+- Whether a change is a stray (see README.md) depends on the build that lists it, so one that both
+  histories list may be a stray in just one. An undo of a redo counts as an undo, and a redo that
+  counts as a copy has brought its change.
 - An undo takes out every copy of its change on its boards. It stands until it's undone itself, or
   the change is copied in again, so redoing one undo leaves any other standing.
 - A redo counts as a copy of the original change if its undo was never made for this board in this

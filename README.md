@@ -29,8 +29,21 @@ Then, in another terminal:
 FW-2 isn't listed because the pro line has a copy of its fix, and FW-4 because its fix was withdrawn.
 
 It exits with 2 for a wrong command line or setting. It prints no notes, and exits with 1, if a record
-can't be read, the records contradict each other, a history lists a change after its own undo, or FROM
-or TO isn't made for the board.
+can't be read, the records contradict each other, a history lists a change after its own undo, an undo
+has to name its boards (see below), or FROM or TO isn't made for the board.
+
+## A limit: changes that don't say which board they're for
+A *stray* is a copy, an undo or a redo that names no boards, and inherits neither your board nor any
+of its own build's. A copy of Q7's undo, in a build without Q7, is one. The records can't say which
+board was meant, and the command doesn't guess.
+- A stray undo, or a stray copy of an undo, is refused if its history has already brought that change
+  to your board, even if it has been withdrawn since. The error names the stray and its build, and
+  there are no notes until the stray names its boards.
+- Any other stray does nothing on your board. **So if it's a port that forgot its boards, the notes
+  miss it.** If it's a stray in just one of the two histories, standard error gets this line once, and
+  the exit code is still 0:
+
+      build-notes: warning: change ID inherits none of its build's boards
 
 ## What the servers send
 Each answers a GET with JSON. Fields marked `?` may be left out, and any others are ignored.
@@ -56,7 +69,7 @@ don't rule out a panic, or say how long a run takes.
 
 **Proved about what's in effect** (src/firmware.stet, by the definition in src/timeline.stet)
 - A change is in effect just when the build's history made it for the board, and no undo of it for
-  that board still stands.
+  that board still stands. A change that names or inherits only other boards counts for nothing.
 
 **Proved about the fetched tickets** (src/compare.stet)
 - A ticket is announced as fixed only if every change that it requires for the board is in effect. A
@@ -67,19 +80,20 @@ don't rule out a panic, or say how long a run takes.
   as in part. If parts only go, it's listed as lost. The undo of a change that one of the builds
   never had doesn't count as arriving or going.
 
-**Proved about refusals** (src/order.stet, src/difference.stet)
-- There are no notes if either history lists a change after one that undoes that very id. Once the
-  changes are traced, nothing else is refused.
+**Proved about refusals** (src/order.stet, src/firmware.stet, src/difference.stet)
+- There are no notes if either history lists a change after one that undoes that very id, or has a
+  stray undo of a change that it had brought to the board. Once the changes are traced, nothing else
+  is refused.
 
 **Proved again from the change lists,** in case that definition is wrong (src/difference.stet)
 - A fix isn't announced if one of its changes is in no build of the new history, is there only for
   other boards, or was undone for this board after it was last made, copied or redone for it. A
-  required undo, and an undo that inherits only other boards, are left to the rules above.
+  required undo is left to the rules above.
 - A ticket isn't listed if each of its changes is missing from both builds in one of those ways, or
-  was made or copied for this board in both, with no later undo. So a change that was made and then
-  undone lists nothing, unless the older build already had a copy.
-- If all of a fix's changes were made or copied for this board in one build, with no later undo, and
-  the other is missing one in one of those ways, the fix is listed as gained or lost.
+  was made or copied for this board in both, with no later undo for it. So a change that was made and
+  then undone lists nothing, unless the older build already had a copy.
+- If all of a fix's changes were made or copied for this board in one build, with no later undo for
+  it, and the other is missing one in one of those ways, the fix is listed as gained or lost.
 - In those two rules, a redo of this board's change counts as a copy if the board never got its undo.
 
 **Proved about printing** (src/report.stet, src/main.stet)
@@ -92,12 +106,13 @@ don't rule out a panic, or say how long a run takes.
 - That gathering succeeds when the records are sound, and that `main` prints nothing else.
 - Fetching changes from a third line, and the tickets that only they name.
 - The words of the first line and of each ticket's, the "(1 of 2 changes, was 0)" counts, the order
-  within a section and the warnings.
+  within a section, the warnings, and which changes an error names.
 
 For those, the whole command runs on generated builds and tickets, and its calls, notes and warnings
 are compared with a slow model's. A script runs the built command on 4,000 builds with 89,000 changes.
-Two laws are tested without the model: an undo that's then undone changes nothing, and a withdrawn fix
-comes back if what brought it is ported in again.
+Three laws are tested without the model: an undo that's then undone changes nothing, a withdrawn fix
+comes back if what brought it is ported in again, and changes for other boards make no difference
+unless they're refused.
 
 **Checked on every run:** circular links, a copy or an undo of a missing change, a change that two
 builds list differently, a record with the wrong id, and that both builds are made for the board.

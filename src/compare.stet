@@ -2,7 +2,7 @@
 import ./firmware { Firmware, Status }
 import ./lineage { Effect }
 import ./records { Board, Build, ChangeId, Requirement, Ticket, TicketId, allows }
-import ./timeline { events_of, status_in }
+import ./timeline { events_of, is_clear, status_in }
 
 // A customer's move from one build to another.
 pub type Move { board: Board, effects: Map<ChangeId, Effect>, before: Firmware, after: Firmware }
@@ -24,10 +24,13 @@ pub fn Move.new(
   after: [Build],
   take effects: Map<ChangeId, Effect>,
 ) -> Move {
+  claim succeeds
+    == (is_clear(events_of(board, before, effects)) and is_clear(events_of(board, after, effects)))
+
   // The claims on `entries` are about these two histories, as this board sees them.
-  claim result.board == board and identical(result.effects, effects)
-  claim result.before.events == events_of(board, before, effects)
-  claim result.after.events == events_of(board, after, effects)
+  claim if succeeds { result.board == board and identical(result.effects, effects) }
+  claim if succeeds { result.before.events == events_of(board, before, effects) }
+  claim if succeeds { result.after.events == events_of(board, after, effects) }
 
   Move {
     board,

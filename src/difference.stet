@@ -7,26 +7,32 @@ import ./gather { Gathered, has_changes_of }
 import ./lineage { Effect }
 import ./order { is_in_order }
 import ./records { Board, Build, Change, ChangeId, Ticket, changes_of, covers }
-import ./timeline { Event, action_at, effect_of, events_of, status_in }
+import ./strays
+import ./timeline { Event, action_at, effect_of, events_of, is_clear, status_in }
 
-// `unexplained` has the original changes that differ, but that no entry accounts for.
-pub data Difference { entries: List<Entry>, unexplained: List<ChangeId> }
+pub data Difference {
+  entries: List<Entry>,
+  unexplained: List<ChangeId>,  // the original changes that differ, but that no entry accounts for
+  strays: List<ChangeId>,       // those of just one of the two histories
+}
 
 pub fn of(board: Board, gathered: Gathered) -> Difference {
   proved require has_changes_of(gathered.changes, gathered.before)
   proved require has_changes_of(gathered.changes, gathered.after)
 
   // Records are refused just when their links are broken, or a history can't be trusted.
-  claim if lineage.effects_of(gathered.changes) returns _ {
-    succeeds == (is_in_order(gathered.before) and is_in_order(gathered.after))
+  claim if lineage.effects_of(gathered.changes) returns effects {
+    succeeds
+      == (is_trusted(board, gathered.before, effects)
+        and is_trusted(board, gathered.after, effects))
   } else {
     fails
   }
 
   // The entries are just those of `Move.entries`, so its claims hold for them too.
   claim if succeeds and lineage.effects_of(gathered.changes) returns effects {
-    result.entries
-      == Move(board, gathered.before, gathered.after, effects).entries(gathered.tickets)
+    Move(board, gathered.before, gathered.after, effects) returns expected
+      and result.entries == expected.entries(gathered.tickets)
   }
 
   // There are no notes from a history that lists a change after its own undo.
@@ -79,12 +85,17 @@ pub fn of(board: Board, gathered: Gathered) -> Difference {
   Difference {
     entries: move.entries(gathered.tickets),
     unexplained: move.unexplained(gathered.tickets),
+    strays: strays.in_just_one(board, gathered.before, gathered.after, effects),
   }
 }
 
 // ## What the claims mean
 
 type Effects = Map<ChangeId, Effect>
+
+spec fn is_trusted(board: Board, history: [Build], effects: Effects) -> Bool {
+  is_in_order(history) and is_clear(events_of(board, history, effects))
+}
 
 spec fn lacks_part(board: Board, history: [Build], effects: Effects, ticket: Ticket) -> Bool {
   any need in ticket.requires {

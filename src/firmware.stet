@@ -2,8 +2,9 @@
 part proofs/firmware
 
 import ./lineage { Action, Effect }
-import ./records { Board, Build, Change, ChangeId, allows }
-import ./timeline { Event, action_at, events_of, is_withdrawn, status_in }
+import ./records { Board, Build, ChangeId, allows }
+import ./strays { UnclearUndo, is_stray }
+import ./timeline { Event, action_at, events_of, is_clear, is_withdrawn, status_in }
 
 pub type Status = absent | in_effect | withdrawn
 
@@ -19,43 +20,38 @@ pub type Firmware {
 // `history` runs from a first build to the one that's wanted, and `effects` has all its changes.
 pub fn Firmware.new(board: Board, history: [Build], effects: Map<ChangeId, Effect>) -> Firmware {
   spec events = events_of(board, history, effects)
-  claim result.events == events
+  claim succeeds == is_clear(events)
+  claim if succeeds { result.events == events }
 
   var actions = Map<ChangeId, List<Action>>()
   var open_undos = Set<ChangeId>()  // those that were made for this board, and not redone for it
+  var brought = Set<ChangeId>()     // the originals that this board has had, even if it lost them
   spec var done = 0
   for build_at, build in history {
     invariant done == events_of(board, history[..build_at], effects).size
-    invariant every original: ChangeId {
-      kept(actions, original) == actions_before(events, done, original)
-    }
-
-    invariant every id: ChangeId {
-      open_undos.has(id) == timeline.is_open_undo(events, done, id)
-    }
+    invariant is_replay(events, done, actions, open_undos, brought)
 
     spec start = done
     for change_at, change in build.changes {
       invariant done == start + change_at
-      invariant every original: ChangeId {
-        kept(actions, original) == actions_before(events, done, original)
-      }
-
-      invariant every id: ChangeId {
-        open_undos.has(id) == timeline.is_open_undo(events, done, id)
-      }
+      invariant is_replay(events, done, actions, open_undos, brought)
 
       proof timeline.event_at(board, history, effects, build_at, change_at)
       effect = effects[change.id]
-      prove action_for(board, change, effect, build.boards, open_undos)
-        == action_at(events, done, effect.original)
-      if action_for(board, change, effect, build.boards, open_undos) is some(action) {
-        actions.get_or_insert(effect.original, []).push(action)
-      }
-
       if allows(effect.limit, board) {
-        if effect.action is :undo(id) { open_undos.add(id) }
-        if effect.action is :redo(id) { open_undos.swap_remove(id) }
+        action = action_for(board, effect, open_undos)
+        prove action_at(events, done, effect.original) == some(action)
+        actions.get_or_insert(effect.original, []).push(action)
+        match action {
+          :make => brought.add(effect.original)
+          :undo(id) => open_undos.add(id)
+          :redo(id) => open_undos.swap_remove(id)
+        }
+      } else if is_stray(board, build, change, effect)
+          and effect.action is :undo(_)
+          and brought.has(effect.original) {
+        prove timeline.is_unclear_undo(events, done)
+        fail UnclearUndo { change: change.id, build: build.id }
       }
 
       spec done += 1
@@ -65,31 +61,10 @@ pub fn Firmware.new(board: Board, history: [Build], effects: Map<ChangeId, Effec
   Firmware { actions, events: proof_only(events) }
 }
 
-// Returns what a change does for this board, or none if it's only for others.
-fn action_for(
-  board: Board,
-  change: Change,
-  effect: Effect,
-  build_boards: [Board],
-  open_undos: Set<ChangeId>,
-) -> Action? {
-  // An undo or a redo that inherits none of its build's boards has come from another line. It's
-  // meant for the port of its change to this one.
-  is_from_elsewhere = effect.action != :make
-    and change.boards is none
-    and not build_boards.any(other => allows(effect.limit, other))
-  is_allowed = allows(effect.limit, board)
-  if not is_allowed and not is_from_elsewhere { return none }
-
+// With no undo to reverse on this board, a redo is just a copy of the original.
+fn action_for(board: Board, effect: Effect, open_undos: Set<ChangeId>) -> Action {
   :redo(id) = effect.action else return effect.action
-
-  // An undo that was made for this board can only be reversed by a redo that is too.
-  if open_undos.has(id) {
-    return if is_allowed { effect.action } else { none }
-  }
-
-  // With no undo to reverse on this board, a redo is just a copy of the original.
-  if is_allowed and allows(effect.target_limit, board) { :make } else { effect.action }
+  if not open_undos.has(id) and allows(effect.target_limit, board) { :make } else { effect.action }
 }
 
 // Returns each original change that has been made or undone for this board.

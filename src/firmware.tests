@@ -40,11 +40,28 @@ test "an undo that names this board withdraws the port, even if it points at the
     == :withdrawn
 }
 
-test "an undo and a redo from a line with other boards act on the port" {
+test "an undo from a line with other boards is refused after the port, and does nothing before it" {
   elsewhere = [made("a", ["Q7"]), undid("u", "a"), undid("r", "u")]
   changes = [copied("a2", "a", ["Z1"]), copied("u2", "u"), copied("r2", "r")]
-  expect status_of_a(changes[..2], elsewhere) == :withdrawn
-  expect status_of_a(changes, elsewhere) == :in_effect
+  expect status_of_a(changes[..each(2, 3)], elsewhere) fails UnclearUndo {
+    change: "u2",
+    build: "1",
+  }
+
+  expect status_of_a(changes[1..2], elsewhere) == :absent
+}
+
+test "a stray undo is refused if a redo brought its change, but not if that only met its own undo" {
+  elsewhere = [made("a"), undid("u", "a"), undid("r", "u"), undid("v", "r", ["Q7"])]
+  changes = [copied("u2", "u"), copied("r2", "r"), copied("v2", "v")]
+  expect status_of_a(changes[1..], elsewhere) fails UnclearUndo { change: "v2", .. }
+  expect status_of_a(changes, elsewhere) == :absent
+}
+
+test "an undo that inherits this board is no stray, even in a build that's older than the board" {
+  changes = [made("a", ["Z3"]), undid("u", "a")]
+  effects = lineage.effects_of(by_id(changes))
+  expect Firmware("Z3", history_of(changes), effects).status("a") == :withdrawn
 }
 
 test "a redo that's copied without its undo counts as a copy of the original" {
@@ -76,11 +93,12 @@ test "undoing a redo takes the change from the boards that the redo was for, and
   expect status_of_a(ported + [undid("u", "b", ["Z2"])] + again) == :in_effect
 }
 
-test "an undo and a redo that name another line's boards act on the port once they're copied" {
+test "an undo and a redo that name another line's boards act on the port if their copies name this one" {
   elsewhere = [made("a", ["Q7"]), undid("u", "a", ["Q7"]), undid("r", "u", ["Q7"])]
-  changes = [copied("a2", "a", ["Z1"]), copied("u2", "u"), copied("r2", "r")]
+  changes = [copied("a2", "a", ["Z1"]), copied("u2", "u", ["Z1"]), copied("r2", "r", ["Z1"])]
   expect status_of_a(changes[..2], elsewhere) == :withdrawn
   expect status_of_a(changes, elsewhere) == :in_effect
+  expect status_of_a([changes[0], copied("u2", "u")], elsewhere) fails UnclearUndo { .. }
   expect status_of_a([changes[0], copied("u2", "u", ["Q7"])], elsewhere) == :in_effect
 }
 

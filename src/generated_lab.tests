@@ -3,7 +3,7 @@
 import json
 import ./compare { Outcome, Progress }
 import ./model { Limit, Line, Step, id_of }
-import ./records { Build, BuildId, Change, Requirement, Ticket, TicketId }
+import ./records { Build, BuildId, Change, ChangeId, Requirement, Ticket, TicketId }
 
 // The tickets are FW-8 to FW-11, so that their order isn't that of their texts.
 const first_number = 8
@@ -119,6 +119,13 @@ pub fn Plan.expected_calls(self) -> List<Text> {
   Set.of(paths).into_list().sorted()
 }
 
+// The stray that it should refuse, if there's one, and its build.
+pub fn Plan.expected_refusal(self) -> (ChangeId, BuildId)? {
+  stray = id_of(try model.refused_undo(@story()))
+  builds = @builds()
+  (stray, (try builds.first_where(build => build.changes.any(change => change.id == stray))).id)
+}
+
 pub fn Plan.expected_notes(self) -> Text {
   "Release notes for Z1, from build old to build new\n"
     + "\nFixes you gain\n{@section(:gained)}"
@@ -148,10 +155,15 @@ pub fn Plan.expected_warnings(self) -> List<Text> {
     .flat_map(number => @required_on_z1(number))
     .filter(at => model.is_news(story, at))
     .map(at => model.original_of(story, at))
-  @places()
+  unexplained = @places()
     .filter(
       at => model.source(story, at) is none and model.is_news(story, at) and not explained.has(at)
     )
     .map(at => "build-notes: warning: change c{at} differs, but no ticket accounts for it")
-    .sorted()
+
+  // Only the new line has any strays.
+  strays = @places()
+    .filter(at => model.is_stray(story, at))
+    .map(at => "build-notes: warning: change c{at} inherits none of its build's boards")
+  (unexplained + strays).sorted()
 }

@@ -43,6 +43,10 @@ fn write_notes(lab: Servers, board: Board, from: BuildId, to: BuildId) {
   for id in found.unexplained {
     Log.line("build-notes: warning: change {Str(id)} differs, but no ticket accounts for it")
   }
+
+  for id in found.strays {
+    Log.line("build-notes: warning: change {Str(id)} inherits none of its build's boards")
+  }
 }
 
 fn main() -> u8 {

@@ -120,10 +120,15 @@ test "on generated records, it fetches and prints just what the model says" (pla
   Peers.records = plan.records()
   with_lab(() => {
     run = run_command("--board Z1 old new")
+    expect Peers.asked.sorted() == plan.expected_calls()
+    if plan.expected_refusal() is some((stray, listed_by)) {
+      expect run == must_name_boards(Str(stray), Str(listed_by))
+      return
+    }
+
     expect run.exit_code == 0
     expect run.stdout == plan.expected_notes()
     expect run.stderr.lines().map(line => copy line).sorted() == plan.expected_warnings()
-    expect Peers.asked.sorted() == plan.expected_calls()
   })
 }
 

@@ -50,11 +50,12 @@ fn inherited_limit(story: [Step], at: Int) -> Limit {
   inherited_limit(story, source(story, at) else return :unlimited)
 }
 
-// Whether an undo or a redo is for Z1. One that inherits none of its build's boards is for them
-// all.
-fn reverses_on_z1(story: [Step], at: Int) -> Bool {
-  inherited_limit(story, at) != :only_z2
-    or (story[at].limit == :unlimited and not boards_of(story[at].line).has("Z2"))
+// A copy, an undo or a redo that names no boards, and inherits neither Z1 nor any of its build's.
+pub fn is_stray(story: [Step], at: Int) -> Bool {
+  source(story, at) is not none
+    and story[at].limit == :unlimited
+    and inherited_limit(story, at) == :only_z2
+    and not boards_of(story[at].line).has("Z2")
 }
 
 // Whether a change and all that it comes from, back to the nearest port, are for this board.
@@ -65,28 +66,48 @@ fn traces_to(story: [Step], at: Int, board: Limit) -> Bool {
   traces_to(story, source(story, at) else return true, board)
 }
 
-// Replays a line. Returns whether the change at `wanted`, which may be an undo, ends up in effect.
-fn is_in_effect(story: [Step], line: Line, wanted: Int) -> Bool {
+data Replay { was_made: Bool, is_withdrawn: Bool }
+
+// Returns what a line has done to this original on Z1.
+fn replay(story: [Step], line: Line, original: Int) -> Replay {
   var was_made = false, standing = List<Int>(), not_redone = List<Int>()
   for at, step in story {
     if step.line != line and step.line != :both { continue }
-    if original_of(story, at) != original_of(story, wanted) { continue }
+    if original_of(story, at) != original or inherited_limit(story, at) == :only_z2 { continue }
 
     undo = undo_of(story, at)
-    has_z1 = inherited_limit(story, at) != :only_z2
     if undo is some(id) and takes_out(story, at) {
-      if has_z1 { not_redone.push(id) }
-      if reverses_on_z1(story, at) { standing.push(id) }
+      not_redone.push(id)
+      standing.push(id)
     } else if not_redone.all(id => id != undo) and traces_to(story, at, :only_z1) {
       was_made = true
       standing.clear()
     } else {
-      if has_z1 { not_redone.retain(id => id != undo) }
-      if reverses_on_z1(story, at) { standing.retain(id => id != undo or not_redone.has(id)) }
+      not_redone.retain(id => id != undo)
+      standing.retain(id => id != undo)
     }
   }
 
-  if takes_out(story, wanted) { not standing.is_empty() } else { was_made and standing.is_empty() }
+  Replay { was_made, is_withdrawn: not standing.is_empty() }
+}
+
+// Whether the change at `wanted`, which may be an undo, is in effect at the end of a line.
+fn is_in_effect(story: [Step], line: Line, wanted: Int) -> Bool {
+  Replay { was_made, is_withdrawn } = replay(story, line, original_of(story, wanted))
+  if takes_out(story, wanted) { is_withdrawn } else { was_made and not is_withdrawn }
+}
+
+// Returns the first stray undo of a change that Z1 has had. Only the new line's builds lack Z2.
+pub fn refused_undo(story: [Step]) -> Int? {
+  for at in 0..story.size {
+    if is_stray(story, at)
+        and takes_out(story, at)
+        and replay(story[..at], :new_line, original_of(story, at)).was_made {
+      return at
+    }
+  }
+
+  none
 }
 
 fn differs(story: [Step], at: Int) -> Bool {
@@ -146,9 +167,17 @@ fn history(story: [Step], line: Line) -> List<Build> {
   builds
 }
 
-fn move_in(story: [Step], from: Line = :old_line, to: Line = :new_line) -> Move {
-  changes = List.filled_by(story.size, at => change_at(story, at))
-  Move("Z1", history(story, from), history(story, to), lineage.effects_of(samples.by_id(changes)))
+// Returns none if the move is refused, which has to be just when the model says.
+fn move_in(story: [Step], from: Line = :old_line, to: Line = :new_line) -> Move? {
+  effects =
+    lineage.effects_of(samples.by_id(List.filled_by(story.size, at => change_at(story, at))))
+  move = Move("Z1", history(story, from), history(story, to), effects) catch e {
+    expect refused_undo(story).map(at => id_of(at)) == e.change
+    return none
+  }
+
+  expect refused_undo(story) is none
+  move
 }
 
 fn outcome(move: Move, required: [Int]) -> Outcome? {
@@ -169,6 +198,7 @@ fn possible_tickets(story: [Step]) -> List<[Int; 2]> {
 // ## Tests
 
 fn expect_agreement(story: [Step]) {
+  move = move_in(story) else return
   var tickets = Map<TicketId, Ticket>(), expected = List<Entry>()
   for number, required in possible_tickets(story) {
     id = TicketId("FW-{number}")
@@ -181,7 +211,7 @@ fn expect_agreement(story: [Step]) {
     })
   }
 
-  expect move_in(story).entries(tickets) == expected
+  expect move.entries(tickets) == expected
 }
 
 test "the notes agree with the model" (story: Story) { expect_agreement(story) }
@@ -207,13 +237,13 @@ test "they agree on a change that's undone and redone, for any lines and boards"
 test "they agree on the boards of a port's undo, a copy of that, a redo and a second undo" {
   kinds: [Kind; 6] = [:original, :copy_of(1), :undoes(2), :copy_of(1), :undoes(2), :undoes(1)]
   for story in every_story(kinds[..each(4, 5, 6)], [each(Line.old_line, Line.new_line)]) {
-    expect outcome(move_in(story), [0]) == expected_outcome(story, [0])
+    move = move_in(story) else continue
+    expect outcome(move, [0]) == expected_outcome(story, [0])
   }
 }
 
 test "a fix that's gained is lost by going back" (story: Story) {
-  forward = move_in(story)
-  back = move_in(story, :new_line, :old_line)
+  (some(forward), some(back)) = (move_in(story), move_in(story, :new_line, :old_line)) else return
   for required in possible_tickets(story) {
     expect (outcome(forward, required) is none) == (outcome(back, required) is none)
     if outcome(forward, required) == :gained { expect outcome(back, required) == :lost }
@@ -229,8 +259,9 @@ test "a change that's made, copied and undone might as well be on another line" 
     Step { line: :new_line, kind: :copy_of(1), limit: :unlimited },
     Step { line: :new_line, kind: :undoes(2), limit: :unlimited },
   ]
-  with_detour = move_in(story + detour)
+  with_detour = move_in(story + detour) else return
   without = move_in(story + detour.map(step => Step { ..step, line: :third }))
+    else panic("only refused without the detour")
   for other in 0..=story.size {
     expect outcome(with_detour, [story.size, other]) == outcome(without, [story.size, other])
   }
@@ -260,7 +291,9 @@ fn after_a_redo(sequels: [Sequel]) -> List<List<Step>> {
   every_story([:original, :undoes(1), :undoes(1)], [:new_line]).map(start => start + rest)
 }
 
-fn is_first_announced(story: [Step]) -> Bool { outcome(move_in(story), [0]) == :gained }
+fn is_first_announced(story: [Step]) -> Bool {
+  move_in(story) is some(move) and outcome(move, [0]) == :gained
+}
 
 // How far back the next step could find the original, a copy of it or a redo.
 fn distances_to_fix(story: [Step]) -> List<Distance> {
@@ -287,6 +320,7 @@ test "an undo that's made and then undone changes nothing" (sequels: Sequels, li
   for story in after_a_redo(sequels) {
     for to_target in distances_to_fix(story) {
       detour = [new_step(:undoes(to_target), limit), new_step(:undoes(1), :unlimited)]
+      if move_in(story + detour) is none { continue }
       expect is_first_announced(story + detour) == is_first_announced(story)
     }
   }
@@ -298,8 +332,8 @@ fn expect_other_boards_dont_matter(story: [Step]) {
     if inherited_limit(story, at) == :only_z2 { step.line = :third }
   }
 
-  with_them = move_in(story)
-  without = move_in(for_z1)
+  with_them = move_in(story) else return
+  without = move_in(for_z1) else panic("refused with no stray")
   for required in possible_tickets(story) {
     expect outcome(with_them, required) == outcome(without, required)
   }

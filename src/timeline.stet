@@ -8,9 +8,9 @@ import ./records { Board, Build, Change, ChangeId, covers }
 pub data Event {
   original: ChangeId,
   action: Action,
-  is_for_board: Bool,          // by the boards that it names or inherits
-  is_from_another_line: Bool,  // an undo or a redo that inherits none of its build's boards
-  is_target_for_board: Bool,   // whether the board had what an undo or a redo reverses
+  is_for_board: Bool,  // by the boards that it names or inherits
+  is_stray: Bool,  // it names no boards, and inherits neither this one nor any of its build's
+  is_target_for_board: Bool,  // whether the board had what an undo or a redo reverses
 }
 
 // All of a history's events, oldest first.
@@ -33,8 +33,8 @@ pub spec fn event_of(
     original: effect.original,
     action: effect.action,
     is_for_board: covers(effect.limit, board),
-    is_from_another_line: effect.action != :make
-      and change.boards is none
+    is_stray: change.boards is none
+      and not covers(effect.limit, board)
       and every other in build.boards { not covers(effect.limit, other) },
     is_target_for_board: covers(effect.target_limit, board),
   }
@@ -46,15 +46,12 @@ pub spec fn effect_of(effects: Map<ChangeId, Effect>, id: ChangeId) -> Effect {
 }
 
 // What the event at `at` does to this original on the board. A redo that has no undo to reverse
-// there counts as a copy of the original. One from another line only reverses an undo from one.
+// there counts as a copy of the original.
 pub spec fn action_at(events: [Event], at: Int, original: ChangeId) -> Action? {
   event = events.get(at) else return none
-  if event.original != original { return none }
-  if not event.is_for_board and not event.is_from_another_line { return none }
-  if event.action is :redo(id) {
-    is_open = is_open_undo(events, at, id)
-    if is_open and not event.is_for_board { return none }
-    if not is_open and event.is_for_board and event.is_target_for_board { return :make }
+  if event.original != original or not event.is_for_board { return none }
+  if event.action is :redo(id) and not is_open_undo(events, at, id) and event.is_target_for_board {
+    return :make
   }
 
   event.action
@@ -84,13 +81,25 @@ pub spec fn is_withdrawn(events: [Event], original: ChangeId) -> Bool {
   any at in 0..events.size { is_standing_undo(events, at, events.size, original) }
 }
 
-pub spec fn is_made(events: [Event], original: ChangeId) -> Bool {
-  any at in 0..events.size { action_at(events, at, original) == some(:make) }
+pub spec fn is_made(events: [Event], end: Int, original: ChangeId) -> Bool {
+  any at in 0..end { action_at(events, at, original) == some(:make) }
 }
 
 pub spec fn status_in(events: [Event], original: ChangeId) -> Status {
   if is_withdrawn(events, original) { return :withdrawn }
-  if is_made(events, original) { :in_effect } else { :absent }
+  if is_made(events, events.size, original) { :in_effect } else { :absent }
+}
+
+// Whether this is a stray undo of a change that was brought to the board at any time before it.
+pub spec fn is_unclear_undo(events: [Event], at: Int) -> Bool {
+  events.get(at) is some(event)
+    and event.is_stray
+    and event.action is :undo(_)
+    and is_made(events, at, event.original)
+}
+
+pub spec fn is_clear(events: [Event]) -> Bool {
+  every at in 0..events.size { not is_unclear_undo(events, at) }
 }
 
 // Says where in a history's events to find a build's change.

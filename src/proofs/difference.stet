@@ -7,7 +7,6 @@ spec fn is_event_of(board: Board, effects: Effects, change: Change, event: Event
     and event.action == effect.action
     and event.is_for_board == covers(effect.limit, board)
     and event.is_target_for_board == covers(effect.target_limit, board)
-    and if event.is_from_another_line { change.boards is none and effect.action != :make }
 }
 
 proof fn events_match_changes(board: Board, history: [Build], effects: Effects) {

@@ -12,6 +12,22 @@ spec fn kept(actions: Map<ChangeId, List<Action>>, original: ChangeId) -> [Actio
   actions.get(original) else []
 }
 
+// What `Firmware.new` knows once it has gone through the events before `end`.
+spec fn is_replay(
+  events: [Event],
+  end: Int,
+  actions: Map<ChangeId, List<Action>>,
+  open_undos: Set<ChangeId>,
+  brought: Set<ChangeId>,
+) -> Bool {
+  (every original: ChangeId {
+    kept(actions, original) == actions_before(events, end, original)
+  })
+    and (every id: ChangeId { open_undos.has(id) == timeline.is_open_undo(events, end, id) })
+    and (every id: ChangeId { brought.has(id) == timeline.is_made(events, end, id) })
+    and (every at in 0..end { not timeline.is_unclear_undo(events, at) })
+}
+
 spec fn has_standing(actions: [Action], id: ChangeId) -> Bool {
   any at in 0..actions.size { actions[at] == :undo(id) and is_standing_undo(actions, at) }
 }
