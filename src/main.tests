@@ -405,3 +405,57 @@ test "a stray undo that comes before the port to this board doesn't hold it back
       == notes_for("a", "b", gained: t1, warnings: [stray_warning("u")])
   })
 }
+
+// The first try, c, was undone and replaced by d. Build b's line only ever had a copy of d.
+fn serve_second_try() {
+  builds = [
+    build("a", none, []),
+    build("x", "a", [fix]),
+    build("y", "x", [Change { id: "d", tickets: ["T1"] }]),
+    build("z", "y", [undid("u", "c")]),
+    build("b", "a", [copied("d2", "d")]),
+  ]
+  serve(builds, [ticket("T1", ["u", "d"])])
+}
+
+test "a fix that replaces a first try is whole in a line that never had that" {
+  serve_second_try()
+  with_lab(() => {
+    expect run_command("--board Z1 a b") == notes_for("a", "b", gained: t1)
+    expect run_command("--board Z1 x b") == notes_for("x", "b", gained: t1)
+    expect run_command("--board Z1 a z") == notes_for("a", "z", gained: t1)
+    expect run_command("--board Z1 b a") == notes_for("b", "a", lost: t1)
+    expect run_command("--board Z1 b z") == notes_for("b", "z")
+  })
+}
+
+test "it's gained by leaving the first try behind, and lost by getting that" {
+  serve_second_try()
+  with_lab(() => {
+    expect run_command("--board Z1 y b")
+      == notes_for("y", "b", gained: "{t1} (2 of 2 changes, was 1)")
+    expect run_command("--board Z1 b y")
+      == notes_for("b", "y", lost: "{t1} (1 of 2 changes, was 2)")
+  })
+}
+
+test "if it's whole in neither build, only an undo that was made counts" {
+  serve_second_try()
+  warnings: [Str] = ["change c differs, but no ticket accounts for it"]
+  with_lab(() => {
+    expect run_command("--board Z1 a x") == notes_for("a", "x", warnings: warnings)
+    expect run_command("--board Z1 a y")
+      == notes_for("a", "y", in_part: "{t1} (1 of 2 changes, was 0)", warnings: warnings)
+  })
+}
+
+test "a ticket that requires only an undo isn't lost by a customer who never had what it undoes" {
+  changes = [fix, Change { id: "u", tickets: ["T2"], undoes: "c" }, undid("r", "u")]
+  serve(
+    [build("a", none, []), build("b", "a", changes)],
+    [ticket("T1", ["c"]), ticket("T2", ["u"])],
+  )
+  with_lab(() => {
+    expect run_command("--board Z1 a b") == notes_for("a", "b", gained: t1)
+  })
+}
