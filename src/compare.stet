@@ -56,8 +56,8 @@ pub fn Move.entries(self, tickets: Map<TicketId, Ticket>) -> List<Entry> {
   // Each ticket appears once.
   claim every entry in result { result.count(other => other.id == entry.id) == 1 }
 
-  // No fix comes or goes without a word, unless it requires the undo of a change that one of the
-  // builds never had.
+  // No fix comes or goes without a word, unless it requires only undos, and one of the builds never
+  // had one of the changes that they undo.
   claim every id, ticket in tickets {
     if must_be_told(self, ticket) {
       any entry in result { entry.id == id and entry.outcome != :partial }
@@ -187,9 +187,19 @@ spec fn is_met(move: Move, firmware: Firmware, need: Requirement) -> Bool {
     == if is_undo(move, need.change) { :withdrawn } else { :in_effect }
 }
 
+spec fn needs_more_than_undos(move: Move, ticket: Ticket) -> Bool {
+  any need in ticket.requires { applies(need, move.board) and not is_undo(move, need.change) }
+}
+
+// Beside other changes, a required undo is as good as made in a build that never had its change.
 spec fn is_fixed(move: Move, firmware: Firmware, ticket: Ticket) -> Bool {
   every need in ticket.requires {
-    if applies(need, move.board) { is_met(move, firmware, need) }
+    if applies(need, move.board) {
+      is_met(move, firmware, need)
+        or (is_undo(move, need.change)
+          and needs_more_than_undos(move, ticket)
+          and status_in(firmware.events, original_of(move, need.change)) == :absent)
+    }
   }
 }
 
@@ -203,7 +213,8 @@ spec fn is_moot(move: Move, need: Requirement) -> Bool {
 
 spec fn must_be_told(move: Move, ticket: Ticket) -> Bool {
   is_fixed(move, move.before, ticket) != is_fixed(move, move.after, ticket)
-    and not any need in ticket.requires { applies(need, move.board) and is_moot(move, need) }
+    and (needs_more_than_undos(move, ticket)
+      or not any need in ticket.requires { applies(need, move.board) and is_moot(move, need) })
 }
 
 // Whether `firmware` has a part of this fix that `other` lacks.
@@ -218,6 +229,10 @@ spec fn has_more(move: Move, firmware: Firmware, other: Firmware, ticket: Ticket
 
 spec fn is_right_outcome(move: Move, ticket: Ticket, outcome: Outcome) -> Bool {
   is_whole = is_fixed(move, move.after, ticket)
+  if must_be_told(move, ticket) {
+    return outcome == if is_whole { :gained } else { :lost }
+  }
+
   part_arrives = has_more(move, move.after, move.before, ticket)
   match outcome {
     :gained => part_arrives and is_whole

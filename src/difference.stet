@@ -39,7 +39,8 @@ pub fn of(board: Board, gathered: Gathered) -> Difference {
   claim if succeeds { is_in_order(gathered.before) and is_in_order(gathered.after) }
 
   // A fix is never announced if a change that it requires is in no build of the new history, is
-  // there only for other boards, or has been undone.
+  // there only for other boards, or has been undone. Nor is it if what it has to undo is plainly
+  // in.
   claim if succeeds and lineage.effects_of(gathered.changes) returns effects {
     every entry in result.entries {
       gathered.tickets.get(entry.id) is some(ticket)
@@ -100,18 +101,29 @@ spec fn is_trusted(board: Board, history: [Build], effects: Effects) -> Bool {
 spec fn lacks_part(board: Board, history: [Build], effects: Effects, ticket: Ticket) -> Bool {
   any need in ticket.requires {
     covers(need.boards, board)
-      and not is_undo(effects, need.change)
-      and is_plainly_out(board, history, effects, original_of(effects, need.change))
+      and if is_undo(effects, need.change) {
+        is_plainly_in(board, history, effects, original_of(effects, need.change))
+      } else {
+        is_plainly_out(board, history, effects, original_of(effects, need.change))
+      }
   }
 }
 
+// Whether the fix requires more than undos, and the history has those changes and none of the
+// undone ones.
 spec fn has_all(board: Board, history: [Build], effects: Effects, ticket: Ticket) -> Bool {
-  every need in ticket.requires {
-    if covers(need.boards, board) {
-      not is_undo(effects, need.change)
-        and is_plainly_in(board, history, effects, original_of(effects, need.change))
+  (any need in ticket.requires {
+    covers(need.boards, board) and not is_undo(effects, need.change)
+  })
+    and every need in ticket.requires {
+      if covers(need.boards, board) {
+        if is_undo(effects, need.change) {
+          is_plainly_out(board, history, effects, original_of(effects, need.change))
+        } else {
+          is_plainly_in(board, history, effects, original_of(effects, need.change))
+        }
+      }
     }
-  }
 }
 
 spec fn is_no_news(board: Board, gathered: Gathered, effects: Effects, ticket: Ticket) -> Bool {
