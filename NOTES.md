@@ -8,9 +8,7 @@
 - **Does undoing a second copy of a change withdraw the first too?** We say yes, so the fix is listed
   as lost even if that copy was made and undone between the builds. We could count copies apart.
 - **Should an undo's ticket be listed for a customer who never had what it undoes?** We say no. So a
-  move into a known regression only gets the lab a warning, if no ticket requires the bad change. And
-  a fix that requires the undo and another change stays "in part" in a line that never needed the
-  undo. We could count the undo as met there, and list these as lost and gained.
+  move into a known regression only gets the lab a warning, if no ticket requires the bad change.
 - **Does an undo and its redo bring a change to a board that never had it?** We say no, they cancel
   out. We could count the redo as a copy, as we do when it comes alone.
 - **Should a ticket that the server doesn't have stop the notes?** We say yes, even an old one, since
@@ -18,6 +16,7 @@
 
 ## Rules that must always hold
 1. I'm told that a ticket is fixed only if every change that it requires is in effect for my board.
+   A fix that's whole, as below, counts as having them all.
 2. A change that was made and then undone between my two builds isn't listed.
 3. Each ticket appears once, however often it was copied.
 4. If I'm about to gain or lose a fix, I'm told.
@@ -25,6 +24,7 @@
 6. I never get notes made from part of the records. If one can't be read, I get an error instead.
 7. I get no notes from a history that lists a change after its own undo.
 8. A change that's limited to other boards, by name or inheritance, never brings or takes away my fix.
+9. If a fix that requires more than undos is whole in just one of my builds, I'm told.
 
 ## Other rules
 - A ticket that isn't complete in the new build is "in part" if any of its changes arrives, and
@@ -34,6 +34,11 @@
 - A required change that gets a 404 from the build server is taken as not yet made.
 - A ticket may require an undo. That's met while the undone change is withdrawn, but it only gets
   the ticket listed if that change is in effect in one of the two builds.
+- But a ticket that requires both undos and other changes on this board is *whole* in a build where
+  those others are in effect and no undone change is, whether it was withdrawn or never there. That
+  holds whichever boards the undos were for. If it's whole in just one build, it's gained or lost,
+  that build counts as having all its changes, and none of them gets a warning for differing. The
+  other build's count, and a ticket that's whole in both or neither, go by the rule above.
 - A copy or an undo that names no boards inherits those of the change that it copies or undoes.
 - Whether a change is a stray (see README.md) depends on the build that lists it, so one that both
   histories list may be a stray in just one. An undo of a redo counts as an undo, and a redo that

@@ -73,12 +73,14 @@ don't rule out a panic, or say how long a run takes.
 
 **Proved about the fetched tickets** (src/compare.stet)
 - A ticket is announced as fixed only if every change that it requires for the board is in effect. A
-  required undo counts if any undo of that change stands.
+  required undo counts if any undo of that change stands. If the ticket requires more than undos, it
+  also counts if the build never had that change.
+- If such a ticket is whole in just one of the two builds, it's listed as gained or lost.
 - A ticket is listed only if a change that it depends on is in effect in just one of the two builds.
 - Each ticket is listed at most once.
-- If a part of a fix arrives, the ticket is listed as gained if the fix is then whole, and otherwise
-  as in part. If parts only go, it's listed as lost. The undo of a change that one of the builds
-  never had doesn't count as arriving or going.
+- Otherwise, if a part of a fix arrives, the ticket is listed as gained if the fix is then whole, and
+  as in part if it isn't. If parts only go, it's listed as lost. Here the undo of a change that one of
+  the builds never had doesn't count as arriving or going.
 
 **Proved about refusals** (src/order.stet, src/firmware.stet, src/difference.stet)
 - There are no notes if either history lists a change after one that undoes that very id, or has a
@@ -86,15 +88,18 @@ don't rule out a panic, or say how long a run takes.
   is refused.
 
 **Proved again from the change lists,** in case that definition is wrong (src/difference.stet)
-- A fix isn't announced if one of its changes is in no build of the new history, is there only for
-  other boards, or was undone for this board after it was last made, copied or redone for it. A
-  required undo is left to the rules above.
-- A ticket isn't listed if each of its changes is missing from both builds in one of those ways, or
-  was made or copied for this board in both, with no later undo for it. So a change that was made and
-  then undone lists nothing, unless the older build already had a copy.
-- If all of a fix's changes were made or copied for this board in one build, with no later undo for
-  it, and the other is missing one in one of those ways, the fix is listed as gained or lost.
-- In those two rules, a redo of this board's change counts as a copy if the board never got its undo.
+
+A change is *plainly in* a build if it was made or copied for this board, with no later undo for it. A
+redo of this board's change counts as a copy if the board never got its undo. A change is *plainly out*
+if it's in no build of the history, is there only for other boards, or was undone for this board after
+it was last made, copied or redone for it.
+- A fix isn't announced if, in the new build, one of its changes is plainly out, or one that it has to
+  undo is plainly in.
+- A ticket isn't listed if each of its changes is plainly in both builds, or plainly out of both. So
+  a change that was made and then undone lists nothing, unless the older build already had a copy.
+- A fix that requires more than undos is listed as gained or lost if, in one build, its changes are
+  plainly in and those that it has to undo are plainly out, while the other build has one of them
+  plainly the other way.
 
 **Proved about printing** (src/report.stet, src/main.stet)
 - The notes are written once. Each listed ticket gets exactly one line, under its own heading, and

@@ -107,8 +107,10 @@ pub fn Move.entries(self, tickets: Map<TicketId, Ticket>) -> List<Entry> {
 pub fn Move.unexplained(self, tickets: Map<TicketId, Ticket>) -> List<ChangeId> {
   var explained = Set<ChangeId>()
   for _, ticket in tickets {
-    for goal in @goals(ticket) {
-      if @affects(goal) { explained.add(goal.original) }
+    goals = @goals(ticket)
+    comes_or_goes = @comes_or_goes(goals)
+    for goal in goals {
+      if comes_or_goes or @affects(goal) { explained.add(goal.original) }
     }
   }
 
@@ -127,18 +129,26 @@ fn Move.outcome(self, ticket: Ticket) -> Outcome? {
   }
 
   goals = @goals(ticket)
+  if @comes_or_goes(goals) {
+    return if is_whole(goals, @after) { :gained } else { :lost }
+  }
+
   if not goals.any(goal => @affects(goal)) { return none }
   if goals.all(goal => goal.is_met(@after)) { return :gained }
   if goals.any(goal => @affects(goal) and goal.is_met(@after)) { :partial } else { :lost }
 }
 
 fn Move.progress(self, ticket: Ticket) -> Progress {
-  goals = Set.of(@goals(ticket))  // A ticket may name several copies of one change.
+  goals = Set.of(@goals(ticket)).into_list()  // A ticket may name several copies of one change.
   Progress {
     required: goals.size,
-    before: goals.count(goal => goal.is_met(@before)),
-    after: goals.count(goal => goal.is_met(@after)),
+    before: count_met(goals, @before),
+    after: count_met(goals, @after),
   }
+}
+
+fn count_met(goals: [Goal], firmware: Firmware) -> Int {
+  if is_whole(goals, firmware) { goals.size } else { goals.count(goal => goal.is_met(firmware)) }
 }
 
 fn Move.goals(self, ticket: Ticket) -> List<Goal> {
@@ -155,6 +165,19 @@ fn Move.goal(self, change: ChangeId) -> Goal {
 }
 
 fn Goal.is_met(self, firmware: Firmware) -> Bool { firmware.status(@original) == @status }
+
+// Whether a build has all of a fix that requires more than undos. It needs no undo of a change that
+// it never had.
+fn is_whole(goals: [Goal], firmware: Firmware) -> Bool {
+  goals.any(goal => goal.status == :in_effect)
+    and goals.all(
+      goal => (firmware.status(goal.original) == :in_effect) == (goal.status == :in_effect)
+    )
+}
+
+fn Move.comes_or_goes(self, goals: [Goal]) -> Bool {
+  is_whole(goals, @before) != is_whole(goals, @after)
+}
 
 // The fix for a regression may be an undo. That's no news to a customer who never had what it
 // undid.
@@ -228,15 +251,15 @@ spec fn has_more(move: Move, firmware: Firmware, other: Firmware, ticket: Ticket
 }
 
 spec fn is_right_outcome(move: Move, ticket: Ticket, outcome: Outcome) -> Bool {
-  is_whole = is_fixed(move, move.after, ticket)
+  ends_fixed = is_fixed(move, move.after, ticket)
   if must_be_told(move, ticket) {
-    return outcome == if is_whole { :gained } else { :lost }
+    return outcome == if ends_fixed { :gained } else { :lost }
   }
 
   part_arrives = has_more(move, move.after, move.before, ticket)
   match outcome {
-    :gained => part_arrives and is_whole
-    :partial => part_arrives and not is_whole
+    :gained => part_arrives and ends_fixed
+    :partial => part_arrives and not ends_fixed
     :lost => not part_arrives and has_more(move, move.before, move.after, ticket)
   }
 }

@@ -59,6 +59,18 @@ test "an undo fixes a regression only for a customer who had it" {
   expect move_between(changes[..2], []).outcome_requiring(["u"]) is none
 }
 
+test "a fix that needs only an undo on this board is like any other that needs only undos" {
+  move = move_between([made("a"), made("d", ["Z2"])], [undid("u", "a", ["Z2"])])
+  requires = [Requirement { change: "u" }, Requirement { change: "d", boards: ["Z2"] }]
+  expect move.outcome(Ticket { id: "FW-1", title: "", requires }) is none
+}
+
+test "a fix that requires a change and its undo is never whole" {
+  changes = [made("a"), undid("u", "a")]
+  expect move_between([], changes).outcome_requiring(["a", "u"]) is none
+  expect move_between(changes, changes[..1]).outcome_requiring(["a", "u"]) == :partial
+}
+
 test "copies of one change count as one" {
   move = move_between([], [made("a"), copied("a2", "a")])
   tickets = Map.of_pairs([(TicketId("FW-1"), samples.ticket("FW-1", ["a", "a2", "b"]))])

@@ -152,8 +152,10 @@ fn Plan.section(self, outcome: Outcome) -> Text {
 pub fn Plan.expected_warnings(self) -> List<Text> {
   story = @story()
   explained = @found_tickets()
-    .flat_map(number => @required_on_z1(number))
-    .filter(at => model.is_news(story, at))
+    .map(number => @required_on_z1(number))
+    .flat_map(parts => {
+      parts.filter(at => model.is_news(story, at) or model.only_whole_in(story, parts) is not none)
+    })
     .map(at => model.original_of(story, at))
   unexplained = @places()
     .filter(

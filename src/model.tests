@@ -118,7 +118,25 @@ pub fn is_news(story: [Step], at: Int) -> Bool {
   differs(story, at) and differs(story, original_of(story, at))
 }
 
+// If a ticket requires both undos and other changes, returns the one line in which it's whole.
+pub fn only_whole_in(story: [Step], required: [Int]) -> Line? {
+  undone = required.filter(at => takes_out(story, at)).map(at => original_of(story, at))
+  others = required.filter(at => not takes_out(story, at))
+  if undone.is_empty() or others.is_empty() { return none }
+
+  whole = [Line.old_line, Line.new_line].filter(line => {
+    others.all(at => is_in_effect(story, line, at))
+      and not undone.any(at => is_in_effect(story, line, at))
+  })
+
+  if whole.size == 1 { whole[0] } else { none }
+}
+
 pub fn expected_outcome(story: [Step], required: [Int]) -> Outcome? {
+  if only_whole_in(story, required) is some(line) {
+    return if line == :new_line { :gained } else { :lost }
+  }
+
   news = required.filter(at => is_news(story, at))
   if news.is_empty() { return none }
   if required.all(at => is_in_effect(story, :new_line, at)) { return :gained }
@@ -128,10 +146,11 @@ pub fn expected_outcome(story: [Step], required: [Int]) -> Outcome? {
 pub fn expected_progress(story: [Step], required: [Int]) -> Progress {
   // Changes that do the same to one original count as one.
   parts = Map.of(required, at => ((original_of(story, at), takes_out(story, at)), at)).values()
+  whole = only_whole_in(story, required)
   Progress {
     required: parts.size,
-    before: parts.count(at => is_in_effect(story, :old_line, at)),
-    after: parts.count(at => is_in_effect(story, :new_line, at)),
+    before: parts.count(at => whole == :old_line or is_in_effect(story, :old_line, at)),
+    after: parts.count(at => whole == :new_line or is_in_effect(story, :new_line, at)),
   }
 }
 
@@ -231,6 +250,10 @@ test "they agree on a change that's undone and redone, for any lines and boards"
   for story in every_story([:original, :undoes(1), :undoes(1)], Line.all) {
     expect_agreement(story)
   }
+}
+
+test "they agree on a first try that's undone and replaced, for any lines and boards" {
+  for story in every_story([:original, :undoes(1), :original], Line.all) { expect_agreement(story) }
 }
 
 // Generated stories seldom have a chain this long.
