@@ -1,18 +1,9 @@
 # Notes
 
 ## Open questions
-- **What do the two servers really send?** SPEC.md gives no API, so the one in README.md is our own.
-  It has one predecessor for each build, and no sign-in.
-- **Is a ticket fixed on a board if one of its required changes is limited to other boards?** We say
-  no, unless the ticket itself says that only those boards require the change.
-- **Does undoing a second copy of a change withdraw the first too?** We say yes, so the fix is listed
-  as lost even if that copy was made and undone between the builds. We could count copies apart.
-- **Should an undo's ticket be listed for a customer who never had what it undoes?** We say no. So a
-  move into a known regression only gets the lab a warning, if no ticket requires the bad change.
-- **Does an undo and its redo bring a change to a board that never had it?** We say no, they cancel
-  out. We could count the redo as a copy, as we do when it comes alone.
-- **Should a ticket that the server doesn't have stop the notes?** We say yes, even an old one, since
-  it might be a fix that the customer loses.
+- **Does a required undo that's limited to other boards hold a fix back?** Two rules below meet here.
+  We say that the one on whole fixes decides: if the ticket requires other changes too, the undo only
+  holds it back while the undone change is in effect on this board.
 
 ## Rules that must always hold
 1. I'm told that a ticket is fixed only if every change that it requires is in effect for my board.
@@ -27,24 +18,30 @@
 9. If a fix that requires more than undos is whole in just one of my builds, I'm told.
 
 ## Other rules
+- The servers' API is the one in README.md, with each build's changes oldest first.
 - A ticket that isn't complete in the new build is "in part" if any of its changes arrives, and
   otherwise "lost" if any goes, even if the customer only ever had a part.
 - A ticket may name a required change by any copy of it. Several copies count as one change.
 - A ticket that requires nothing on this board is never listed.
+- A required change that's limited to other boards holds a fix back, unless the ticket limits it too.
+- A ticket that the server doesn't have stops the notes, even an old one.
 - A required change that gets a 404 from the build server is taken as not yet made.
 - A ticket may require an undo. That's met while the undone change is withdrawn, but it only gets
   the ticket listed if that change is in effect in one of the two builds.
 - But a ticket that requires both undos and other changes on this board is *whole* in a build where
-  those others are in effect and no undone change is, whether it was withdrawn or never there. That
-  holds whichever boards the undos were for. If it's whole in just one build, it's gained or lost,
-  that build counts as having all its changes, and none of them gets a warning for differing. The
-  other build's count, and a ticket that's whole in both or neither, go by the rule above.
+  those others are in effect and no undone change is, whether it was withdrawn or never there. If
+  it's whole in just one build, it's gained or lost, that build counts as having all its changes, and
+  none of them gets a warning for differing. The other build's count, and a ticket that's whole in
+  both or neither, go by the rule above.
+- A ticket that requires only undos isn't listed for a customer who never had what they undo.
 - A copy or an undo that names no boards inherits those of the change that it copies or undoes.
 - Whether a change is a stray (see README.md) depends on the build that lists it, so one that both
   histories list may be a stray in just one. An undo of a redo counts as an undo, and a redo that
   counts as a copy has brought its change.
-- An undo takes out every copy of its change on its boards. It stands until it's undone itself, or
-  the change is copied in again, so redoing one undo leaves any other standing.
+- An undo takes out every copy of its change on its boards, so undoing a second copy withdraws the
+  first too. It stands until it's undone itself, or the change is copied in again, so redoing one undo
+  leaves any other standing.
+- An undo and its redo bring nothing to a board that never had the change.
 - A redo counts as a copy of the original change if its undo was never made for this board in this
   line, or has been redone already. It then only reaches the boards that it shares with its undo and
   with what that undid, unless it's ported by a copy that names its own.

@@ -75,9 +75,9 @@ don't rule out a panic, or say how long a run takes.
 - A ticket is announced as fixed only if every change that it requires for the board is in effect. A
   required undo counts if any undo of that change stands. If the ticket requires more than undos, it
   also counts if the build never had that change.
-- If such a ticket is whole in just one of the two builds, it's listed as gained or lost.
 - A ticket is listed only if a change that it depends on is in effect in just one of the two builds.
 - Each ticket is listed at most once.
+- A fix that requires more than undos, and is whole in just one build, is listed as gained or lost.
 - Otherwise, if a part of a fix arrives, the ticket is listed as gained if the fix is then whole, and
   as in part if it isn't. If parts only go, it's listed as lost. Here the undo of a change that one of
   the builds never had doesn't count as arriving or going.

@@ -65,6 +65,12 @@ test "a fix that needs only an undo on this board is like any other that needs o
   expect move.outcome(Ticket { id: "FW-1", title: "", requires }) is none
 }
 
+test "a required undo for other boards only holds a fix back if this board has what it undoes" {
+  replaced = [undid("u", "a", ["Z2"]), made("d")]
+  expect move_between([], [made("a")] + replaced).outcome_requiring(["u", "d"]) == :partial
+  expect move_between([], [made("a", ["Z2"])] + replaced).outcome_requiring(["u", "d"]) == :gained
+}
+
 test "a fix that requires a change and its undo is never whole" {
   changes = [made("a"), undid("u", "a")]
   expect move_between([], changes).outcome_requiring(["a", "u"]) is none

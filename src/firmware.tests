@@ -73,6 +73,7 @@ test "a redo that's copied without its undo counts as a copy of the original" {
 
 test "a redo doesn't bring a change to a board that never had it" {
   expect status_of_a([made("a", ["Z2"]), undid("u", "a", ["Z1", "Z2"]), undid("r", "u")]) == :absent
+  expect status_of_a([undid("u", "a"), undid("r", "u")], [made("a")]) == :absent
 }
 
 test "a redo for all boards leaves an earlier undo for this one standing" {
