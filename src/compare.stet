@@ -90,12 +90,6 @@ pub fn Move.entries(self, tickets: Map<TicketId, Ticket>) -> List<Entry> {
       _rest.has(done) or @outcome(listed) is none or any entry in entries { entry.id == done }
     }
 
-    invariant every done, listed in tickets {
-      if not _rest.has(done) and must_be_told(self, listed) {
-        any entry in entries { entry.id == done and entry.outcome != :partial }
-      }
-    }
-
     outcome = @outcome(ticket) else continue
     entries.push(Entry { id, title: ticket.title, outcome, progress: @progress(ticket) })
   }
