@@ -10,7 +10,8 @@ const first_number = 8
 type Number = Int where 8 <= it <= 11
 
 data Commit { step: Step, names: [Number?; 2], ends_build: Bool }
-type Commits = List<Commit> where it.size <= 10
+const max_commits = 10
+type Commits = List<Commit> where it.size <= max_commits
 
 // `pick` chooses a place in the story, or the one after its end for a change that isn't written
 // yet.
@@ -26,6 +27,17 @@ fn Plan.places(self) -> List<Int> { List.filled_by(@commits.size, at => at) }
 fn Plan.place_of(self, need: Need) -> Int { Int(need.pick) % (@commits.size + 1) }
 
 fn Plan.named_by(self, at: Int) -> List<Number> { @commits[at].names.filter_map(name => name) }
+
+// A Plan seldom has a stray. This one ends with a change for Z2, its port to Z1 on the given line,
+// and a stray undo of it.
+pub fn Plan.with_stray(self, ported_on: Line) -> Plan {
+  ending = [
+    Step { line: :third, kind: :original, limit: :only_z2 },
+    Step { line: ported_on, kind: :copy_of(1), limit: :only_z1 },
+    Step { line: :new_line, kind: :undoes(2), limit: :unlimited },
+  ].map(step => Commit { step, names: [first_number, none], ends_build: false })
+  Plan { commits: @commits.first_items(max_commits - ending.size) + ending, tickets: @tickets }
+}
 
 // ## The records
 

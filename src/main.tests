@@ -4,6 +4,7 @@ import server/scenarios {
   CommandResult, FakeResponse, PeerRequest, Peers, checkpoint, peer_address, run_command, set_peer,
 }
 import ./generated_lab { Plan }
+import ./model { Line }
 import ./records { Boards, Build, Change, Ticket }
 import ./samples { copied, ticket, undid }
 
@@ -116,7 +117,7 @@ test "the lab is warned of a difference that the notes don't show" {
   })
 }
 
-test "on generated records, it fetches and prints just what the model says" (plan: Plan) {
+fn expect_run_as_modeled(plan: Plan) {
   Peers.records = plan.records()
   with_lab(() => {
     run = run_command("--board Z1 old new")
@@ -130,6 +131,14 @@ test "on generated records, it fetches and prints just what the model says" (pla
     expect run.stdout == plan.expected_notes()
     expect run.stderr.lines().map(line => copy line).sorted() == plan.expected_warnings()
   })
+}
+
+test "on generated records, it fetches and prints just what the model says" (plan: Plan) {
+  expect_run_as_modeled(plan)
+}
+
+test "and it refuses or warns of a stray just as the model says" (plan: Plan, ported_on: Line) {
+  expect_run_as_modeled(plan.with_stray(ported_on))
 }
 
 // ## Failures
