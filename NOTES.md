@@ -1,9 +1,9 @@
 # Notes
 
 ## Open questions
-- **Does a required undo that's limited to other boards hold a fix back?** Two rules below meet here.
-  We say that the one on whole fixes decides: if the ticket requires other changes too, the undo only
-  holds it back while the undone change is in effect on this board.
+- **Should `--why` name a redo that's only for other boards?** "For other boards" is for a history
+  that lists "the change or copies of it", and the ticket names redos wherever else it means them.
+  So we say `absent` if the history has only such a redo, and neither the change nor a copy.
 
 ## Rules that must always hold
 1. I'm told that a ticket is fixed only if every change that it requires is in effect for my board.
@@ -16,6 +16,9 @@
 7. I get no notes from a history that lists a change after its own undo.
 8. A change that's limited to other boards, by name or inheritance, never brings or takes away my fix.
 9. If a fix that requires more than undos is whole in just one of my builds, I'm told.
+10. An account's listing and counts never disagree with the notes for the same move.
+11. A build is named as having a fix only if it's made for my board and has that fix.
+12. A change that's named as a cause is listed by the build that's named with it, in that history.
 
 ## Other rules
 - The servers' API is the one in README.md, with each build's changes oldest first.
@@ -24,7 +27,8 @@
 - A ticket may name a required change by any copy of it. Several copies count as one change.
 - A ticket that requires nothing on this board is never listed.
 - A required change that's limited to other boards holds a fix back, unless the ticket limits it too.
-- A ticket that the server doesn't have stops the notes, even an old one.
+- A ticket that the server doesn't have stops the notes, even an old one. It only stops `--why` if
+  it's asked about.
 - A required change that gets a 404 from the build server is taken as not yet made.
 - A ticket may require an undo. That's met while the undone change is withdrawn, but it only gets
   the ticket listed if that change is in effect in one of the two builds.
@@ -33,6 +37,8 @@
   it's whole in just one build, it's gained or lost, that build counts as having all its changes, and
   none of them gets a warning for differing. The other build's count, and a ticket that's whole in
   both or neither, go by the rule above.
+- That goes for a required undo that's limited to other boards too: beside other changes, it only
+  holds the fix back while the undone change is in effect on this board.
 - A ticket that requires only undos isn't listed for a customer who never had what they undo.
 - A copy or an undo that names no boards inherits those of the change that it copies or undoes.
 - Whether a change is a stray (see README.md) depends on the build that lists it, so one that both
@@ -46,9 +52,15 @@
   line, or has been redone already. It then only reaches the boards that it shares with its undo and
   with what that undid, unless it's ported by a copy that names its own.
 - Both histories are read back to their first builds, with every ticket that's named by their
-  changes, or by what those copy or undo.
+  changes, or by what those copy or undo. `--why` reads the given tickets in place of those, so a
+  broken change that only another ticket requires doesn't stop it either.
 - A change that differs between the builds, but that no ticket accounts for, gets a warning on
   standard error, under its original's id. The exit code is still 0.
+- In an account, several undos of one change share a line, as they count as one change. A change and
+  its undo get a line each.
+- A ticket that requires only undos is fixed in a build where they all stand, even if the undone
+  changes were never there. If some stand and the rest have nothing to undo, it's "not fixed".
+- An account calls a stray copy "for other boards", by the boards that it inherits.
 - Ids and boards are compared exactly, including case. A record has to have the id that was asked for.
 - A history is out of order if it lists a change after one whose `undoes` is that very id, whatever
   their boards, and even if the undo has been undone since. The error names both changes.
