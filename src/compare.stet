@@ -5,7 +5,12 @@ import ./records { Board, Build, ChangeId, Requirement, Ticket, TicketId, allows
 import ./timeline { events_of, is_clear, status_in }
 
 // A customer's move from one build to another.
-pub type Move { board: Board, effects: Map<ChangeId, Effect>, before: Firmware, after: Firmware }
+pub type Move {
+  board: Board,
+  pub readonly effects: Map<ChangeId, Effect>,
+  before: Firmware,
+  after: Firmware,
+}
 
 pub type Outcome = gained | lost | partial
 
@@ -112,7 +117,7 @@ pub fn Move.unexplained(self, tickets: Map<TicketId, Ticket>) -> List<ChangeId> 
   originals.filter(original => @differs(original) and not explained.has(original))
 }
 
-fn Move.outcome(self, ticket: Ticket) -> Outcome? {
+pub fn Move.outcome(self, ticket: Ticket) -> Outcome? {
   claim if result is some(outcome) { (outcome == :gained) == is_fixed(self, @after, ticket) }
   claim if result is not none { is_touched(self, ticket) }
   claim if must_be_told(self, ticket) { result is some(:gained | :lost) }

@@ -75,19 +75,23 @@ pub fn of(board: Board, gathered: Gathered) -> Difference {
     }
   }
 
-  effects = lineage.effects_of(gathered.changes)
-  order.check(gathered.before)
-  order.check(gathered.after)
+  move = trusted_move(board, gathered)
+  proof plain_cases_agree(board, gathered.before, gathered.changes, move.effects)
+  proof plain_cases_agree(board, gathered.after, gathered.changes, move.effects)
 
-  proof plain_cases_agree(board, gathered.before, gathered.changes, effects)
-  proof plain_cases_agree(board, gathered.after, gathered.changes, effects)
-
-  move = Move(board, gathered.before, gathered.after, effects)
   Difference {
     entries: move.entries(gathered.tickets),
     unexplained: move.unexplained(gathered.tickets),
-    strays: strays.in_just_one(board, gathered.before, gathered.after, effects),
+    strays: strays.in_just_one(board, gathered.before, gathered.after, move.effects),
   }
+}
+
+// The notes and the accounts both begin here, so that they refuse the same records.
+pub fn trusted_move(board: Board, gathered: Gathered) -> Move {
+  effects = lineage.effects_of(gathered.changes)
+  order.check(gathered.before)
+  order.check(gathered.after)
+  Move(board, gathered.before, gathered.after, effects)
 }
 
 // ## What the claims mean

@@ -10,8 +10,13 @@ pub data Gathered {
   before: List<Build>,
   after: List<Build>,
   changes: Map<ChangeId, Change>,
+  // The tickets that the histories' changes name, or what those copy or undo.
+  named: Set<TicketId>,
   tickets: Map<TicketId, Ticket>,
 }
+
+// Which tickets to fetch. The notes need all the named ones.
+pub type Wanted = named | only(List<TicketId>)
 
 pub type Mismatch = not_for_board(BuildId, Board) | circular(BuildId) | conflicting(ChangeId)
 
@@ -25,7 +30,7 @@ pub Mismatch is Shown {
   }
 }
 
-pub fn between(lab: Servers, board: Board, from: BuildId, to: BuildId) -> Gathered {
+pub fn between(lab: Servers, board: Board, from: BuildId, to: BuildId, wanted: Wanted) -> Gathered {
   // Each history is whole, and no record of its changes is lost or replaced.
   claim if succeeds {
     is_history_of(from, board, result.before) and is_history_of(to, board, result.after)
@@ -35,8 +40,8 @@ pub fn between(lab: Servers, board: Board, from: BuildId, to: BuildId) -> Gather
     has_changes_of(result.changes, result.before) and has_changes_of(result.changes, result.after)
   }
 
-  // Every ticket that a change in either history names is here.
-  claim if succeeds {
+  // For the notes, every ticket that a change in either history names is here.
+  claim if succeeds and wanted is :named {
     has_tickets_of(result.tickets, result.before) and has_tickets_of(result.tickets, result.after)
   }
 
@@ -55,29 +60,34 @@ pub fn between(lab: Servers, board: Board, from: BuildId, to: BuildId) -> Gather
   prove has_changes_of(changes, before) and has_changes_of(changes, after)
 
   // Tickets from the shared history count too, since one may require a change that doesn't name it.
-  tickets = named_tickets(lab, changes)
-  prove has_tickets_of(tickets, before) and has_tickets_of(tickets, after)
+  named = named_tickets(changes)
+  tickets = fetch_tickets(lab, if wanted is :only(ids) { Set.of(ids) } else { named })
+  prove if wanted is :named {
+    has_tickets_of(tickets, before) and has_tickets_of(tickets, after)
+  }
 
   // A ticket may name a change by its copy in a third line.
   required = tickets.values().flat_map(ticket => ticket.requires.map(need => need.change))
   add_changes(lab, required, edit changes)
 
-  Gathered { before, after, changes, tickets }
+  Gathered { before, after, changes, named, tickets }
 }
 
-fn named_tickets(lab: Servers, changes: Map<ChangeId, Change>) -> Map<TicketId, Ticket> {
+fn named_tickets(changes: Map<ChangeId, Change>) -> Set<TicketId> {
+  claim every _, change in changes {
+    every id in change.tickets { result.has(id) }
+  }
+
+  Set.of(changes.values().flat_map(change => change.tickets))
+}
+
+fn fetch_tickets(lab: Servers, wanted: Set<TicketId>) -> Map<TicketId, Ticket> {
   claim if succeeds {
-    every _, change in changes {
-      every id in change.tickets { result.get(id)?.id == id }
-    }
+    every id in wanted { result.get(id)?.id == id }
   }
 
-  ids = Set.of(changes.values().flat_map(change => change.tickets)).into_list()
+  ids = wanted.keys()
   tickets = tasks.map(ids, max_tasks: max_calls_at_once, id => lab.ticket(id))
-  prove every _, change in changes {
-    every id in change.tickets { ids.has(id) }
-  }
-
   prove every at, id in ids { tickets[at].id == id }
   Map.of(tickets, ticket => (ticket.id, ticket))
 }

@@ -1,25 +1,30 @@
-// build-notes --board BOARD FROM TO
+// build-notes --board BOARD [--why TICKET]... FROM TO
 //
 // Prints what a customer gains, loses and receives in part by moving between two firmware builds.
+// With --why, it says instead where those tickets stand in each build, and why.
 // BUILDS_URL and TICKETS_URL say where the two servers are.
 import cli
 import client
 import io
+import ./account
 import ./difference
 import ./gather
-import ./records { Board, BuildId }
+import ./records { Board, BuildId, ChangeId, TicketId }
 import ./report
 import ./servers { Servers }
 
 // Writes the release notes for a move from the build FROM to the build TO. BUILDS_URL and
 // TICKETS_URL say where the servers are.
 data Options {
-  board: Text,  // the customer's motherboard
+  board: Text,      // the customer's motherboard
+  why: List<Text>,  // in place of the notes, say where this ticket stands
   from: Text,
   to: Text,
 }
 
-Options is cli.Cli { board as "--board BOARD", from as "FROM", to as "TO" }
+Options is cli.Cli {
+  board as "--board BOARD", why as "--why TICKET", from as "FROM", to as "TO"
+}
 
 fn write_notes(lab: Servers, board: Board, from: BuildId, to: BuildId) {
   // What's printed is the notes for all of the gathered records, and nothing else.
@@ -31,20 +36,30 @@ fn write_notes(lab: Servers, board: Board, from: BuildId, to: BuildId) {
 
   claim before difference.of(compared, all) {
     compared == board
-      and last gather.between(_, board, from, to) returned gathered
+      and last gather.between(_, board, from, to, :named) returned gathered
       and identical(all, gathered)
   }
 
   claim never uses Stdout except [io.write_stdout]
 
-  found = difference.of(board, gather.between(lab, board, from, to))
+  found = difference.of(board, gather.between(lab, board, from, to, :named))
   io.write_stdout(report.notes(board, from, to, found.entries))
 
   for id in found.unexplained {
     Log.line("build-notes: warning: change {Str(id)} differs, but no ticket accounts for it")
   }
 
-  for id in found.strays {
+  warn_of_strays(found.strays)
+}
+
+fn write_accounts(lab: Servers, board: Board, from: BuildId, to: BuildId, asked: [TicketId]) {
+  found = account.of(board, gather.between(lab, board, from, to, :only(asked)), asked)
+  io.write_stdout(report.accounts(board, from, to, found.accounts))
+  warn_of_strays(found.strays)
+}
+
+fn warn_of_strays(strays: [ChangeId]) {
+  for id in strays {
     Log.line("build-notes: warning: change {Str(id)} inherits none of its build's boards")
   }
 }
@@ -53,9 +68,18 @@ fn main() -> u8 {
   options = cli.read<Options>("build-notes") catch e { return cli.report(e) }
   lab = servers.from_settings() catch e { return io.report(2, "build-notes: {e}") }
 
+  (board, from, to) = (Board(options.board), BuildId(options.from), BuildId(options.to))
+  asked = options.why.map(id => TicketId(id))
+
   // A call that fails for good is reported once, below.
   with Http = client.new_pool(quiet: true) {
-    write_notes(lab, Board(options.board), BuildId(options.from), BuildId(options.to)) catch e {
+    {
+      if asked.is_empty() {
+        write_notes(lab, board, from, to)
+      } else {
+        write_accounts(lab, board, from, to, asked)
+      }
+    } catch e {
       return io.report(1, "build-notes: {e}")
     }
   }

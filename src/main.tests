@@ -5,7 +5,7 @@ import server/scenarios {
 }
 import ./generated_lab { Plan }
 import ./model { Line }
-import ./records { Boards, Build, Change, Ticket }
+import ./records { Boards, Build, Change, Requirement, Ticket }
 import ./samples { copied, ticket, undid }
 
 with scenarios
@@ -466,5 +466,75 @@ test "a ticket that requires only an undo isn't lost by a customer who never had
   )
   with_lab(() => {
     expect run_command("--board Z1 a b") == notes_for("a", "b", gained: t1)
+  })
+}
+
+// ## Accounts
+
+// The lines of a run that say how each ticket is listed.
+fn listings(command: Str) -> List<Text> {
+  run = run_command(command)
+  expect run.exit_code == 0 and run.stderr == ""
+  run.stdout.lines().filter_map(line => Text(try line.strip_prefix("  In the notes: ")))
+}
+
+test "each ticket is listed as in the notes, once, and no other is fetched" {
+  with_lab(() => {
+    since = checkpoint()
+    expect listings("{upgrade} --why FW-6 --why FW-3 --why FW-6 --why FW-5 --why FW-2")
+      == ["gained", "lost", "received only in part", "not listed"]
+    expect since.outgoing_calls("GET /tickets").size == 4
+  })
+}
+
+test "a ticket that the notes never fetch isn't listed, though its fix arrives" {
+  Peers.records["tickets/FW-7"] = json.encode(ticket("FW-7", ["c6"]))
+  with_lab(() => {
+    expect listings("{upgrade} --why FW-7") == ["not listed, as neither history names it"]
+  })
+}
+
+// The change c names T3, which only needs it on Q7. T2 needs it too, and one that isn't written.
+fn serve_misnamed_fix(before_it: [Change] = []) {
+  changes = before_it + [Change { id: "c", tickets: ["T3"] }]
+  serve(
+    [build("a", none, []), build("b", "a", changes)],
+    [
+      Ticket { ..ticket("T2", ["c", "w"]), title: "Crash" },
+      Ticket { id: "T3", title: "Noise", requires: [Requirement { change: "c", boards: ["Q7"] }] },
+    ],
+  )
+}
+
+test "there are no accounts if one of the tickets is missing, or a history is out of order" {
+  with_lab(() => {
+    serve_misnamed_fix()
+    expect run_command("--board Z1 --why T3 --why T9 a b")
+      == refusal("can't read ticket T9: the server doesn't have it")
+
+    serve_misnamed_fix([undid("u", "c")])
+    expect run_command("--board Z1 --why T3 a b") == refusal(c_after_u)
+  })
+}
+
+test "--why needs a ticket" {
+  with_lab(() => {
+    run = run_command("{upgrade} --why")
+    expect run.exit_code == 2 and run.stdout == ""
+  })
+}
+
+test "strays stop the accounts, or get a warning, as they do the notes" {
+  with_lab(() => {
+    serve_copied_undo(none)
+    expect run_command("--board Z1 --why T1 a b") == must_name_boards("u2", "b")
+
+    serve([
+      build("x", none, [Change { ..fix, boards: ["Q7"] }], ["Q7"]),
+      build("a", none, []),
+      build("b", "a", [copied("p", "c")]),
+    ])
+    run = run_command("--board Z1 --why T1 a b")
+    expect run.exit_code == 0 and run.stderr == "build-notes: warning: {stray_warning("p")}\n"
   })
 }

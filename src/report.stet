@@ -1,5 +1,6 @@
-// Words the notes for the customer.
+// Words the notes, and the accounts of single tickets, for the customer.
 import printf
+import ./account { Account, Listing }
 import ./compare { Entry, Outcome, Progress }
 import ./records { Board, BuildId, TicketId }
 
@@ -100,6 +101,28 @@ fn run_key(run: [u8]) -> (List<u8>, Int, List<u8>) {
   digits = run[run.skip(0, "0")..]
   (['0'], digits.size, digits)
 }
+
+// ## Accounts
+
+pub fn accounts(board: Board, from: BuildId, to: BuildId, asked: [Account]) -> Text {
+  first = "Tickets for {Str(board)}, from build {Str(from)} to build {Str(to)}"
+  lines = [first] + asked.flat_map(one => account_lines(one))
+  page(lines.map(line => printable(line)))
+}
+
+fn account_lines(one: Account) -> List<Text> {
+  ["", "{Str(one.id)}: {one.title}", "  In the notes: {listing_words(one.listing)}"]
+}
+
+table listing_words(listed: Listing) -> Str {
+  :listed(:gained)  => "gained"
+  :listed(:lost)    => "lost"
+  :listed(:partial) => "received only in part"
+  :unlisted         => "not listed"
+  :unnamed          => "not listed, as neither history names it"
+}
+
+// ## Lemmas
 
 proof fn one_more_line(text: [u8], line: [u8]) {
   require text.is_empty() or text.ends_with("\n"), not line.has('\n')

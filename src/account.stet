@@ -1,0 +1,34 @@
+// Says where each ticket that the customer asks about stands, and why.
+import ./compare { Move, Outcome }
+import ./difference
+import ./gather { Gathered }
+import ./records { Board, ChangeId, Ticket, TicketId }
+import ./strays
+
+pub data Accounts {
+  accounts: List<Account>,
+  strays: List<ChangeId>,  // those of just one of the two histories
+}
+
+pub data Account { id: TicketId, title: Text, listing: Listing }
+
+// What the notes do with a ticket. They never fetch one that's `unnamed`.
+pub type Listing = listed(Outcome) | unlisted | unnamed
+
+// Gives each ticket one account, in the order first asked. They all have to have been gathered.
+pub fn of(board: Board, gathered: Gathered, asked: [TicketId]) -> Accounts {
+  move = difference.trusted_move(board, gathered)
+  Accounts {
+    accounts: Set.of(asked).into_list().map(id => account_of(move, gathered, gathered.tickets[id])),
+    strays: strays.in_just_one(board, gathered.before, gathered.after, move.effects),
+  }
+}
+
+fn account_of(move: Move, gathered: Gathered, ticket: Ticket) -> Account {
+  Account { id: ticket.id, title: ticket.title, listing: listing_of(move, gathered.named, ticket) }
+}
+
+fn listing_of(move: Move, named: Set<TicketId>, ticket: Ticket) -> Listing {
+  if not named.has(ticket.id) { return :unnamed }
+  :listed(move.outcome(ticket) else return :unlisted)
+}
