@@ -62,7 +62,7 @@ pub fn Firmware.new(board: Board, history: [Build], effects: Map<ChangeId, Effec
 }
 
 // With no undo to reverse on this board, a redo is just a copy of the original.
-fn action_for(board: Board, effect: Effect, open_undos: Set<ChangeId>) -> Action {
+pub fn action_for(board: Board, effect: Effect, open_undos: Set<ChangeId>) -> Action {
   :redo(id) = effect.action else return effect.action
   if not open_undos.has(id) and allows(effect.target_limit, board) { :make } else { effect.action }
 }
