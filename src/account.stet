@@ -1,8 +1,9 @@
 // Says where each ticket that the customer asks about stands, and why.
-import ./compare { Move, Outcome }
+import ./compare { Move, Outcome, Progress }
 import ./difference
 import ./gather { Gathered }
 import ./records { Board, ChangeId, Ticket, TicketId }
+import ./standing { Standing }
 import ./strays
 
 pub data Accounts {
@@ -10,7 +11,14 @@ pub data Accounts {
   strays: List<ChangeId>,  // those of just one of the two histories
 }
 
-pub data Account { id: TicketId, title: Text, listing: Listing }
+pub data Account {
+  id: TicketId,
+  title: Text,
+  listing: Listing,
+  progress: Progress,
+  before: Standing,
+  after: Standing,
+}
 
 // What the notes do with a ticket. They never fetch one that's `unnamed`.
 pub type Listing = listed(Outcome) | unlisted | unnamed
@@ -25,7 +33,15 @@ pub fn of(board: Board, gathered: Gathered, asked: [TicketId]) -> Accounts {
 }
 
 fn account_of(move: Move, gathered: Gathered, ticket: Ticket) -> Account {
-  Account { id: ticket.id, title: ticket.title, listing: listing_of(move, gathered.named, ticket) }
+  goals = move.distinct_goals(ticket)
+  Account {
+    id: ticket.id,
+    title: ticket.title,
+    listing: listing_of(move, gathered.named, ticket),
+    progress: move.progress(ticket),
+    before: standing.of(move.board, gathered.before, move.effects, goals),
+    after: standing.of(move.board, gathered.after, move.effects, goals),
+  }
 }
 
 fn listing_of(move: Move, named: Set<TicketId>, ticket: Ticket) -> Listing {

@@ -6,7 +6,7 @@ import ./timeline { events_of, is_clear, status_in }
 
 // A customer's move from one build to another.
 pub type Move {
-  board: Board,
+  pub readonly board: Board,
   pub readonly effects: Map<ChangeId, Effect>,
   before: Firmware,
   after: Firmware,
@@ -20,7 +20,7 @@ pub data Progress { required: Int, before: Int, after: Int }
 pub data Entry { id: TicketId, title: Text, outcome: Outcome, progress: Progress }
 
 // What a required change comes down to, whichever copy of it the ticket names.
-data Goal { original: ChangeId, status: Status }
+pub data Goal { original: ChangeId, status: Status }
 
 // `before` and `after` are the two builds' histories, and `effects` has all their changes.
 pub fn Move.new(
@@ -137,8 +137,8 @@ pub fn Move.outcome(self, ticket: Ticket) -> Outcome? {
   if goals.any(goal => @affects(goal) and goal.is_met(@after)) { :partial } else { :lost }
 }
 
-fn Move.progress(self, ticket: Ticket) -> Progress {
-  goals = Set.of(@goals(ticket)).into_list()  // A ticket may name several copies of one change.
+pub fn Move.progress(self, ticket: Ticket) -> Progress {
+  goals = @distinct_goals(ticket)
   Progress {
     required: goals.size,
     before: count_met(goals, @before),
@@ -148,6 +148,11 @@ fn Move.progress(self, ticket: Ticket) -> Progress {
 
 fn count_met(goals: [Goal], firmware: Firmware) -> Int {
   if is_whole(goals, firmware) { goals.size } else { goals.count(goal => goal.is_met(firmware)) }
+}
+
+// A ticket may name several copies of one change, of which this keeps the first.
+pub fn Move.distinct_goals(self, ticket: Ticket) -> List<Goal> {
+  Set.of(@goals(ticket)).into_list()
 }
 
 fn Move.goals(self, ticket: Ticket) -> List<Goal> {

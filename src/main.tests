@@ -5,15 +5,15 @@ import server/scenarios {
 }
 import ./generated_lab { Plan }
 import ./model { Line }
-import ./records { Boards, Build, Change, Requirement, Ticket }
+import ./records { Boards, Build, Change, ChangeId, Requirement, Ticket }
 import ./samples { copied, ticket, undid }
 
 with scenarios
 
 const example = embed "../example/"
 
-// Each record is under its path, such as "builds/desk-1.0".
-shared type Lab { records: Map<Text, Text>, asked: List<Text> = [] }
+// Each record is under its path, such as "builds/desk-1.0". A broken path gets a 500.
+shared type Lab { records: Map<Text, Text>, broken: List<Text> = [], asked: List<Text> = [] }
 
 Lab is Peers {
   fn respond(edit self, request: PeerRequest) -> FakeResponse {
@@ -21,6 +21,7 @@ Lab is Peers {
     expect (request.peer == "tickets") == (request.route[1] == "tickets")
     path = request.route[1..].join("/")
     @asked.push(path)
+    if @broken.has(path) { return FakeResponse { status: 500 } }
     body = @records.get(path) else return FakeResponse { status: 404 }
     FakeResponse { body }
   }
@@ -536,5 +537,204 @@ test "strays stop the accounts, or get a warning, as they do the notes" {
     ])
     run = run_command("--board Z1 --why T1 a b")
     expect run.exit_code == 0 and run.stderr == "build-notes: warning: {stray_warning("p")}\n"
+  })
+}
+
+// A run for Z1 that succeeds with no warnings, and prints these accounts.
+fn accounts_for(from: Str, to: Str, accounts: Str) -> CommandResult {
+  CommandResult { stdout: "Tickets for Z1, from build {from} to build {to}\n\n{accounts}\n" }
+}
+
+test "accounts tell a fix that neither build has from one that both have" {
+  with_lab(() => {
+    expect run_command("{upgrade} --why FW-4 --why FW-2 --why FW-4") == accounts_for(
+      "desk-1.1",
+      "pro-2.1",
+      """
+        FW-4: Memory training is slow
+          In the notes: not listed
+          Build desk-1.1: not fixed (0 of 1 changes)
+            needs c5: absent
+          Build pro-2.1: not fixed (0 of 1 changes), last fixed in build pro-2.0
+            needs c5: withdrawn by c7 in build pro-2.1
+
+        FW-2: The fan stalls at low speed
+          In the notes: not listed
+          Build desk-1.1: fixed since build desk-1.1
+            needs c2: in effect by c2 in build desk-1.1
+          Build pro-2.1: fixed since build pro-2.0
+            needs c2: in effect by c4 in build pro-2.0
+        """,
+    )
+  })
+}
+
+test "an account names a change for other boards, even if every other ticket is broken" {
+  Peers.broken = each<List<Text>>([], [1, 2, 3, 4, 6].map(number => "tickets/FW-{number}"))
+  with_lab(() => {
+    expect run_command("{upgrade} --why FW-5") == accounts_for(
+      "desk-1.1",
+      "pro-2.1",
+      """
+        FW-5: Waking from sleep hangs
+          In the notes: received only in part
+          Build desk-1.1: not fixed (0 of 2 changes)
+            needs c6: absent
+            needs c8: absent
+          Build pro-2.1: not fixed (1 of 2 changes)
+            needs c6: in effect by c6 in build pro-2.0
+            needs c8: for other boards as c8 in build pro-2.1
+        """,
+    )
+  })
+}
+
+fn hang(required: [ChangeId]) -> Ticket { Ticket { ..ticket("T1", required), title: "Hang" } }
+
+test "a fix with two undos comes back with the second redo, and a later copy doesn't count" {
+  builds = [
+    build("a", none, [fix]),
+    build("m", "a", [undid("u", "c"), undid("v", "c")]),
+    build("n", "m", [undid("r", "u")]),
+    build("p", "n", [undid("s", "v")]),
+    build("q", "p", [copied("c2", "c")]),
+  ]
+  serve(builds, [hang(["c"])])
+  with_lab(() => {
+    expect run_command("--board Z1 --why T1 n q") == accounts_for(
+      "n",
+      "q",
+      """
+        T1: Hang
+          In the notes: gained
+          Build n: not fixed (0 of 1 changes), last fixed in build a
+            needs c: withdrawn by v in build m
+          Build q: fixed since build p
+            needs c: in effect by s in build p
+        """,
+    )
+  })
+}
+
+test "builds for other boards neither have a fix nor interrupt it" {
+  builds = [
+    build("o", none, [fix], ["Q7"]),
+    build("a", "o", []),
+    build("x", "a", [undid("u", "c")], ["Q7"]),
+    build("b", "x", [undid("r", "u")]),
+    build("y", "b", [], ["Q7"]),
+    build("e", "y", [undid("v", "c")]),
+  ]
+  serve(builds, [hang(["c"])])
+  with_lab(() => {
+    expect run_command("--board Z1 --why T1 b e") == accounts_for(
+      "b",
+      "e",
+      """
+        T1: Hang
+          In the notes: lost
+          Build b: fixed since build a
+            needs c: in effect by r in build b
+          Build e: not fixed (0 of 1 changes), last fixed in build b
+            needs c: withdrawn by v in build e
+        """,
+    )
+  })
+}
+
+// T1 requires the undo of c, and d by two names. T2 requires just the undo, which alone names it.
+fn serve_required_undo() {
+  builds = [
+    build("a", none, []),
+    build("y", "a", [fix, Change { id: "d", tickets: ["T1"] }]),
+    build("z", "y", [Change { id: "u", tickets: ["T2"], undoes: "c" }]),
+    build("b", "a", [copied("d2", "d")]),
+  ]
+  serve(builds, [hang(["u", "d2", "d"]), Ticket { ..ticket("T2", ["u"]), title: "Crash" }])
+}
+
+test "a build that never had what's undone has a whole fix, or isn't affected" {
+  serve_required_undo()
+  with_lab(() => {
+    expect run_command("--board Z1 --why T1 --why T2 y b") == accounts_for(
+      "y",
+      "b",
+      """
+        T1: Hang
+          In the notes: gained
+          Build y: not fixed (1 of 2 changes)
+            needs c undone: in effect by c in build y
+            needs d: in effect by d in build y
+          Build b: fixed since build b
+            needs c undone: absent
+            needs d: in effect by d2 in build b
+
+        T2: Crash
+          In the notes: not listed, as neither history names it
+          Build y: not fixed (0 of 1 changes)
+            needs c undone: in effect by c in build y
+          Build b: not affected
+            needs c undone: absent
+        """,
+    )
+  })
+}
+
+test "a ticket that requires only an undo is fixed since the build that made it" {
+  serve_required_undo()
+  with_lab(() => {
+    expect run_command("--board Z1 --why T2 b z") == accounts_for(
+      "b",
+      "z",
+      """
+        T2: Crash
+          In the notes: not listed
+          Build b: not affected
+            needs c undone: absent
+          Build z: fixed since build z
+            needs c undone: withdrawn by u in build z
+        """,
+    )
+  })
+}
+
+test "a ticket may need an unknown change, or nothing, and an unexplained change gets no warning" {
+  serve_misnamed_fix()
+  with_lab(() => {
+    expect run_command("--board Z1 --why T2 --why T3 a b") == accounts_for(
+      "a",
+      "b",
+      """
+        T2: Crash
+          In the notes: not listed, as neither history names it
+          Build a: not fixed (0 of 2 changes)
+            needs c: absent
+            needs w: unknown to the build server
+          Build b: not fixed (1 of 2 changes)
+            needs c: in effect by c in build b
+            needs w: unknown to the build server
+
+        T3: Noise
+          In the notes: not listed
+          Build a: nothing required
+          Build b: nothing required
+        """,
+    )
+  })
+}
+
+test "no title or id can add a line to an account, or control the terminal" {
+  serve(
+    [build("a\n", none, [Change { id: "c\r", tickets: ["T1"] }]), build("b", "a\n", [])],
+    [Ticket { ..ticket("T1", ["c\r"]), title: "Hang\n\u{1b}[2J" }],
+  )
+  stands = "  Build b: fixed since build a\u{fffd}\n"
+    + "    needs c\u{fffd}: in effect by c\u{fffd} in build a\u{fffd}"
+  with_lab(() => {
+    expect run_command("--board Z1 --why T1 b b") == accounts_for(
+      "b",
+      "b",
+      "T1: Hang\u{fffd}\u{fffd}[2J\n  In the notes: not listed\n{stands}\n{stands}",
+    )
   })
 }

@@ -3,6 +3,8 @@ import printf
 import ./account { Account, Listing }
 import ./compare { Entry, Outcome, Progress }
 import ./records { Board, BuildId, TicketId }
+import ./standing { Need, Standing }
+import ./trail { Cause }
 
 table heading(outcome: Outcome) -> Str {
   :gained  => "Fixes you gain"
@@ -106,12 +108,15 @@ fn run_key(run: [u8]) -> (List<u8>, Int, List<u8>) {
 
 pub fn accounts(board: Board, from: BuildId, to: BuildId, asked: [Account]) -> Text {
   first = "Tickets for {Str(board)}, from build {Str(from)} to build {Str(to)}"
-  lines = [first] + asked.flat_map(one => account_lines(one))
+  lines = [first] + asked.flat_map(one => account_lines(from, to, one))
   page(lines.map(line => printable(line)))
 }
 
-fn account_lines(one: Account) -> List<Text> {
+fn account_lines(from: BuildId, to: BuildId, one: Account) -> List<Text> {
+  Progress { required, before, after } = one.progress
   ["", "{Str(one.id)}: {one.title}", "  In the notes: {listing_words(one.listing)}"]
+    + standing_lines(from, one.before, before, required)
+    + standing_lines(to, one.after, after, required)
 }
 
 table listing_words(listed: Listing) -> Str {
@@ -121,6 +126,35 @@ table listing_words(listed: Listing) -> Str {
   :unlisted         => "not listed"
   :unnamed          => "not listed, as neither history names it"
 }
+
+// The build has `met` of the changes that are required.
+fn standing_lines(build: BuildId, stands: Standing, met: Int, required: Int) -> List<Text> {
+  not_fixed = "not fixed ({met} of {required} changes)"
+  verdict: Text = match stands.verdict {
+    :nothing_required => "nothing required"
+    :fixed(since) => "fixed since build {Str(since)}"
+    :not_affected => "not affected"
+    :not_fixed(none) => not_fixed
+    :not_fixed(some(last)) => "{not_fixed}, last fixed in build {Str(last)}"
+  }
+
+  ["  Build {Str(build)}: {verdict}"] + stands.needs.map(need => need_line(need))
+}
+
+fn need_line(need: Need) -> Text {
+  state: Text = match need.state {
+    :in_effect(cause) => "in effect by {cause_words(cause)}"
+    :withdrawn(cause) => "withdrawn by {cause_words(cause)}"
+    :for_other_boards(cause) => "for other boards as {cause_words(cause)}"
+    :unknown => "unknown to the build server"
+    :absent => "absent"
+  }
+
+  undone = if need.goal.status == :withdrawn { " undone" } else { "" }
+  "    needs {Str(need.goal.original)}{undone}: {state}"
+}
+
+fn cause_words(cause: Cause) -> Text { "{Str(cause.change)} in build {Str(cause.build)}" }
 
 // ## Lemmas
 
