@@ -7,9 +7,10 @@ import ./records { Build, BuildId, Change, ChangeId, Requirement, Ticket, Ticket
 
 // The tickets are FW-8 to FW-11, so that their order isn't that of their texts.
 const first_number = 8
-type Number = Int where 8 <= it <= 11
+pub type Number = Int where 8 <= it <= 11
 
-data Commit { step: Step, names: [Number?; 2], ends_build: Bool }
+// With `skips_z1`, a build that ends here is made for Q7 in place of Z1, unless it ends a line.
+data Commit { step: Step, names: [Number?; 2], ends_build: Bool, skips_z1: Bool }
 const max_commits = 10
 type Commits = List<Commit> where it.size <= max_commits
 
@@ -35,8 +36,25 @@ pub fn Plan.with_stray(self, ported_on: Line) -> Plan {
     Step { line: :third, kind: :original, limit: :only_z2 },
     Step { line: ported_on, kind: :copy_of(1), limit: :only_z1 },
     Step { line: :new_line, kind: :undoes(2), limit: :unlimited },
-  ].map(step => Commit { step, names: [first_number, none], ends_build: false })
+  ].map(step => Commit { step, names: [first_number, none], ends_build: false, skips_z1: false })
   Plan { commits: @commits.first_items(max_commits - ending.size) + ending, tickets: @tickets }
+}
+
+// A Plan seldom has much happen to one change. In this one, all comes from the first, and both
+// lines have it all.
+pub fn Plan.about_one_change(self) -> Plan {
+  var commits = @commits
+  for at, edit commit in commits {
+    commit.step.line = :both
+    commit.step.kind = match commit.step.kind {
+      _ if at == 0 => :original
+      :original => :undoes(1)
+      :copy_of(distance) => :copy_of(min(distance, at))
+      :undoes(distance) => :undoes(min(distance, at))
+    }
+  }
+
+  Plan { commits, tickets: @tickets }
 }
 
 // ## The records
@@ -80,12 +98,9 @@ fn Plan.builds_up_to(self, tip: Str, base: BuildId?, places: [Int]) -> List<Buil
     }
 
     id = BuildId(if next is none { "{tip}" } else { "{tip}.{at}" })
-    builds.push(Build {
-      id,
-      predecessor: some(predecessor),
-      boards: model.boards_of(line),
-      changes,
-    })
+    var boards = model.boards_of(line)
+    if next is not none and @commits[at].skips_z1 { boards[0] = "Q7" }
+    builds.push(Build { id, predecessor: some(predecessor), boards, changes })
 
     changes = []
     predecessor = id
@@ -120,14 +135,16 @@ fn Plan.required_on_z1(self, number: Number) -> List<Int> {
 }
 
 // The paths that it should ask for, sorted.
-pub fn Plan.expected_calls(self) -> List<Text> {
-  needs = @found_tickets().flat_map(number => @tickets[number - first_number])
+pub fn Plan.expected_calls(self) -> List<Text> { @calls_for(@found_tickets()) }
+
+pub fn Plan.calls_for(self, fetched: [Number]) -> List<Text> {
+  needs = fetched.flat_map(number => @tickets[number - first_number])
   wanted = @with_sources(@in_histories() + needs.map(need => @place_of(need)))
   paths = @builds()
       .map(build => "builds/{Str(build.id)}")
       .filter(path => not path.contains("third"))
     + wanted.filter(at => not @in_histories().has(at)).map(at => "changes/c{at}")
-    + @found_tickets().map(number => "tickets/FW-{number}")
+    + fetched.map(number => "tickets/FW-{number}")
   Set.of(paths).into_list().sorted()
 }
 
@@ -174,10 +191,80 @@ pub fn Plan.expected_warnings(self) -> List<Text> {
       at => model.source(story, at) is none and model.is_news(story, at) and not explained.has(at)
     )
     .map(at => "build-notes: warning: change c{at} differs, but no ticket accounts for it")
+  (unexplained + @stray_warnings()).sorted()
+}
 
-  // Only the new line has any strays.
-  strays = @places()
-    .filter(at => model.is_stray(story, at))
+// Only the new line has any strays.
+pub fn Plan.stray_warnings(self) -> List<Text> {
+  @places()
+    .filter(at => model.is_stray(@story(), at))
     .map(at => "build-notes: warning: change c{at} inherits none of its build's boards")
-  (unexplained + strays).sorted()
+}
+
+// ## What it should print with --why
+
+pub fn Plan.expected_accounts(self, asked: [Number]) -> Text {
+  var text = "Tickets for Z1, from build old to build new\n"
+  for at, number in asked {
+    if asked[..at].has(number) { continue }
+
+    text.add("\nFW-{number}: About FW-{number}\n  In the notes: {@listing(number)}\n")
+    parts = model.parts_of(@story(), @required_on_z1(number))
+    for (tip, line) in [("old", Line.old_line), ("new", Line.new_line)] {
+      history = @history(BuildId(tip))
+      text.add("  Build {tip}: {@standing(history, line, parts)}\n")
+      for part in parts { text.add("    needs {@need(history, line, part)}\n") }
+    }
+  }
+
+  text
+}
+
+fn Plan.listing(self, number: Number) -> Text {
+  if not @found_tickets().has(number) { return "not listed, as neither history names it" }
+  match model.expected_outcome(@story(), @required_on_z1(number)) {
+    some(:gained) => "gained"
+    some(:lost) => "lost"
+    some(:partial) => "received only in part"
+    none => "not listed"
+  }
+}
+
+// A build and its predecessors, newest first.
+fn Plan.history(self, tip: BuildId) -> List<Build> {
+  builds = @builds()
+  build = builds.first_where(other => other.id == tip) else panic("no such build")
+  some(some(predecessor)) = build.predecessor else return [build]
+  [build] + @history(predecessor)
+}
+
+fn lists(build: Build, at: Int) -> Bool { build.changes.any(change => change.id == id_of(at)) }
+
+fn Plan.has_fix(self, build: Build, line: Line, parts: [Int]) -> Bool {
+  history = @history(build.id)
+  last = @places().last_where(at => history.any(other => lists(other, at))) else -1
+  model.has_fix(model.as_of(@story(), last + 1), line, parts)
+}
+
+fn Plan.standing(self, history: [Build], line: Line, parts: [Int]) -> Text {
+  if parts.is_empty() { return "nothing required" }
+
+  for_z1 = history.filter(build => build.boards.has("Z1"))
+  run = for_z1.find_where(build => not @has_fix(build, line, parts)) else for_z1.size
+  if run > 0 { return "fixed since build {Str(for_z1[run - 1].id)}" }
+  if model.is_unaffected(@story(), line, parts) { return "not affected" }
+
+  met = parts.count(at => model.is_in_effect(@story(), line, at))
+  not_fixed = "not fixed ({met} of {parts.size} changes)"
+  last = for_z1.first_where(build => @has_fix(build, line, parts)) else return not_fixed
+  "{not_fixed}, last fixed in build {Str(last.id)}"
+}
+
+fn Plan.need(self, history: [Build], line: Line, part: Int) -> Text {
+  original = model.original_of(@story(), part)
+  undone = if model.takes_out(@story(), part) { " undone" } else { "" }
+  (state, cause) = model.expected_state(@story(), line, original)
+  at = cause else return "c{original}{undone}: {state}"
+  build = history.first_where(other => lists(other, at)) else panic("no build lists the cause")
+  "c{original}{undone}: {state} c{at} in build {Str(build.id)}"
 }

@@ -3,7 +3,7 @@ import json
 import server/scenarios {
   CommandResult, FakeResponse, PeerRequest, Peers, checkpoint, peer_address, run_command, set_peer,
 }
-import ./generated_lab { Plan }
+import ./generated_lab { Number, Plan }
 import ./model { Line }
 import ./records { Boards, Build, Change, ChangeId, Requirement, Ticket }
 import ./samples { copied, ticket, undid }
@@ -736,5 +736,89 @@ test "no title or id can add a line to an account, or control the terminal" {
       "b",
       "T1: Hang\u{fffd}\u{fffd}[2J\n  In the notes: not listed\n{stands}\n{stands}",
     )
+  })
+}
+
+// ## Accounts of generated records
+
+fn ask_why(asked: [Number]) -> CommandResult {
+  run_command("--board Z1 old new" + asked.map(number => " --why FW-{number}").join(""))
+}
+
+fn expect_accounts_as_modeled(plan: Plan, asked: [Number]) {
+  Peers.records = plan.records()
+  with_lab(() => {
+    run = ask_why(asked)
+    expect Peers.asked.sorted() == plan.calls_for(asked)
+    if plan.expected_refusal() is some((stray, listed_by)) {
+      expect run == must_name_boards(Str(stray), Str(listed_by))
+      return
+    }
+
+    expect run.exit_code == 0
+    expect run.stdout == plan.expected_accounts(asked)
+    expect run.stderr.lines().map(line => copy line).sorted() == plan.stray_warnings()
+  })
+}
+
+test "--why fetches and prints just what the model says" (plan: Plan, asked: [Number; 4]) {
+  expect_accounts_as_modeled(plan, asked)
+}
+
+test "it does so if much happens to one change" (plan: Plan) {
+  expect_accounts_as_modeled(plan.about_one_change(), [8, 9, 10, 11])
+}
+
+test "it does so if there's a stray" (plan: Plan, ported_on: Line, asked: Number) {
+  expect_accounts_as_modeled(plan.with_stray(ported_on), [asked])
+}
+
+// This doesn't use the model. The two runs fetch different tickets, and so different changes.
+test "an account's listing and counts are those that the notes print" (plan: Plan, asked: Number) {
+  Peers.records = plan.records()
+  with_lab(() => {
+    (notes, why) = (ask_why([]), ask_why([asked]))
+    expect why.exit_code == notes.exit_code
+    if notes.exit_code != 0 { return }
+
+    sections = notes.stdout.split_text("\n\n").list()[1..].map(section => copy section)
+    at = sections.find_where(section => section.contains("FW-{asked}:")) else {
+      expect why.stdout.contains("  In the notes: not listed")
+      return
+    }
+
+    listing = ["gained", "lost", "received only in part"][at]
+    expect why.stdout.contains("  In the notes: {listing}\n")
+
+    required = why.stdout.count("    needs ") / 2
+    (before, after) = (count_in(why.stdout, "old", required), count_in(why.stdout, "new", required))
+    counts = if (after - before).abs() == required {
+      ""
+    } else {
+      " ({after} of {required} changes, was {before})"
+    }
+
+    expect sections[at].lines().has("  FW-{asked}: About FW-{asked}{counts}")
+  })
+}
+
+// How many of the required changes an account says that this build has.
+fn count_in(account: Str, tip: Str, required: Int) -> Int {
+  if account.contains("  Build {tip}: fixed since") { return required }
+  for met in 0..required {
+    if account.contains("  Build {tip}: not fixed ({met} of {required} changes)") { return met }
+  }
+
+  panic("no count for the build {tip}")
+}
+
+test "there are no accounts if any record that they need is cut short" (plan: Plan, pick: u8) {
+  paths = plan.calls_for([8, 11])
+  Peers.records = plan.records()
+  Peers.records[paths[Int(pick) % paths.size]] = `{"id": `
+  with_lab(() => {
+    run = ask_why([8, 11])
+    expect run.exit_code == 1 and run.stdout == ""
+    expect run.stderr.starts_with("build-notes: can't read ") and run.stderr.count("\n") == 1
   })
 }

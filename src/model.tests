@@ -38,7 +38,7 @@ fn undos_behind(story: [Step], at: Int) -> List<Int> {
   undos
 }
 
-fn takes_out(story: [Step], at: Int) -> Bool { undos_behind(story, at).size % 2 == 1 }
+pub fn takes_out(story: [Step], at: Int) -> Bool { undos_behind(story, at).size % 2 == 1 }
 
 // The undo that a change is, copies or reverses.
 fn undo_of(story: [Step], at: Int) -> Int? {
@@ -66,7 +66,7 @@ fn traces_to(story: [Step], at: Int, board: Limit) -> Bool {
   traces_to(story, source(story, at) else return true, board)
 }
 
-data Replay { was_made: Bool, is_withdrawn: Bool }
+data Replay { was_made: Bool, standing: List<Int> }
 
 // Returns what a line has done to this original on Z1.
 fn replay(story: [Step], line: Line, original: Int) -> Replay {
@@ -88,12 +88,13 @@ fn replay(story: [Step], line: Line, original: Int) -> Replay {
     }
   }
 
-  Replay { was_made, is_withdrawn: not standing.is_empty() }
+  Replay { was_made, standing }
 }
 
 // Whether the change at `wanted`, which may be an undo, is in effect at the end of a line.
-fn is_in_effect(story: [Step], line: Line, wanted: Int) -> Bool {
-  Replay { was_made, is_withdrawn } = replay(story, line, original_of(story, wanted))
+pub fn is_in_effect(story: [Step], line: Line, wanted: Int) -> Bool {
+  Replay { was_made, standing } = replay(story, line, original_of(story, wanted))
+  is_withdrawn = not standing.is_empty()
   if takes_out(story, wanted) { is_withdrawn } else { was_made and not is_withdrawn }
 }
 
@@ -143,15 +144,83 @@ pub fn expected_outcome(story: [Step], required: [Int]) -> Outcome? {
   if news.any(at => is_in_effect(story, :new_line, at)) { :partial } else { :lost }
 }
 
+// Changes that do the same to one original count as one.
+pub fn parts_of(story: [Step], required: [Int]) -> List<Int> {
+  Map.of(required, at => ((original_of(story, at), takes_out(story, at)), at)).values()
+}
+
 pub fn expected_progress(story: [Step], required: [Int]) -> Progress {
-  // Changes that do the same to one original count as one.
-  parts = Map.of(required, at => ((original_of(story, at), takes_out(story, at)), at)).values()
+  parts = parts_of(story, required)
   whole = only_whole_in(story, required)
   Progress {
     required: parts.size,
     before: parts.count(at => whole == :old_line or is_in_effect(story, :old_line, at)),
     after: parts.count(at => whole == :new_line or is_in_effect(story, :new_line, at)),
   }
+}
+
+// ## The model of an account
+
+// The story as it was for a build whose history has none of the steps from `end` on.
+pub fn as_of(story: [Step], end: Int) -> List<Step> {
+  List.filled_by(story.size, at => if at < end {
+    story[at]
+  } else {
+    Step { ..story[at], line: :third }
+  })
+}
+
+pub fn has_fix(story: [Step], line: Line, required: [Int]) -> Bool {
+  others = required.filter(at => not takes_out(story, at))
+  if others.is_empty() { return required.all(at => is_in_effect(story, line, at)) }
+
+  undone = required.filter(at => takes_out(story, at)).map(at => original_of(story, at))
+  others.all(at => is_in_effect(story, line, at))
+    and not undone.any(at => is_in_effect(story, line, at))
+}
+
+pub fn is_unaffected(story: [Step], line: Line, required: [Int]) -> Bool {
+  required.all(at => {
+    takes_out(story, at)
+      and not is_in_effect(story, line, at)
+      and not is_in_effect(story, line, original_of(story, at))
+  })
+}
+
+// Returns the words for an original's state, and the place of its cause if it has one.
+pub fn expected_state(story: [Step], line: Line, original: Int) -> (Text, Int?) {
+  listed = List.filled_by(story.size, at => at).filter(at => {
+    (story[at].line == line or story[at].line == :both) and original_of(story, at) == original
+  })
+
+  if is_in_effect(story, line, original) {
+    return (
+      "in effect by",
+      listed.last_where(at => not is_in_effect(as_of(story, at), line, original)),
+    )
+  }
+
+  if listed.first_where(at => still_stands(story, line, at)) is some(undo) {
+    return ("withdrawn by", undo)
+  }
+
+  copies = listed.filter(at => undos_behind(story, at).is_empty())
+  if not copies.is_empty() and copies.all(at => inherited_limit(story, at) == :only_z2) {
+    return ("for other boards as", copies[0])
+  }
+
+  (if original >= story.size { "unknown to the build server" } else { "absent" }, none)
+}
+
+// Whether this is an undo for Z1 that has stood ever since it was made.
+fn still_stands(story: [Step], line: Line, at: Int) -> Bool {
+  if not takes_out(story, at) or inherited_limit(story, at) == :only_z2 { return false }
+  for end in at + 1..=story.size {
+    standing = replay(as_of(story, end), line, original_of(story, at)).standing
+    if not standing.any(undo => undo == undo_of(story, at)) { return false }
+  }
+
+  true
 }
 
 // ## The same story as records
