@@ -33,6 +33,11 @@ for number in range(BUILDS):
 undos = [{"id": f"u{n}", "undoes": f"u{n - 1}" if n else "pc0.0"} for n in range(UNDOS)]
 add_build("pro", BUILDS, undos)
 
+# No change names this ticket, which requires every change of the desk line.
+everything = [(number, f"c{number}.{part}") for number in range(BUILDS) for part in range(PARTS)]
+requires = [{"change": change} for _, change in everything]
+records["/tickets/ALL"] = {"id": "ALL", "title": "Every fault", "requires": requires}
+
 
 class Lab(http.server.BaseHTTPRequestHandler):
     protocol_version = "HTTP/1.1"
@@ -58,20 +63,63 @@ threading.Thread(target=server.serve_forever, daemon=True).start()
 
 url = f"http://127.0.0.1:{server.server_port}"
 old, new = f"desk {BUILDS - 1}/rc", f"pro {BUILDS}/rc"
-run = subprocess.run(
-    [os.environ["PROGRAM"], "--board", "Z1", old, new],
-    env={**os.environ, "BUILDS_URL": url, "TICKETS_URL": url},
-    capture_output=True,
-    text=True,
-    timeout=120,
-)
-assert (run.returncode, run.stderr) == (0, ""), run.stderr
+
+
+def output_with(*options):
+    run = subprocess.run(
+        [os.environ["PROGRAM"], "--board", "Z1", *options, old, new],
+        env={**os.environ, "BUILDS_URL": url, "TICKETS_URL": url},
+        capture_output=True,
+        text=True,
+        timeout=120,
+    )
+    assert (run.returncode, run.stderr) == (0, ""), run.stderr
+    return run.stdout
+
 
 lost = "".join(
     f"  FW-{number}: A fault ({PARTS - 1} of {PARTS} changes, was {PARTS})\n"
     for number in [0, *range(1, BUILDS, 2)]
 )
-assert run.stdout == (
+notes = output_with()
+assert notes == (
     f"Release notes for Z1, from build {old} to build {new}\n\n"
     f"Fixes you gain\n  None.\n\nFixes you lose\n{lost}\nFixes you receive only in part\n  None.\n"
-), run.stdout[:1000]
+), notes[:1000]
+
+
+def state_in_pro(number, change):
+    if change == "c0.0":
+        return f"withdrawn by u{UNDOS - 1} in build {new}"
+    if number % 2 and change.endswith(".0"):
+        return "absent"
+    return f"in effect by p{change} in build pro {number}/rc"
+
+
+def account(heading, listing, needs, in_desk, in_pro):
+    return (
+        f"\n{heading}\n  In the notes: {listing}\n  Build {old}: {in_desk}\n"
+        + "".join(f"    needs {c}: in effect by {c} in build desk {n}/rc\n" for n, c in needs)
+        + f"  Build {new}: {in_pro}\n"
+        + "".join(f"    needs {c}: {state_in_pro(n, c)}\n" for n, c in needs)
+    )
+
+
+accounts = output_with("--why", "FW-0", "--why", "ALL")
+assert accounts == (
+    f"Tickets for Z1, from build {old} to build {new}\n"
+    + account(
+        "FW-0: A fault",
+        "lost",
+        everything[:PARTS],
+        "fixed since build desk 0/rc",
+        f"not fixed ({PARTS - 1} of {PARTS} changes), last fixed in build pro {BUILDS - 1}/rc",
+    )
+    + account(
+        "ALL: Every fault",
+        "not listed, as neither history names it",
+        everything,
+        f"fixed since build {old}",
+        f"not fixed ({len(everything) - BUILDS // 2 - 1} of {len(everything)} changes)",
+    )
+), accounts[:1000]
