@@ -1,10 +1,12 @@
 // Says where each ticket that the customer asks about stands, and why.
-import ./compare { Move, Outcome, Progress }
-import ./difference
+import ./compare { Entry, Move, Outcome, Progress }
+import ./difference { is_trusted }
 import ./gather { Gathered }
-import ./records { Board, ChangeId, Ticket, TicketId }
-import ./standing { Standing }
+import ./lineage
+import ./records { Board, Build, ChangeId, Ticket, TicketId }
+import ./standing { Standing, Verdict }
 import ./strays
+import ./timeline { events_of }
 
 pub data Accounts {
   accounts: List<Account>,
@@ -25,6 +27,25 @@ pub type Listing = listed(Outcome) | unlisted | unnamed
 
 // Gives each ticket one account, in the order first asked. They all have to have been gathered.
 pub fn of(board: Board, gathered: Gathered, asked: [TicketId]) -> Accounts {
+  proved require ends_with_board(gathered.before, board) and ends_with_board(gathered.after, board)
+  proved require every id in asked { gathered.tickets.get(id)?.id == id }
+
+  // Records are refused just when the notes refuse them.
+  claim if lineage.effects_of(gathered.changes) returns effects {
+    succeeds
+      == (is_trusted(board, gathered.before, effects)
+        and is_trusted(board, gathered.after, effects))
+  } else {
+    fails
+  }
+
+  // Each ticket that's asked about has one account, and no other has any.
+  claim if succeeds { result.accounts.map(one => one.id) == Set.of(asked).keys() }
+
+  claim if succeeds and difference.trusted_move(board, gathered) returns move {
+    every one in result.accounts { one == account_of(move, gathered, gathered.tickets[one.id]) }
+  }
+
   move = difference.trusted_move(board, gathered)
   Accounts {
     accounts: Set.of(asked).into_list().map(id => account_of(move, gathered, gathered.tickets[id])),
@@ -33,6 +54,39 @@ pub fn of(board: Board, gathered: Gathered, asked: [TicketId]) -> Accounts {
 }
 
 fn account_of(move: Move, gathered: Gathered, ticket: Ticket) -> Account {
+  proved require every _, effect in move.effects { lineage.holds_own_undo(effect, move.effects) }
+  proved require ends_with_board(gathered.before, move.board)
+    and ends_with_board(gathered.after, move.board)
+  proved require move.before.events == events_of(move.board, gathered.before, move.effects)
+  proved require move.after.events == events_of(move.board, gathered.after, move.effects)
+
+  claim result.id == ticket.id and result.title == ticket.title
+  claim (result.listing is :unnamed) == not gathered.named.has(ticket.id)
+
+  // The listing and the counts are those of the notes, whichever other tickets those are made from.
+  claim every tickets: Map<TicketId, Ticket> {
+    if gathered.named.has(ticket.id) and tickets.get(ticket.id) == ticket {
+      agrees_with(result, move.entries(tickets))
+    }
+  }
+
+  // A ticket that's listed is gained just if the new build is said to have the fix.
+  claim if result.listing is :listed(outcome) {
+    (outcome == :gained) == (result.after.verdict is :fixed(_))
+  }
+
+  // A build is named as having the fix only if it's made for the board, and the notes' rule says
+  // that it has the fix.
+  claim names_fixed_build(result.before.verdict, move, gathered.before, ticket)
+  claim names_fixed_build(result.after.verdict, move, gathered.after, ticket)
+
+  // A cause is listed by the build that's named with it, in that history.
+  claim every need in result.before.needs {
+    standing.names_listed_cause(need.state, gathered.before)
+  }
+
+  claim every need in result.after.needs { standing.names_listed_cause(need.state, gathered.after) }
+
   goals = move.distinct_goals(ticket)
   Account {
     id: ticket.id,
@@ -47,4 +101,29 @@ fn account_of(move: Move, gathered: Gathered, ticket: Ticket) -> Account {
 fn listing_of(move: Move, named: Set<TicketId>, ticket: Ticket) -> Listing {
   if not named.has(ticket.id) { return :unnamed }
   :listed(move.outcome(ticket) else return :unlisted)
+}
+
+// ## What the claims mean
+
+spec fn ends_with_board(history: [Build], board: Board) -> Bool {
+  history.last() is some(last) and last.boards.has(board)
+}
+
+spec fn agrees_with(one: Account, entries: [Entry]) -> Bool {
+  (one.listing is :listed(_)) == (any entry in entries { entry.id == one.id })
+    and every entry in entries {
+      if entry.id == one.id {
+        one.listing == :listed(entry.outcome) and one.progress == entry.progress
+      }
+    }
+}
+
+spec fn names_fixed_build(verdict: Verdict, move: Move, history: [Build], ticket: Ticket) -> Bool {
+  if verdict is :fixed(id) | :not_fixed(some(id)) {
+    any at, build in history {
+      build.id == id
+        and build.boards.has(move.board)
+        and compare.is_fixed(move, events_of(move.board, history[..at + 1], move.effects), ticket)
+    }
+  }
 }

@@ -1,15 +1,17 @@
 // Decides which tickets the customer gains, loses or receives only in part.
+part proofs/compare
+
 import ./firmware { Firmware, Status }
 import ./lineage { Effect }
 import ./records { Board, Build, ChangeId, Requirement, Ticket, TicketId, allows }
-import ./timeline { events_of, is_clear, status_in }
+import ./timeline { Event, events_of, is_clear, status_in }
 
 // A customer's move from one build to another.
 pub type Move {
   pub readonly board: Board,
   pub readonly effects: Map<ChangeId, Effect>,
-  before: Firmware,
-  after: Firmware,
+  pub readonly before: Firmware,
+  pub readonly after: Firmware,
 }
 
 pub type Outcome = gained | lost | partial
@@ -50,7 +52,7 @@ pub fn Move.entries(self, tickets: Map<TicketId, Ticket>) -> List<Entry> {
   // A listed ticket is announced as fixed just when the new build has all that it requires.
   claim every entry in result {
     tickets.get(entry.id) is some(ticket)
-      and (entry.outcome == :gained) == is_fixed(self, @after, ticket)
+      and (entry.outcome == :gained) == is_fixed(self, @after.events, ticket)
   }
 
   // Nothing is listed for changes that are in effect in both builds, or in neither.
@@ -82,12 +84,24 @@ pub fn Move.entries(self, tickets: Map<TicketId, Ticket>) -> List<Entry> {
       and is_right_outcome(self, ticket, entry.outcome)
   }
 
+  // The notes go by `outcome` and `progress` alone, as a ticket's account does.
+  claim every entry in result {
+    tickets.get(entry.id) is some(ticket)
+      and @outcome(ticket) == entry.outcome
+      and @progress(ticket) == entry.progress
+  }
+
+  claim every id, ticket in tickets {
+    @outcome(ticket) is none or any entry in result { entry.id == id }
+  }
+
   var entries = List<Entry>()
   for id, ticket in tickets {
     invariant every entry in entries {
       not _rest.has(entry.id)
         and tickets.get(entry.id) is some(listed)
         and @outcome(listed) == entry.outcome
+        and @progress(listed) == entry.progress
         and listed.title == entry.title
     }
 
@@ -118,7 +132,10 @@ pub fn Move.unexplained(self, tickets: Map<TicketId, Ticket>) -> List<ChangeId> 
 }
 
 pub fn Move.outcome(self, ticket: Ticket) -> Outcome? {
-  claim if result is some(outcome) { (outcome == :gained) == is_fixed(self, @after, ticket) }
+  claim if result is some(outcome) {
+    (outcome == :gained) == is_fixed(self, @after.events, ticket)
+  }
+
   claim if result is not none { is_touched(self, ticket) }
   claim if must_be_told(self, ticket) { result is some(:gained | :lost) }
   claim if result is some(outcome) {
@@ -128,6 +145,8 @@ pub fn Move.outcome(self, ticket: Ticket) -> Outcome? {
   }
 
   goals = @goals(ticket)
+  proof goals_say_the_same(self, ticket, goals, @before.events)
+  proof goals_say_the_same(self, ticket, goals, @after.events)
   if @comes_or_goes(goals) {
     return if is_whole(goals, @after) { :gained } else { :lost }
   }
@@ -152,10 +171,21 @@ fn count_met(goals: [Goal], firmware: Firmware) -> Int {
 
 // A ticket may name several copies of one change, of which this keeps the first.
 pub fn Move.distinct_goals(self, ticket: Ticket) -> List<Goal> {
+  claim every goal in result { goal.status != :absent }
+  claim every events: ProofOnly<List<Event>> {
+    meets(events, result) == is_fixed(self, events, ticket)
+  } by {
+    goals_say_the_same(self, ticket, result, events)
+  }
+
+  claim result.is_empty() == not any need in ticket.requires { applies(need, @board) }
+
   Set.of(@goals(ticket)).into_list()
 }
 
 fn Move.goals(self, ticket: Ticket) -> List<Goal> {
+  claim are_goals_of(self, ticket, result)
+
   ticket.requires.filter(need => allows(need.boards, @board)).map(need => @goal(need.change))
 }
 
@@ -209,8 +239,8 @@ spec fn is_undo(move: Move, change: ChangeId) -> Bool {
   move.effects.get(change) is some(effect) and effect.action is :undo(_)
 }
 
-spec fn is_met(move: Move, firmware: Firmware, need: Requirement) -> Bool {
-  status_in(firmware.events, original_of(move, need.change))
+spec fn is_met(move: Move, events: [Event], need: Requirement) -> Bool {
+  status_in(events, original_of(move, need.change))
     == if is_undo(move, need.change) { :withdrawn } else { :in_effect }
 }
 
@@ -219,14 +249,26 @@ spec fn needs_more_than_undos(move: Move, ticket: Ticket) -> Bool {
 }
 
 // Beside other changes, a required undo is as good as made in a build that never had its change.
-spec fn is_fixed(move: Move, firmware: Firmware, ticket: Ticket) -> Bool {
+pub spec fn is_fixed(move: Move, events: [Event], ticket: Ticket) -> Bool {
   every need in ticket.requires {
     if applies(need, move.board) {
-      is_met(move, firmware, need)
+      is_met(move, events, need)
         or (is_undo(move, need.change)
           and needs_more_than_undos(move, ticket)
-          and status_in(firmware.events, original_of(move, need.change)) == :absent)
+          and status_in(events, original_of(move, need.change)) == :absent)
     }
+  }
+}
+
+// Whether a build with these events has all the goals. Beside other changes, an undo is as good as
+// made in a build that never had its change.
+pub spec fn meets(events: [Event], goals: [Goal]) -> Bool {
+  every goal in goals {
+    status = status_in(events, goal.original)
+    status == goal.status
+      or (goal.status == :withdrawn
+        and status == :absent
+        and any other in goals { other.status == :in_effect })
   }
 }
 
@@ -239,7 +281,7 @@ spec fn is_moot(move: Move, need: Requirement) -> Bool {
 }
 
 spec fn must_be_told(move: Move, ticket: Ticket) -> Bool {
-  is_fixed(move, move.before, ticket) != is_fixed(move, move.after, ticket)
+  is_fixed(move, move.before.events, ticket) != is_fixed(move, move.after.events, ticket)
     and (needs_more_than_undos(move, ticket)
       or not any need in ticket.requires { applies(need, move.board) and is_moot(move, need) })
 }
@@ -249,13 +291,13 @@ spec fn has_more(move: Move, firmware: Firmware, other: Firmware, ticket: Ticket
   any need in ticket.requires {
     applies(need, move.board)
       and not is_moot(move, need)
-      and is_met(move, firmware, need)
-      and not is_met(move, other, need)
+      and is_met(move, firmware.events, need)
+      and not is_met(move, other.events, need)
   }
 }
 
 spec fn is_right_outcome(move: Move, ticket: Ticket, outcome: Outcome) -> Bool {
-  ends_fixed = is_fixed(move, move.after, ticket)
+  ends_fixed = is_fixed(move, move.after.events, ticket)
   if must_be_told(move, ticket) {
     return outcome == if ends_fixed { :gained } else { :lost }
   }

@@ -98,7 +98,7 @@ pub fn trusted_move(board: Board, gathered: Gathered) -> Move {
 
 type Effects = Map<ChangeId, Effect>
 
-spec fn is_trusted(board: Board, history: [Build], effects: Effects) -> Bool {
+pub spec fn is_trusted(board: Board, history: [Build], effects: Effects) -> Bool {
   is_in_order(history) and is_clear(events_of(board, history, effects))
 }
 

@@ -45,6 +45,20 @@ pub fn between(lab: Servers, board: Board, from: BuildId, to: BuildId, wanted: W
     has_tickets_of(result.tickets, result.before) and has_tickets_of(result.tickets, result.after)
   }
 
+  // Otherwise the given tickets are here, and the ticket server is asked for no other.
+  claim if succeeds and wanted is :only(ids) {
+    every id in ids { result.tickets.get(id)?.id == id }
+  }
+
+  claim before Servers.ticket(_, id) {
+    if wanted is :only(ids) { ids.has(id) }
+  }
+
+  // A ticket that a change in either history names is never taken for one that the notes leave out.
+  claim if succeeds {
+    names_tickets_of(result.named, result.before) and names_tickets_of(result.named, result.after)
+  }
+
   // No record that couldn't be read is passed over.
   claim if succeeds {
     Servers.build never failed and Servers.change never failed and Servers.ticket never failed
@@ -61,6 +75,7 @@ pub fn between(lab: Servers, board: Board, from: BuildId, to: BuildId, wanted: W
 
   // Tickets from the shared history count too, since one may require a change that doesn't name it.
   named = named_tickets(changes)
+  prove names_tickets_of(named, before) and names_tickets_of(named, after)
   tickets = fetch_tickets(lab, if wanted is :only(ids) { Set.of(ids) } else { named })
   prove if wanted is :named {
     has_tickets_of(tickets, before) and has_tickets_of(tickets, after)
@@ -86,6 +101,9 @@ fn fetch_tickets(lab: Servers, wanted: Set<TicketId>) -> Map<TicketId, Ticket> {
     every id in wanted { result.get(id)?.id == id }
   }
 
+  claim if succeeds { Servers.ticket never failed }
+  claim Servers.build never called and Servers.change never called
+
   ids = wanted.keys()
   tickets = tasks.map(ids, max_tasks: max_calls_at_once, id => lab.ticket(id))
   prove every at, id in ids { tickets[at].id == id }
@@ -107,6 +125,8 @@ fn history(
   }
 
   claim if succeeds { is_history_of(newest, board, result) }
+  claim if succeeds { Servers.build never failed }
+  claim Servers.change never called and Servers.ticket never called
 
   var chain = Set<BuildId>(), id = newest
   loop {
@@ -158,6 +178,8 @@ fn listed_changes(builds: Map<BuildId, Build>) -> Map<ChangeId, Change> {
 // doesn't have is left out, and `lineage` refuses any copy or undo of it.
 fn add_changes(lab: Servers, take ids: List<ChangeId>, edit changes: Map<ChangeId, Change>) {
   claim every id, change in old changes { changes.get(id) == change }
+  claim if succeeds { Servers.change never failed }
+  claim Servers.build never called and Servers.ticket never called
 
   while not ids.is_empty() {
     new_ids = Set.of(ids.filter(id => not changes.has(id))).into_list()
@@ -194,6 +216,14 @@ pub spec fn has_tickets_of(tickets: Map<TicketId, Ticket>, builds: [Build]) -> B
   every build in builds {
     every change in build.changes {
       every id in change.tickets { tickets.get(id)?.id == id }
+    }
+  }
+}
+
+spec fn names_tickets_of(named: Set<TicketId>, builds: [Build]) -> Bool {
+  every build in builds {
+    every change in build.changes {
+      every id in change.tickets { named.has(id) }
     }
   }
 }

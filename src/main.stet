@@ -53,6 +53,24 @@ fn write_notes(lab: Servers, board: Board, from: BuildId, to: BuildId) {
 }
 
 fn write_accounts(lab: Servers, board: Board, from: BuildId, to: BuildId, asked: [TicketId]) {
+  // What's printed is the accounts from all of the gathered records, and nothing else.
+  claim io.write_stdout.calls.size <= 1
+  claim if succeeds { io.write_stdout returned _ }
+  claim before io.write_stdout(text) {
+    any account.of(_, _, _) returned found {
+      text == report.accounts(board, from, to, found.accounts)
+    }
+  }
+
+  claim before account.of(compared, all, ids) {
+    compared == board
+      and ids == asked
+      and last gather.between(_, board, from, to, _) returned gathered
+      and identical(all, gathered)
+  }
+
+  claim never uses Stdout except [io.write_stdout]
+
   found = account.of(board, gather.between(lab, board, from, to, :only(asked)), asked)
   io.write_stdout(report.accounts(board, from, to, found.accounts))
   warn_of_strays(found.strays)

@@ -107,6 +107,9 @@ fn run_key(run: [u8]) -> (List<u8>, Int, List<u8>) {
 // ## Accounts
 
 pub fn accounts(board: Board, from: BuildId, to: BuildId, asked: [Account]) -> Text {
+  // No title or id can add a line.
+  claim result.parts('\n').size == asked.flat_map(one => account_lines(from, to, one)).size + 2
+
   first = "Tickets for {Str(board)}, from build {Str(from)} to build {Str(to)}"
   lines = [first] + asked.flat_map(one => account_lines(from, to, one))
   page(lines.map(line => printable(line)))

@@ -2,10 +2,12 @@
 // claims use this, and it calls none of the code that they're about.
 import ./firmware { Status }
 import ./lineage { Action, Effect }
-import ./records { Board, Build, Change, ChangeId, covers }
+import ./records { Board, Build, BuildId, Change, ChangeId, covers }
 
 // One line of a build's change list, as one board sees it.
 pub data Event {
+  change: ChangeId,
+  build: BuildId,
   original: ChangeId,
   action: Action,
   is_for_board: Bool,  // by the boards that it names or inherits
@@ -30,6 +32,8 @@ pub spec fn event_of(
 ) -> Event {
   effect = effect_of(effects, change.id)
   Event {
+    change: change.id,
+    build: build.id,
     original: effect.original,
     action: effect.action,
     is_for_board: covers(effect.limit, board),
@@ -88,6 +92,12 @@ pub spec fn is_made(events: [Event], end: Int, original: ChangeId) -> Bool {
 pub spec fn status_in(events: [Event], original: ChangeId) -> Status {
   if is_withdrawn(events, original) { return :withdrawn }
   if is_made(events, events.size, original) { :in_effect } else { :absent }
+}
+
+// The status that an original had after the events before `end`.
+pub spec fn status_at(events: [Event], end: Int, original: ChangeId) -> Status {
+  if any at in 0..end { is_standing_undo(events, at, end, original) } { return :withdrawn }
+  if is_made(events, end, original) { :in_effect } else { :absent }
 }
 
 // Whether this is a stray undo of a change that was brought to the board at any time before it.

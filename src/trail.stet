@@ -1,7 +1,10 @@
 // Follows one original change through a history, to say what put it where it is on the board.
+part proofs/trail
+
 import ./firmware { Status, action_for }
 import ./lineage { Action, Effect }
-import ./records { Board, BuildId, ChangeId, allows }
+import ./records { Board, BuildId, ChangeId, allows, covers }
+import ./timeline { Event, action_at, is_open_undo, is_standing_undo, status_at }
 
 // A change as a history lists it. `line` is how many changes the history lists before it.
 pub data Cause { change: ChangeId, build: BuildId, line: Int }
@@ -21,6 +24,14 @@ pub fn Trail.new() -> Trail {
 
 // Adds the history's next change that's about this original.
 pub fn Trail.add(edit self, board: Board, effect: Effect, take cause: Cause) {
+  spec line = (old cause).line
+  claim every events: ProofOnly<List<Event>> {
+    if is_trail(old self, events, line, effect.original)
+        and is_next(events, board, effect, old cause) {
+      is_trail(self, events, line + 1, effect.original)
+    }
+  }
+
   if not allows(effect.limit, board) {
     if effect.action is :make and @for_other_boards is none { @for_other_boards = cause }
     return
@@ -50,7 +61,59 @@ pub fn Trail.status(self) -> Status {
 }
 
 pub fn Trail.state(self) -> State {
+  claim every events: ProofOnly<List<Event>> {
+    every original: ChangeId {
+      if is_trail(self, events, events.size, original) { is_state(result, events, original) }
+    }
+  }
+
   if @standing.values().min_by(undo => undo.line) is some(oldest) { return :withdrawn(oldest) }
   if @brought_by is some(cause) { return :in_effect(cause) }
   :for_other_boards(@for_other_boards else return :absent)
+}
+
+// ## What the claims mean
+
+// Whether this is the state of an original that the build server knows, after these events.
+pub spec fn is_state(state: State, events: [Event], original: ChangeId) -> Bool {
+  opaque
+  end = events.size
+  is_absent = status_at(events, end, original) == :absent
+  match state {
+    :in_effect(cause) =>
+      is_listed(events, end, cause) and has_brought(events, cause.line, end, original)
+    :withdrawn(cause) => is_listed(events, end, cause)
+      and is_standing_undo(events, cause.line, end, original)
+      and every at in 0..cause.line { not is_standing_undo(events, at, end, original) }
+    :for_other_boards(cause) => is_absent
+      and is_listed(events, end, cause)
+      and is_first_for_others(events, cause.line, original)
+    :absent => is_absent and every at in 0..end { not is_for_others(events, at, original) }
+    :unknown => false
+  }
+}
+
+spec fn is_listed(events: [Event], end: Int, cause: Cause) -> Bool {
+  cause.line < end
+    and events.get(cause.line) is some(event)
+    and event.change == cause.change
+    and event.build == cause.build
+}
+
+// Whether the event at `at` put the original into effect, where it has stayed.
+spec fn has_brought(events: [Event], at: Int, end: Int, original: ChangeId) -> Bool {
+  status_at(events, at, original) != :in_effect
+    and every later in at + 1..=end { status_at(events, later, original) == :in_effect }
+}
+
+spec fn is_for_others(events: [Event], at: Int, original: ChangeId) -> Bool {
+  events.get(at) is some(event)
+    and event.original == original
+    and event.action is :make
+    and not event.is_for_board
+}
+
+spec fn is_first_for_others(events: [Event], at: Int, original: ChangeId) -> Bool {
+  is_for_others(events, at, original)
+    and every earlier in 0..at { not is_for_others(events, earlier, original) }
 }

@@ -1,0 +1,128 @@
+// Shows that one pass over a history judges each build as its own whole history would.
+part of standing
+
+spec fn depends_on(fix: Fix, original: ChangeId) -> Bool {
+  fix.made.has(original) or fix.undone.has(original)
+}
+
+spec fn is_fix_for(fix: Fix, goals: [Goal]) -> Bool {
+  every original: ChangeId {
+    fix.made.has(original)
+        == (any goal in goals { goal.original == original and goal.status == :in_effect })
+      and fix.undone.has(original)
+        == (any goal in goals { goal.original == original and goal.status != :in_effect })
+  }
+}
+
+spec fn is_complete(fix: Fix, events: [Event]) -> Bool {
+  opaque
+  every original: ChangeId {
+    if depends_on(fix, original) {
+      not fix.is_held_back_by(original, status_in(events, original))
+    }
+  }
+}
+
+spec fn are_trails(trails: Map<ChangeId, Trail>, fix: Fix, events: [Event], end: Int) -> Bool {
+  (every original: ChangeId { trails.has(original) == depends_on(fix, original) })
+    and every original, kept in trails { is_trail(kept, events, end, original) }
+}
+
+spec fn is_holding_back(originals: Set<ChangeId>, fix: Fix, events: [Event], end: Int) -> Bool {
+  every original: ChangeId {
+    originals.has(original)
+      == (depends_on(fix, original)
+        and fix.is_held_back_by(original, status_at(events, end, original)))
+  }
+}
+
+// An event leaves every other original's trail and status as they are.
+proof fn others_stay(trails: Map<ChangeId, Trail>, events: [Event], at: Int) {
+  require 0 <= at < events.size
+  require every original, kept in trails { is_trail(kept, events, at, original) }
+
+  claim every original, kept in trails {
+    if original != events[at].original { is_trail(kept, events, at + 1, original) }
+  } by {
+    trail.passes_over(kept, events, at, original)
+  }
+
+  claim every original: ChangeId {
+    if original != events[at].original {
+      status_at(events, at + 1, original) == status_at(events, at, original)
+    }
+  }
+}
+
+// What comes after a build has no bearing on what that build has.
+proof fn own_history(
+  board: Board,
+  history: [Build],
+  effects: Effects,
+  builds: Int,
+  fix: Fix,
+  holding_back: Set<ChangeId>,
+) {
+  require 0 <= builds <= history.size
+
+  spec own = events_of(board, history[..builds], effects)
+  spec events = events_of(board, history, effects)
+
+  require is_holding_back(holding_back, fix, events, own.size)
+
+  claim holding_back.is_empty() == is_complete(fix, own)
+
+  prove every original: ChangeId {
+    status_in(own, original) == status_at(events, own.size, original)
+  } by {
+    same_status(own, events, original)
+  }
+
+  if holding_back.keys().first() is some(original) {
+    prove depends_on(fix, original) and fix.is_held_back_by(original, status_in(own, original))
+  }
+}
+
+proof fn same_status(own: [Event], events: [Event], original: ChangeId) {
+  require own.is_prefix_of(events)
+  claim status_in(own, original) == status_at(events, own.size, original)
+
+  prove every at in 0..own.size {
+    timeline.action_at(own, at, original) == timeline.action_at(events, at, original)
+  }
+}
+
+proof fn events_are_listed(board: Board, history: [Build], effects: Effects) {
+  claim every event in events_of(board, history, effects) {
+    lists(history, event.build, event.change)
+  }
+}
+
+proof fn undos_keep_to_one_original(board: Board, history: [Build], effects: Effects) {
+  require every _, effect in effects { lineage.holds_own_undo(effect, effects) }
+
+  spec events = events_of(board, history, effects)
+  claim every event in events {
+    if event.action is :undo(id) | :redo(id) { trail.is_undo_of(events, id, event.original) }
+  }
+
+  prove every event in events {
+    if event.action is :undo(id) | :redo(id) { effects.get(id)?.original == event.original }
+  }
+}
+
+proof fn same_rule(fix: Fix, goals: [Goal], events: [Event]) {
+  require is_fix_for(fix, goals), every goal in goals { goal.status != :absent }
+  claim is_complete(fix, events) == meets(events, goals)
+
+  if fix.made.keys().first() is some(original) { prove fix.made.has(original) }
+  prove fix.made.is_empty() == not any goal in goals { goal.status == :in_effect }
+  prove every goal in goals { depends_on(fix, goal.original) }
+}
+
+proof fn ends_of_trails(trails: Map<ChangeId, Trail>, events: [Event]) {
+  require every original, kept in trails { is_trail(kept, events, events.size, original) }
+  claim every original, kept in trails { kept.status() == status_in(events, original) } by {
+    status_is_right(kept, events, events.size, original)
+  }
+}

@@ -1,0 +1,80 @@
+// Ties what a Trail keeps to the history that it has followed.
+part of trail
+
+// What a trail holds once it has been given its original's events before `end`.
+pub spec fn is_trail(trail: Trail, events: [Event], end: Int, original: ChangeId) -> Bool {
+  opaque
+  has_open_undos(trail.open_undos, events, end, original)
+    and has_standing(trail.standing, events, end, original)
+    and has_bringer(trail.brought_by, events, end, original)
+    and has_first_for_others(trail.for_other_boards, events, end, original)
+}
+
+spec fn has_open_undos(open: Set<ChangeId>, events: [Event], end: Int, original: ChangeId) -> Bool {
+  every id: ChangeId {
+    if is_undo_of(events, id, original) { open.has(id) == is_open_undo(events, end, id) }
+  }
+}
+
+spec fn has_standing(
+  standing: Map<ChangeId, Cause>,
+  events: [Event],
+  end: Int,
+  original: ChangeId,
+) -> Bool {
+  (every id, cause in standing {
+    is_listed(events, end, cause)
+      and action_at(events, cause.line, original) == some(:undo(id))
+      and is_standing_undo(events, cause.line, end, original)
+  })
+    and every at in 0..end {
+      if is_standing_undo(events, at, end, original)
+          and action_at(events, at, original) is some(:undo(id)) {
+        standing.get(id) is some(cause) and cause.line <= at
+      }
+    }
+}
+
+spec fn has_bringer(brought_by: Cause?, events: [Event], end: Int, original: ChangeId) -> Bool {
+  cause = brought_by else return not timeline.is_made(events, end, original)
+  timeline.is_made(events, end, original)
+    and is_listed(events, end, cause)
+    and if status_at(events, end, original) == :in_effect {
+      has_brought(events, cause.line, end, original)
+    }
+}
+
+spec fn has_first_for_others(first: Cause?, events: [Event], end: Int, original: ChangeId) -> Bool {
+  cause = first else return every at in 0..end { not is_for_others(events, at, original) }
+  is_listed(events, end, cause) and is_first_for_others(events, cause.line, original)
+}
+
+// Whether each copy of this undo, and each redo of it, is about this original.
+pub spec fn is_undo_of(events: [Event], id: ChangeId, original: ChangeId) -> Bool {
+  every event in events {
+    if event.action == :undo(id) or event.action == :redo(id) { event.original == original }
+  }
+}
+
+// Whether the cause's line has this effect, as the board sees it.
+pub spec fn is_next(events: [Event], board: Board, effect: Effect, cause: Cause) -> Bool {
+  is_listed(events, events.size, cause)
+    and events.get(cause.line) is some(event)
+    and event.original == effect.original
+    and event.action == effect.action
+    and event.is_for_board == covers(effect.limit, board)
+    and event.is_target_for_board == covers(effect.target_limit, board)
+    and if effect.action is :undo(id) | :redo(id) { is_undo_of(events, id, effect.original) }
+}
+
+pub proof fn status_is_right(trail: Trail, events: [Event], end: Int, original: ChangeId) {
+  require is_trail(trail, events, end, original)
+  claim trail.status() == status_at(events, end, original)
+}
+
+// An event that's about another original leaves a trail as it is.
+pub proof fn passes_over(trail: Trail, events: [Event], at: Int, original: ChangeId) {
+  require is_trail(trail, events, at, original)
+  require events.get(at) is some(event) and event.original != original
+  claim is_trail(trail, events, at + 1, original)
+}
