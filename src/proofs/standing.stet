@@ -86,10 +86,6 @@ proof fn own_history(
 proof fn same_status(own: [Event], events: [Event], original: ChangeId) {
   require own.is_prefix_of(events)
   claim status_in(own, original) == status_at(events, own.size, original)
-
-  prove every at in 0..own.size {
-    timeline.action_at(own, at, original) == timeline.action_at(events, at, original)
-  }
 }
 
 proof fn events_are_listed(board: Board, history: [Build], effects: Effects) {
@@ -114,10 +110,6 @@ proof fn undos_keep_to_one_original(board: Board, history: [Build], effects: Eff
 proof fn same_rule(fix: Fix, goals: [Goal], events: [Event]) {
   require is_fix_for(fix, goals), every goal in goals { goal.status != :absent }
   claim is_complete(fix, events) == meets(events, goals)
-
-  if fix.made.keys().first() is some(original) { prove fix.made.has(original) }
-  prove fix.made.is_empty() == not any goal in goals { goal.status == :in_effect }
-  prove every goal in goals { depends_on(fix, goal.original) }
 }
 
 proof fn ends_of_trails(trails: Map<ChangeId, Trail>, events: [Event]) {
