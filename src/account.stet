@@ -4,7 +4,7 @@ import ./difference { is_trusted }
 import ./gather { Gathered }
 import ./lineage
 import ./records { Board, Build, ChangeId, Ticket, TicketId }
-import ./standing { Standing, Verdict }
+import ./standing { Standing, Verdict, is_standing }
 import ./strays
 import ./timeline { events_of }
 
@@ -62,6 +62,11 @@ fn account_of(move: Move, gathered: Gathered, ticket: Ticket) -> Account {
 
   claim result.id == ticket.id and result.title == ticket.title
   claim (result.listing is :unnamed) == not gathered.named.has(ticket.id)
+
+  // Each build's standing is the one that its own history gives this ticket.
+  spec required = move.distinct_goals(ticket)
+  claim is_standing(result.before, move.board, gathered.before, move.effects, required)
+  claim is_standing(result.after, move.board, gathered.after, move.effects, required)
 
   // The listing and the counts are those of the notes, whichever other tickets those are made from.
   claim every tickets: Map<TicketId, Ticket> {

@@ -26,7 +26,7 @@ pub fn of(board: Board, history: [Build], effects: Effects, goals: [Goal]) -> St
   proved require every goal in goals { goal.status != :absent }
   proved require history.last() is some(last) and last.boards.has(board)
 
-  claim is_verdict(result.verdict, board, history, effects, goals)
+  claim is_standing(result, board, history, effects, goals)
 
   // A build is only named if it's made for the board, and has the fix.
   claim if result.verdict is :fixed(id) | :not_fixed(some(id)) {
@@ -39,11 +39,6 @@ pub fn of(board: Board, history: [Build], effects: Effects, goals: [Goal]) -> St
 
   claim if not goals.is_empty() {
     (result.verdict is :fixed(_)) == meets(events_of(board, history, effects), goals)
-  }
-
-  claim result.needs.size == goals.size
-  claim every at, need in result.needs {
-    need.goal == goals[at] and is_need(need, board, history, effects)
   }
 
   // A cause is listed by the build that's named with it, in this history.
@@ -163,14 +158,10 @@ fn replay(board: Board, history: [Build], effects: Effects, fix: Fix) -> Replay 
       proof others_stay(trails, events, line)
       effect = effects[change.id]
       if edit trails.get(effect.original) is some(followed) {
+        cause = Cause { change: change.id, build: build.id, line }
         prove is_trail(followed, events, line, effect.original)
-        prove trail.is_next(events, board, effect, Cause {
-          change: change.id,
-          build: build.id,
-          line,
-        })
-
-        followed.add(board, effect, Cause { change: change.id, build: build.id, line })
+        prove trail.is_next(events, board, effect, cause)
+        followed.add(board, effect, cause)
         proof status_is_right(followed, events, line + 1, effect.original)
         if fix.is_held_back_by(effect.original, followed.status()) {
           holding_back.add(effect.original)
@@ -197,7 +188,21 @@ spec fn which_meet(board: Board, history: [Build], effects: Effects, goals: [Goa
   range_list(0, history.size).map(at => meets(events_of(board, history[..at + 1], effects), goals))
 }
 
-pub spec fn is_verdict(
+pub spec fn is_standing(
+  stands: Standing,
+  board: Board,
+  history: [Build],
+  effects: Effects,
+  goals: [Goal],
+) -> Bool {
+  is_verdict(stands.verdict, board, history, effects, goals)
+    and stands.needs.size == goals.size
+    and every at, need in stands.needs {
+      need.goal == goals[at] and is_need(need, board, history, effects)
+    }
+}
+
+spec fn is_verdict(
   verdict: Verdict,
   board: Board,
   history: [Build],
@@ -252,7 +257,7 @@ spec fn counts_as(
   history.get(at) is some(build) and build.boards.has(board) and has_fix.get(at) == is_fixed
 }
 
-pub spec fn is_need(need: Need, board: Board, history: [Build], effects: Effects) -> Bool {
+spec fn is_need(need: Need, board: Board, history: [Build], effects: Effects) -> Bool {
   if not effects.has(need.goal.original) { return need.state is :unknown }
   trail.is_state(need.state, events_of(board, history, effects), need.goal.original)
 }
