@@ -3,7 +3,8 @@
 `build-notes --board BOARD FROM TO` prints the fixes that a customer with that motherboard gains,
 loses and receives only in part by moving from one firmware build to another. The builds may be in
 different product lines, and TO may be the older one. Copies of a change count as that change, and a
-change that was made and then undone counts for nothing.
+change that was made and then undone counts for nothing. With `--why TICKET`, it says instead where
+that ticket stands in each build, and why.
 
 ## Running it
 Build it, and serve the sample records in example/ in place of the lab's two servers:
@@ -31,6 +32,48 @@ FW-2 isn't listed because the pro line has a copy of its fix, and FW-4 because i
 It exits with 2 for a wrong command line or setting. It prints no notes, and exits with 1, if a record
 can't be read, the records contradict each other, a history lists a change after its own undo, an undo
 has to name its boards (see below), or FROM or TO isn't made for the board.
+
+## Asking about a ticket
+`--why`, which may be repeated, prints an account of each ticket in place of the notes:
+
+    $ out/build-notes --board Z1 --why FW-4 desk-1.1 pro-2.1
+    Tickets for Z1, from build desk-1.1 to build pro-2.1
+
+    FW-4: Memory training is slow
+      In the notes: not listed
+      Build desk-1.1: not fixed (0 of 1 changes)
+        needs c5: absent
+      Build pro-2.1: not fixed (0 of 1 changes), last fixed in build pro-2.0
+        needs c5: withdrawn by c7 in build pro-2.1
+
+In the notes, a ticket is `gained`, `lost`, `received only in part` or `not listed`. If they would
+never fetch it, it's `not listed, as neither history names it`.
+
+A build's standing is the first of these that fits. Only builds that are made for your board count,
+each judged by its own whole history.
+
+| Standing | Meaning |
+|-|-|
+| `nothing required` | The ticket requires nothing on your board |
+| `fixed since build B` | Every build from B on has had the fix, and B is the oldest such build |
+| `not affected` | It requires only undos, and nothing that they undo is in effect or withdrawn |
+| `not fixed (1 of 2 changes)` | Counted as in the notes. `last fixed in build B` names the newest build that had the fix, if any did |
+
+Each required change has a `needs` line under its original's id, which its copies and redos share. A
+required undo reads `needs CHANGE undone`, with the id and state of the original that it takes out.
+The state is the first of these that fits. B is the build that lists L, whatever its boards.
+
+| State | Meaning |
+|-|-|
+| `in effect by L in build B` | L last put it into effect. A copy that arrived while it was in effect doesn't count |
+| `withdrawn by L in build B` | L is the oldest undo that still stands |
+| `for other boards as L in build B` | The history lists it or copies of it, but only for other boards. L is the oldest |
+| `unknown to the build server` | That server gives a 404 for it |
+| `absent` | None of those |
+
+Only the given tickets are fetched, so a broken ticket elsewhere doesn't matter. Anything else that
+stops the notes stops the accounts too. Strays get their warning, but a change that no ticket accounts
+for gets none.
 
 ## A limit: changes that don't say which board they're for
 A *stray* is a copy, an undo or a redo that names no boards, and inherits neither your board nor any
@@ -61,9 +104,10 @@ The proofs begin at the records as they were read, and end at the lines on stand
 don't rule out a panic, or say how long a run takes.
 
 **Proved about gathering** (src/gather.stet, src/lineage.stet)
-- Each history runs link by link from a first build to the one that was asked for. Every ticket that
-  its changes name is fetched, and no notes are printed if a fetch fails for good. A 404 for a change
-  doesn't count as a failure. Which answers do count is only tested.
+- Each history runs link by link from a first build to the one that was asked for. For the notes, every
+  ticket that its changes name is fetched, and for `--why`, the given tickets and no others. Nothing
+  is printed if a fetch fails for good. A 404 for a change doesn't count as a failure. Which answers
+  do count is only tested.
 - Every change is traced to its original and its boards, and a redo to the undo that it reverses.
   Tracing never refuses changes whose links are all there and run in no circle.
 
@@ -101,9 +145,21 @@ it was last made, copied or redone for it.
   plainly in and those that it has to undo are plainly out, while the other build has one of them
   plainly the other way.
 
+**Proved about accounts** (src/account.stet, src/standing.stet, src/trail.stet)
+- Each given ticket has one account, and the same histories are refused as for the notes.
+- Unless it's said to be named by neither history, a ticket is listed just as notes made from the same
+  changes would list it, with their counts. That's never said of a ticket that a history's own change
+  names. A run for the notes also fetches the changes that other tickets require, and it's only tested
+  that those make no difference.
+- A build is named as having a fix only if it's made for the board, and its own history has the fix
+  by the rule that the notes use.
+- A change that's named as a cause is listed by the build that's named with it, in that history.
+- Each standing and each state is the one that the tables above give, apart from the counts.
+
 **Proved about printing** (src/report.stet, src/main.stet)
 - The notes are written once. Each listed ticket gets exactly one line, under its own heading, and
   no title can add a line or pass for a heading.
+- The accounts are written once too, and no title or id can add a line to them.
 
 **Only tested**
 - Reading the command line, the HTTP calls and their JSON, and that a record is passed on as it was
@@ -112,9 +168,12 @@ it was last made, copied or redone for it.
 - Fetching changes from a third line, and the tickets that only they name.
 - The words of the first line and of each ticket's, the "(1 of 2 changes, was 0)" counts, the order
   within a section, the warnings, and which changes an error names.
+- The words of an account, the order of its "needs" lines, that copies share one, and which tickets
+  are said to be named by neither history.
 
-For those, the whole command runs on generated builds and tickets, and its calls, notes and warnings
-are compared with a slow model's. A script runs the built command on 4,000 builds with 89,000 changes.
+For those, the whole command runs on generated builds and tickets, and its calls, notes, accounts and
+warnings are compared with a slow model's. Accounts are also compared with the notes that a second run
+prints. A script runs the built command on 4,000 builds with 89,000 changes, with and without `--why`.
 Three laws are tested without the model: an undo that's then undone changes nothing, a withdrawn fix
 comes back if what brought it is ported in again, and changes for other boards make no difference
 unless they're refused.
