@@ -65,7 +65,7 @@ fn write_accounts(lab: Servers, board: Board, from: BuildId, to: BuildId, asked:
   claim before account.of(compared, all, ids) {
     compared == board
       and ids == asked
-      and last gather.between(_, board, from, to, _) returned gathered
+      and last gather.between(_, board, from, to, :only(asked)) returned gathered
       and identical(all, gathered)
   }
 
