@@ -1,9 +1,12 @@
 # Notes
 
 ## Open questions
-- **Should `--why` name a redo that's only for other boards?** "For other boards" is for a history
-  that lists "the change or copies of it", and the ticket names redos wherever else it means them.
-  So we say `absent` if the history has only such a redo, and neither the change nor a copy.
+- **May a duplicate keep its own line if its main ticket isn't in the same section?** The ticket gives
+  it none. But the main ticket may be in another section, not listed or never fetched. Naming the
+  duplicate in another section, or nowhere, would break rule 10, and could break 1, 4 and 9. So there
+  it keeps its line, even if it repeats another duplicate that's in its section.
+- **Should it also keep its line if only its counts differ?** We say no. The ticket makes a line's
+  counts the main ticket's, so the notes give none for the duplicate. `--why` gives its own.
 
 ## Rules that must always hold
 1. I'm told that a ticket is fixed only if every change that it requires is in effect for my board.
@@ -19,6 +22,9 @@
 10. An account's listing and counts never disagree with the notes for the same move.
 11. A build is named as having a fix only if it's made for my board and has that fix.
 12. A change that's named as a cause is listed by the build that's named with it, in that history.
+13. A ticket is named after "also" only on the line of a ticket that it repeats, directly or through
+    others.
+14. Where no ticket is marked as a duplicate, the notes are just as they were before there were marks.
 
 ## Other rules
 - The servers' API is the one in README.md, with each build's changes oldest first.
@@ -61,6 +67,13 @@
 - A ticket that requires only undos is fixed in a build where they all stand, even if the undone
   changes were never there. If some stand and the rest have nothing to undo, it's "not fixed".
 - An account calls a stray copy "for other boards", by the boards that it inherits.
+- An account says `absent` if the history has only a redo for other boards, and neither the change nor
+  a copy.
+- A ticket isn't fetched just because a mark names it, so the marks end at one that wasn't fetched. They
+  do lead through a fetched ticket that isn't listed.
+- A circle of marks among the fetched tickets stops the notes, even if none of them would be listed. It
+  never stops `--why`.
+- A `duplicate_of` of null is no mark. One that's neither null nor a string makes its ticket unreadable.
 - Ids and boards are compared exactly, including case. A record has to have the id that was asked for.
 - A history is out of order if it lists a change after one whose `undoes` is that very id, whatever
   their boards, and even if the undo has been undone since. The error names both changes.
