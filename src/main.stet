@@ -8,6 +8,7 @@ import client
 import io
 import ./account
 import ./difference
+import ./duplicates
 import ./gather
 import ./records { Board, BuildId, ChangeId, TicketId }
 import ./report
@@ -42,7 +43,9 @@ fn write_notes(lab: Servers, board: Board, from: BuildId, to: BuildId) {
 
   claim never uses Stdout except [io.write_stdout]
 
-  found = difference.of(board, gather.between(lab, board, from, to, :named))
+  fetched = gather.between(lab, board, from, to, :named)
+  found = difference.of(board, fetched)
+  _ = duplicates.main_tickets(fetched.tickets)
   io.write_stdout(report.notes(board, from, to, found.entries))
 
   for id in found.unexplained {

@@ -5,8 +5,8 @@ import server/scenarios {
 }
 import ./generated_lab { Number, Plan }
 import ./model { Line }
-import ./records { Boards, Build, Change, ChangeId, Requirement, Ticket }
-import ./samples { copied, ticket, undid }
+import ./records { Boards, Build, Change, ChangeId, Requirement, Ticket, TicketId }
+import ./samples { copied, duplicate, ticket, undid }
 
 with scenarios
 
@@ -467,6 +467,58 @@ test "a ticket that requires only an undo isn't lost by a customer who never had
   )
   with_lab(() => {
     expect run_command("--board Z1 a b") == notes_for("a", "b", gained: t1)
+  })
+}
+
+// ## Duplicates
+
+const fan_stalls = Ticket { ..ticket("FW-2", ["c"]), title: "The fan stalls" }
+const fan_stops = Ticket { ..duplicate("FW-9", "FW-2", ["c"]), title: "Fan stops" }
+
+// Build a is empty. Build b follows it and lists c, which names these tickets.
+fn serve_reports(tickets: [Ticket]) {
+  change = Change { id: "c", tickets: tickets.map(one => one.id) }
+  serve([build("a", none, []), build("b", "a", [change])], tickets)
+}
+
+fn circle_at(id: Str) -> CommandResult {
+  refusal("ticket {id} is, in the end, a duplicate of itself")
+}
+
+test "marks that run in a circle are refused, even if the notes would list none of them" {
+  command = "--board Z1 {each("a b", "b b")}"
+  with_lab(() => {
+    serve_reports([Ticket { ..fan_stalls, duplicate_of: "FW-9" }, fan_stops])
+    expect run_command(command) == circle_at("FW-2")
+
+    serve_reports([fan_stalls, Ticket { ..fan_stops, duplicate_of: "FW-9" }])
+    expect run_command(command) == circle_at("FW-9")
+  })
+}
+
+test "a duplicate's account is its own, and its main ticket isn't fetched" {
+  serve_reports([fan_stalls, fan_stops])
+  with_lab(() => {
+    expect run_command("--board Z1 --why FW-9 a b") == accounts_for(
+      "a",
+      "b",
+      """
+        FW-9: Fan stops
+          In the notes: gained
+          Build a: not fixed (0 of 1 changes)
+            needs c: absent
+          Build b: fixed since build b
+            needs c: in effect by c in build b
+        """,
+    )
+    expect Peers.asked.filter(path => path.starts_with("tickets/")) == ["tickets/FW-9"]
+  })
+}
+
+test "a circle of marks doesn't stop the accounts" {
+  serve_reports([Ticket { ..fan_stalls, duplicate_of: "FW-9" }, fan_stops])
+  with_lab(() => {
+    expect listings("--board Z1 --why FW-2 --why FW-9 a b") == ["gained", "gained"]
   })
 }
 

@@ -25,7 +25,12 @@ pub data Change is Json {
   undoes: ChangeId? = none,
 } where copy_of is none or undoes is none, "can't have both copy_of and undoes"
 
-pub data Ticket is Json { id: TicketId, title: Text, requires: List<Requirement> }
+pub data Ticket is Json {
+  id: TicketId,
+  title: Text,
+  requires: List<Requirement>,
+  duplicate_of: TicketId? = none,  // the ticket that this one repeats
+}
 
 // With `boards`, only those boards need the change.
 pub data Requirement is Json { change: ChangeId, boards: Boards? = none }

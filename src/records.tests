@@ -25,6 +25,13 @@ test "a list that's left out isn't taken to be empty" {
   expect json.try_decode<Build>(`{"id": "1", "predecessor": null, "boards": ["Z1"]}`) is none
 }
 
+test "a ticket may be marked with the id of one that it repeats" {
+  record = `{"id": "FW-9", "title": "Fan stops", "requires": [], "duplicate_of": MARK}`
+  expect json.decode<Ticket>(record.replace("MARK", `"FW-2"`)).duplicate_of == TicketId("FW-2")
+  expect json.decode<Ticket>(record.replace("MARK", "null")).duplicate_of is none
+  expect json.try_decode<Ticket>(record.replace("MARK", "2")) is none
+}
+
 test allows {
   none, "Z1"         => true
   ["Z1", "Z2"], "Z2" => true

@@ -28,3 +28,7 @@ pub fn by_id(changes: [Change]) -> Map<ChangeId, Change> {
 pub fn ticket(take id: TicketId, required: [ChangeId]) -> Ticket {
   Ticket { title: "About {Str(id)}", id, requires: required.map(change => Requirement { change }) }
 }
+
+pub fn duplicate(take id: TicketId, take repeated: TicketId, required: [ChangeId]) -> Ticket {
+  Ticket { ..ticket(id, required), duplicate_of: repeated }
+}
