@@ -1,5 +1,9 @@
-// Follows the marks on tickets that repeat others.
+// Decides which tickets share a line of the notes, as reports of one fault.
+import ./compare { Entry }
 import ./records { Ticket, TicketId }
+
+// One line of the notes: a ticket's entry, and the duplicates that are named after it.
+pub data Group { entry: Entry, also: List<TicketId> = [] }
 
 pub data Circle { ticket: TicketId }
 
@@ -11,8 +15,28 @@ pub Circle is Shown {
 
 type Tickets = Map<TicketId, Ticket>
 
+// `tickets` are all those that were fetched, and `entries` are for the ones that are listed.
+pub fn group(entries: [Entry], tickets: Tickets) -> List<Group> {
+  mains = main_tickets(tickets)
+  outcomes = Map.of(entries, entry => (entry.id, entry.outcome))
+
+  var own_lines = List<Entry>(), also = Map<TicketId, List<TicketId>>()
+  for entry in entries {
+    // A duplicate may require other changes than its main ticket. It never leaves its section, or
+    // the customer could be promised a fix that they don't get, or not be told of one.
+    main = mains[entry.id]
+    if main != entry.id and outcomes.get(main) == entry.outcome {
+      also.get_or_insert(main, []).push(entry.id)
+    } else {
+      own_lines.push(entry)
+    }
+  }
+
+  own_lines.map(entry => Group { entry, also: also.get(entry.id) else [] })
+}
+
 // Returns where each ticket's marks end, which is at an unmarked ticket or one that wasn't fetched.
-pub fn main_tickets(tickets: Tickets) -> Map<TicketId, TicketId> {
+fn main_tickets(tickets: Tickets) -> Map<TicketId, TicketId> {
   var mains = Map<TicketId, TicketId>()
   for id, _ in tickets {
     (chain, main) = follow_marks(id, tickets, mains)

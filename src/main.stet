@@ -32,7 +32,13 @@ fn write_notes(lab: Servers, board: Board, from: BuildId, to: BuildId) {
   claim io.write_stdout.calls.size <= 1
   claim if succeeds { io.write_stdout returned _ }
   claim before io.write_stdout(text) {
-    any difference.of(_, _) returned found { text == report.notes(board, from, to, found.entries) }
+    any duplicates.group(_, _) returned groups { text == report.notes(board, from, to, groups) }
+  }
+
+  claim before duplicates.group(entries, tickets) {
+    any difference.of(_, all) returned found {
+      entries == found.entries and identical(tickets, all.tickets)
+    }
   }
 
   claim before difference.of(compared, all) {
@@ -45,8 +51,7 @@ fn write_notes(lab: Servers, board: Board, from: BuildId, to: BuildId) {
 
   fetched = gather.between(lab, board, from, to, :named)
   found = difference.of(board, fetched)
-  _ = duplicates.main_tickets(fetched.tickets)
-  io.write_stdout(report.notes(board, from, to, found.entries))
+  io.write_stdout(report.notes(board, from, to, duplicates.group(found.entries, fetched.tickets)))
 
   for id in found.unexplained {
     Log.line("build-notes: warning: change {Str(id)} differs, but no ticket accounts for it")

@@ -481,6 +481,99 @@ fn serve_reports(tickets: [Ticket]) {
   serve([build("a", none, []), build("b", "a", [change])], tickets)
 }
 
+test "a duplicate is named on its main ticket's line" {
+  serve_reports([fan_stalls, fan_stops])
+  line = "FW-2: The fan stalls (also FW-9)"
+  with_lab(() => {
+    expect run_command("--board Z1 a b") == notes_for("a", "b", gained: line)
+    expect run_command("--board Z1 b a") == notes_for("b", "a", lost: line)
+  })
+}
+
+test "the line keeps its place, and its duplicates are in the order of their numbers" {
+  changes = [
+    Change { id: "c", tickets: ["FW-10", "FW-20", "FW-9"] },
+    Change { id: "d", tickets: ["FW-15"] },
+  ]
+  tickets = [
+    Ticket { ..fan_stalls, id: "FW-20" },
+    Ticket { ..fan_stops, duplicate_of: "FW-20" },
+    Ticket { ..duplicate("FW-10", "FW-20", ["c"]), title: "No fan" },
+    Ticket { ..ticket("FW-15", ["d"]), title: "Slow boot" },
+  ]
+  serve([build("a", none, []), build("b", "a", changes)], tickets)
+  lines = "FW-15: Slow boot\n  FW-20: The fan stalls (also FW-9, FW-10)"
+  with_lab(() => {
+    expect run_command("--board Z1 a b") == notes_for("a", "b", gained: lines)
+  })
+}
+
+fn requiring(report: Ticket, changes: [ChangeId]) -> Ticket {
+  Ticket { ..report, requires: changes.map(change => Requirement { change }) }
+}
+
+test "duplicates come after the counts, which are the main ticket's" {
+  required = each<List<ChangeId>>(["c", "w"], ["c", "w", "x"])
+  serve_reports([requiring(fan_stalls, ["c", "w"]), requiring(fan_stops, required)])
+  with_lab(() => {
+    expect run_command("--board Z1 a b")
+      == notes_for("a", "b", in_part: "FW-2: The fan stalls (1 of 2 changes, was 0) (also FW-9)")
+  })
+}
+
+test "a duplicate of a duplicate is named on the line where the marks end" {
+  changes = [
+    Change { id: "c", tickets: ["FW-2"] },
+    Change { id: "d", tickets: ["FW-9"] },
+    Change { id: "e", tickets: ["FW-10"] },
+  ]
+  no_fan = Ticket { ..duplicate("FW-10", "FW-9", ["e"]), title: "No fan" }
+  serve(
+    [build("a", none, []), build("b", "a", changes)],
+    [fan_stalls, requiring(fan_stops, ["d"]), no_fan],
+  )
+  with_lab(() => {
+    expect run_command("--board Z1 a b")
+      == notes_for("a", "b", gained: "FW-2: The fan stalls (also FW-9, FW-10)")
+  })
+}
+
+test "a duplicate that wouldn't be listed isn't named, though marks lead through it" {
+  tickets = [fan_stalls, requiring(fan_stops, [])]
+  with_lab(() => {
+    serve_reports(tickets)
+    expect run_command("--board Z1 a b") == notes_for("a", "b", gained: "FW-2: The fan stalls")
+
+    serve_reports(tickets + [duplicate("FW-10", "FW-9", ["c"])])
+    expect run_command("--board Z1 a b")
+      == notes_for("a", "b", gained: "FW-2: The fan stalls (also FW-10)")
+  })
+}
+
+test "a duplicate keeps its line if its main ticket is in another section" {
+  counts = "(1 of 2 changes, was 0)"
+  with_lab(() => {
+    serve_reports([fan_stalls, requiring(fan_stops, ["c", "w"])])
+    expect run_command("--board Z1 a b")
+      == notes_for("a", "b", gained: "FW-2: The fan stalls", in_part: "FW-9: Fan stops {counts}")
+
+    serve_reports([requiring(fan_stalls, ["c", "w"]), fan_stops])
+    expect run_command("--board Z1 a b")
+      == notes_for("a", "b", gained: "FW-9: Fan stops", in_part: "FW-2: The fan stalls {counts}")
+  })
+}
+
+test "so do all the duplicates of a ticket that isn't listed, or isn't fetched" {
+  main_ticket = each<List<Ticket>>([requiring(fan_stalls, ["w"])], [])
+  no_fan = duplicate("FW-10", each(TicketId("FW-2"), TicketId("FW-9")), ["c"])
+  serve_reports(main_ticket + [fan_stops, no_fan])
+  with_lab(() => {
+    expect run_command("--board Z1 a b")
+      == notes_for("a", "b", gained: "FW-9: Fan stops\n  FW-10: About FW-10")
+    expect Peers.asked.has("tickets/FW-2") == not main_ticket.is_empty()
+  })
+}
+
 fn circle_at(id: Str) -> CommandResult {
   refusal("ticket {id} is, in the end, a duplicate of itself")
 }

@@ -1,7 +1,8 @@
 // Words the notes, and the accounts of single tickets, for the customer.
 import printf
 import ./account { Account, Listing }
-import ./compare { Entry, Outcome, Progress }
+import ./compare { Outcome, Progress }
+import ./duplicates { Group }
 import ./records { Board, BuildId, TicketId }
 import ./standing { Need, Standing }
 import ./trail { Cause }
@@ -12,22 +13,22 @@ table heading(outcome: Outcome) -> Str {
   :partial => "Fixes you receive only in part"
 }
 
-pub fn notes(board: Board, from: BuildId, to: BuildId, entries: [Entry]) -> Text {
+pub fn notes(board: Board, from: BuildId, to: BuildId, groups: [Group]) -> Text {
   // Read line by line, the notes have each heading above its own outcome's listing, and no more.
   claim result.parts('\n')
     == [title(board, from, to)]
       + ["", "Fixes you gain"]
-      + listing(entries, :gained)
+      + listing(groups, :gained)
       + ["", "Fixes you lose"]
-      + listing(entries, :lost)
+      + listing(groups, :lost)
       + ["", "Fixes you receive only in part"]
-      + listing(entries, :partial)
+      + listing(groups, :partial)
       + [""]
 
   var lines: List<Text> = [title(board, from, to)]
   for outcome in Outcome.all {
     lines.append(["", heading(outcome)])
-    lines.append(listing(entries, outcome))
+    lines.append(listing(groups, outcome))
   }
 
   page(lines)
@@ -54,27 +55,28 @@ fn title(board: Board, from: BuildId, to: BuildId) -> Text {
 }
 
 // Returns the lines that go under an outcome's heading.
-fn listing(entries: [Entry], outcome: Outcome) -> List<Text> {
-  // Each entry with this outcome has one line, and no other entry has any.
-  spec wanted = entries.filter(entry => entry.outcome == outcome)
+fn listing(groups: [Group], outcome: Outcome) -> List<Text> {
+  // Each group with this outcome has one line, and no other group has any.
+  spec wanted = groups.filter(group => group.entry.outcome == outcome)
   claim if wanted.is_empty() {
     result == ["  None."]
   } else {
-    is_permutation(result, wanted.map(entry => entry_line(entry)))
+    is_permutation(result, wanted.map(group => group_line(group)))
   }
 
   // No line can pass for a heading, or for two lines.
   claim every line in result { line.starts_with("  ") and not line.has('\n') }
 
-  section = entries.filter(entry => entry.outcome == outcome)
+  section = groups.filter(group => group.entry.outcome == outcome)
   if section.is_empty() { return ["  None."] }
-  section.sorted_by(entry => sort_key(entry.id)).map(entry => entry_line(entry))
+  section.sorted_by(group => sort_key(group.entry.id)).map(group => group_line(group))
 }
 
-fn entry_line(entry: Entry) -> Text {
+fn group_line(group: Group) -> Text {
   claim result.starts_with("  ") and not result.has('\n')
 
-  "  " + printable("{Str(entry.id)}: {entry.title}{remark(entry.progress)}")
+  Group { entry, also } = group
+  "  " + printable("{Str(entry.id)}: {entry.title}{remark(entry.progress)}{also_words(also)}")
 }
 
 // Other people write the titles, so they mustn't be able to start a line or control a terminal.
@@ -89,6 +91,12 @@ fn remark(progress: Progress) -> Text {
   Progress { required, before, after } = progress
   if (after - before).abs() == required { return "" }
   " ({after} of {required} changes, was {before})"
+}
+
+fn also_words(ids: [TicketId]) -> Text {
+  if ids.is_empty() { return "" }
+  names = ids.sorted_by(id => sort_key(id)).map(id => Text(id))
+  " (also {names.join(", ")})"
 }
 
 // Puts FW-9 before FW-10, by comparing each run of digits as a number.

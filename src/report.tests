@@ -1,20 +1,20 @@
-fn gained(take id: TicketId, title: Str = "Fan stalls") -> Entry {
-  Entry { id, title, outcome: :gained, progress: Progress { required: 1, before: 0, after: 1 } }
+import ./compare { Entry }
+
+fn gained(take id: TicketId, title: Str = "Fan stalls", also: [TicketId] = []) -> Group {
+  progress = Progress { required: 1, before: 0, after: 1 }
+  Group { entry: Entry { id, title, outcome: :gained, progress }, also }
 }
 
 test "each outcome has a section, in which tickets are in the order of their numbers" {
-  entries = [
-    gained("FW-10"),
-    Entry {
-      id: "FW-3",
-      title: "Slow wake",
-      outcome: :partial,
-      progress: Progress { required: 3, before: 0, after: 2 },
-    },
-    gained("FW-9"),
-    gained("BMC-100"),
-  ]
-  expect notes("Z1", "1.0", "1.1", entries) == """
+  in_part = Entry {
+    id: "FW-3",
+    title: "Slow wake",
+    outcome: :partial,
+    progress: Progress { required: 3, before: 0, after: 2 },
+  }
+
+  groups = [gained("FW-10"), Group { entry: in_part }, gained("FW-9"), gained("BMC-100")]
+  expect notes("Z1", "1.0", "1.1", groups) == """
     Release notes for Z1, from build 1.0 to build 1.1
 
     Fixes you gain
@@ -39,6 +39,7 @@ test "an id with no number is sorted by its letters" {
 fn expect_order(ids: [TicketId]) {
   expect listing(ids.reversed().map(id => gained(id)), :gained)
     == ids.map(id => "  {Str(id)}: Fan stalls")
+  expect also_words(ids.reversed()) == " (also {ids.map(id => Text(id)).join(", ")})"
 }
 
 test "projects with a digit in their names aren't mixed together" {
@@ -75,6 +76,11 @@ test "a title can't pass for another ticket's line" {
   expect text.contains("  FW-1: Fan\u{fffd}  FW-2: Boot\n")
 }
 
-test "any ticket takes exactly one line" (id: TicketId, title: Text) {
-  expect notes("Z1", "1.0", "1.1", [gained(id, title)]).count("\n") == 10
+test "nor can a duplicate's id, and it can't control the terminal" {
+  expect listing([gained("FW-1", also: ["FW-2\n\u{1b}[2J"])], :gained)
+    == ["  FW-1: Fan stalls (also FW-2\u{fffd}\u{fffd}[2J)"]
+}
+
+test "any ticket takes exactly one line" (id: TicketId, title: Text, also: List<TicketId>) {
+  expect notes("Z1", "1.0", "1.1", [gained(id, title, also)]).count("\n") == 10
 }
