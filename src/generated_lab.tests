@@ -21,6 +21,11 @@ type Needs = List<Need> where it.size <= 4
 
 pub data Plan { commits: Commits, tickets: [Needs; 4] }
 
+// What each ticket is marked as a duplicate of. The server has no FW-12.
+type Mark = Int where 8 <= it <= 12
+pub type Marks = [Mark?; 4]
+pub const no_marks: Marks = [none; 4]
+
 fn Plan.story(self) -> List<Step> { @commits.map(commit => commit.step) }
 
 fn Plan.places(self) -> List<Int> { List.filled_by(@commits.size, at => at) }
@@ -57,10 +62,19 @@ pub fn Plan.about_one_change(self) -> Plan {
   Plan { commits, tickets: @tickets }
 }
 
+// A Plan seldom lists several tickets. This one has just a change of the old line and one of the
+// new, which name every ticket.
+pub fn Plan.with_many_listed(self) -> Plan {
+  step = Step { line: :old_line, kind: :original, limit: :unlimited }
+  going = Commit { step, names: [8, 9], ends_build: false, skips_z1: false }
+  coming = Commit { ..going, step: Step { ..step, line: :new_line }, names: [10, 11] }
+  Plan { commits: [going, coming], tickets: @tickets }
+}
+
 // ## The records
 
 // Each record is under its path, such as "builds/old".
-pub fn Plan.records(self) -> Map<Text, Text> {
+pub fn Plan.records(self, marks: Marks = no_marks) -> Map<Text, Text> {
   var bodies = Map<Text, Text>()
   for build in @builds() { bodies["builds/{Str(build.id)}"] = json.encode(build) }
   for at in @places() { bodies["changes/c{at}"] = json.encode(@change(at)) }
@@ -68,7 +82,9 @@ pub fn Plan.records(self) -> Map<Text, Text> {
     id = "FW-{first_number + index}"
     requires =
       needs.map(need => Requirement { change: id_of(@place_of(need)), boards: need.limit.boards() })
-    bodies["tickets/{id}"] = json.encode(Ticket { id: TicketId(id), title: "About {id}", requires })
+    duplicate_of = marks[index].map(number => TicketId("FW-{number}"))
+    bodies["tickets/{id}"] =
+      json.encode(Ticket { id: TicketId(id), title: "About {id}", requires, duplicate_of })
   }
 
   bodies
@@ -155,23 +171,43 @@ pub fn Plan.expected_refusal(self) -> (ChangeId, BuildId)? {
   (stray, (try builds.first_where(build => build.changes.any(change => change.id == stray))).id)
 }
 
-pub fn Plan.expected_notes(self) -> Text {
-  "Release notes for Z1, from build old to build new\n"
-    + "\nFixes you gain\n{@section(:gained)}"
-    + "\nFixes you lose\n{@section(:lost)}"
-    + "\nFixes you receive only in part\n{@section(:partial)}"
+// The tickets that this one repeats, nearest first. Four steps are enough to go round any circle.
+fn Plan.repeated_by(self, marks: Marks, number: Mark, steps: Int = 4) -> List<Mark> {
+  if steps == 0 or not @found_tickets().any(found => found == number) { return [] }
+  next = marks[number - first_number] else return []
+  [next] + @repeated_by(marks, next, steps - 1)
 }
 
-fn Plan.section(self, outcome: Outcome) -> Text {
-  var text = ""
-  for number in @found_tickets() {
-    parts = @required_on_z1(number)
-    if model.expected_outcome(@story(), parts) != outcome { continue }
+fn Plan.is_main_of(self, marks: Marks, main: Number, duplicate: Number) -> Bool {
+  @repeated_by(marks, duplicate).last() is some(last) and last == main
+}
 
+pub fn Plan.in_circles(self, marks: Marks) -> List<Number> {
+  @found_tickets().filter(number => @repeated_by(marks, number).has(number))
+}
+
+pub fn Plan.expected_notes(self, marks: Marks) -> Text {
+  "Release notes for Z1, from build old to build new\n"
+    + "\nFixes you gain\n{@section(marks, :gained)}"
+    + "\nFixes you lose\n{@section(marks, :lost)}"
+    + "\nFixes you receive only in part\n{@section(marks, :partial)}"
+}
+
+fn Plan.section(self, marks: Marks, outcome: Outcome) -> Text {
+  listed = @found_tickets()
+    .filter(number => model.expected_outcome(@story(), @required_on_z1(number)) == outcome)
+
+  var text = ""
+  for number in listed {
+    if listed.any(main => @is_main_of(marks, main, number)) { continue }
+
+    others = listed.filter(other => @is_main_of(marks, number, other)).map(other => "FW-{other}")
+    also = if others.is_empty() { "" } else { " (also {others.join(", ")})" }
+    parts = @required_on_z1(number)
     Progress { required, before, after } = model.expected_progress(@story(), parts)
     is_all_or_nothing = (before, after) == (0, required) or (before, after) == (required, 0)
     counts = if is_all_or_nothing { "" } else { " ({after} of {required} changes, was {before})" }
-    text.add("  FW-{number}: About FW-{number}{counts}\n")
+    text.add("  FW-{number}: About FW-{number}{counts}{also}\n")
   }
 
   if text.is_empty() { "  None.\n" } else { text }

@@ -3,7 +3,7 @@ import json
 import server/scenarios {
   CommandResult, FakeResponse, PeerRequest, Peers, checkpoint, peer_address, run_command, set_peer,
 }
-import ./generated_lab { Number, Plan }
+import ./generated_lab { Marks, Number, Plan, no_marks }
 import ./model { Line }
 import ./records { Boards, Build, Change, ChangeId, Requirement, Ticket, TicketId }
 import ./samples { copied, duplicate, ticket, undid }
@@ -118,8 +118,8 @@ test "the lab is warned of a difference that the notes don't show" {
   })
 }
 
-fn expect_run_as_modeled(plan: Plan) {
-  Peers.records = plan.records()
+fn expect_run_as_modeled(plan: Plan, marks: Marks = no_marks) {
+  Peers.records = plan.records(marks)
   with_lab(() => {
     run = run_command("--board Z1 old new")
     expect Peers.asked.sorted() == plan.expected_calls()
@@ -128,8 +128,14 @@ fn expect_run_as_modeled(plan: Plan) {
       return
     }
 
+    in_circles = plan.in_circles(marks)
+    if not in_circles.is_empty() {
+      expect in_circles.any(number => run == circle_at("FW-{number}"))
+      return
+    }
+
     expect run.exit_code == 0
-    expect run.stdout == plan.expected_notes()
+    expect run.stdout == plan.expected_notes(marks)
     expect run.stderr.lines().map(line => copy line).sorted() == plan.expected_warnings()
   })
 }
@@ -140,6 +146,14 @@ test "on generated records, it fetches and prints just what the model says" (pla
 
 test "and it refuses or warns of a stray just as the model says" (plan: Plan, ported_on: Line) {
   expect_run_as_modeled(plan.with_stray(ported_on))
+}
+
+test "and it groups duplicates just as the model says" (plan: Plan, marks: Marks) {
+  expect_run_as_modeled(plan, marks)
+}
+
+test "it groups them so if many tickets are listed" (plan: Plan, marks: Marks) {
+  expect_run_as_modeled(plan.with_many_listed(), marks)
 }
 
 // ## Failures
@@ -890,8 +904,8 @@ fn ask_why(asked: [Number]) -> CommandResult {
   run_command("--board Z1 old new" + asked.map(number => " --why FW-{number}").join(""))
 }
 
-fn expect_accounts_as_modeled(plan: Plan, asked: [Number]) {
-  Peers.records = plan.records()
+fn expect_accounts_as_modeled(plan: Plan, asked: [Number], marks: Marks = no_marks) {
+  Peers.records = plan.records(marks)
   with_lab(() => {
     run = ask_why(asked)
     expect Peers.asked.sorted() == plan.calls_for(asked)
@@ -916,6 +930,28 @@ test "it does so if much happens to one change" (plan: Plan) {
 
 test "it does so if there's a stray" (plan: Plan, ported_on: Line, asked: Number) {
   expect_accounts_as_modeled(plan.with_stray(ported_on), [asked])
+}
+
+test "marks make no difference to it" (plan: Plan, asked: [Number; 4], marks: Marks) {
+  expect_accounts_as_modeled(plan, asked, marks)
+}
+
+test "a ticket's account gives the section that names it, whatever the marks" (
+  plan: Plan,
+  marks: Marks,
+) {
+  Peers.records = plan.with_many_listed().records(marks)
+  with_lab(() => {
+    notes = ask_why([])
+    if notes.stderr.ends_with("a duplicate of itself\n") { return }
+
+    sections = notes.stdout.split_text("\n\n").list()[1..].map(section => copy section)
+    for number in 8..=11 {
+      at = sections.find_where(section => section.contains("FW-{number}")) else 3
+      expect listings("--board Z1 --why FW-{number} old new")
+        == [["gained", "lost", "received only in part", "not listed"][at]]
+    }
+  })
 }
 
 // This doesn't use the model. The two runs fetch different tickets, and so different changes.

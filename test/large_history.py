@@ -77,15 +77,19 @@ def output_with(*options):
     return run.stdout
 
 
+def notes_losing(lines):
+    return (
+        f"Release notes for Z1, from build {old} to build {new}\n\nFixes you gain\n  None.\n\n"
+        f"Fixes you lose\n{lines}\nFixes you receive only in part\n  None.\n"
+    )
+
+
 lost = "".join(
     f"  FW-{number}: A fault ({PARTS - 1} of {PARTS} changes, was {PARTS})\n"
     for number in [0, *range(1, BUILDS, 2)]
 )
 notes = output_with()
-assert notes == (
-    f"Release notes for Z1, from build {old} to build {new}\n\n"
-    f"Fixes you gain\n  None.\n\nFixes you lose\n{lost}\nFixes you receive only in part\n  None.\n"
-), notes[:1000]
+assert notes == notes_losing(lost), notes[:1000]
 
 
 def state_in_pro(number, change):
@@ -123,3 +127,12 @@ assert accounts == (
         f"not fixed ({len(everything) - BUILDS // 2 - 1} of {len(everything)} changes)",
     )
 ), accounts[:1000]
+
+# Now each ticket repeats the next, so that one chain of marks runs through them all.
+for number in range(BUILDS - 1):
+    records[f"/tickets/FW-{number}"]["duplicate_of"] = f"FW-{number + 1}"
+
+also = ", ".join(f"FW-{number}" for number in [0, *range(1, BUILDS - 1, 2)])
+line = f"  FW-{BUILDS - 1}: A fault ({PARTS - 1} of {PARTS} changes, was {PARTS}) (also {also})\n"
+notes = output_with()
+assert notes == notes_losing(line), notes[:1000]
