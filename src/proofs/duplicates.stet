@@ -28,8 +28,6 @@ proof fn first_mark(tickets: Tickets, id: TicketId, other: TicketId) {
     if steps.count > 0 and after_marks(tickets, id, steps.count) == other {
       mark_on(tickets, id) is not none
     }
-  } by {
-    steps_add_up(tickets, id, 1, steps.count - 1)
   }
 }
 
@@ -46,7 +44,6 @@ proof fn through_another(tickets: Tickets, id: TicketId, midway: TicketId, end: 
     }
   } by {
     steps_add_up(tickets, id, first.count, more.count)
-    repeats_after(tickets, id, end, Steps { count: first.count + more.count })
   }
 }
 
