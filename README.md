@@ -33,6 +33,18 @@ It exits with 2 for a wrong command line or setting. It prints no notes, and exi
 can't be read, the records contradict each other, a history lists a change after its own undo, an undo
 has to name its boards (see below), or FROM or TO isn't made for the board.
 
+## Duplicate tickets
+A ticket may have `duplicate_of`, the id of the ticket that it repeats. Its *main ticket* is where
+those marks end. The notes name a duplicate at the end of its main ticket's line, after any counts:
+
+    FW-2: The fan stalls (also FW-9, FW-10)
+
+The line keeps the main ticket's title, counts and place. A duplicate is judged by the changes that it
+requires itself, and is only named if those get it listed. It keeps a line of its own if its main
+ticket is in another section, isn't listed or wasn't fetched, so that no fix is hidden or wrongly
+announced. If the fetched tickets' marks run in a circle, there are no notes, and the error names a
+ticket of the circle.
+
 ## Asking about a ticket
 `--why`, which may be repeated, prints an account of each ticket in place of the notes:
 
@@ -71,9 +83,10 @@ The state is the first of these that fits. B is the build that lists L, whatever
 | `unknown to the build server` | That server gives a 404 for it |
 | `absent` | None of those |
 
-Only the given tickets are fetched, so a broken ticket elsewhere doesn't matter. Anything else that
-stops the notes stops the accounts too. Strays get their warning, but a change that no ticket accounts
-for gets none.
+Only the given tickets are fetched, so a broken ticket elsewhere doesn't matter. Nor do marks: a
+duplicate gets its own account, with its own counts, even in a circle. Anything else that stops the
+notes stops the accounts too. Strays get their warning, but a change that no ticket accounts for gets
+none.
 
 ## A limit: changes that don't say which board they're for
 A *stray* is a copy, an undo or a redo that names no boards, and inherits neither your board nor any
@@ -95,7 +108,7 @@ Each answers a GET with JSON. Fields marked `?` may be left out, and any others 
 |-|-|
 | `BUILDS_URL/builds/ID` | `id`, `predecessor` (null for a first build), the `boards` that it's made for, and its `changes` since the predecessor, oldest first |
 | `BUILDS_URL/changes/ID` | One change, as in a build's list: `id`, `tickets?`, the `boards?` that it's limited to, and either `copy_of?` or `undoes?`. It's asked only for changes that are in neither build's history |
-| `TICKETS_URL/tickets/ID` | `id`, `title`, and what it `requires`: a list of a `change` and the `boards?` that need it |
+| `TICKETS_URL/tickets/ID` | `id`, `title`, the id that it's a `duplicate_of?`, and what it `requires`: a list of a `change` and the `boards?` that need it |
 
 A change is redone by undoing its undo, or by copying it in again under a new id.
 
@@ -126,10 +139,17 @@ don't rule out a panic, or say how long a run takes.
   as in part if it isn't. If parts only go, it's listed as lost. Here the undo of a change that one of
   the builds never had doesn't count as arriving or going.
 
-**Proved about refusals** (src/order.stet, src/firmware.stet, src/difference.stet)
+**Proved about duplicates** (src/duplicates.stet)
+- Whatever the marks say, each listed ticket is named just once, in its own section, and no other
+  ticket is named.
+- A ticket is named after "also" only on its main ticket's line, and always if that's in its section.
+- Where no ticket is marked, each listed ticket has a line to itself, with its own title and counts.
+
+**Proved about refusals** (src/order.stet, src/firmware.stet, src/difference.stet, src/duplicates.stet)
 - There are no notes if either history lists a change after one that undoes that very id, or has a
-  stray undo of a change that it had brought to the board. Once the changes are traced, nothing else
-  is refused.
+  stray undo of a change that it had brought to the board.
+- Nor are there if the fetched tickets' marks run in a circle, and that error names a ticket of the
+  circle. Once the changes are traced, nothing else is refused.
 
 **Proved again from the change lists,** in case that definition is wrong (src/difference.stet)
 
@@ -157,8 +177,8 @@ it was last made, copied or redone for it.
 - Each standing and each state is the one that the tables above give, apart from the counts.
 
 **Proved about printing** (src/report.stet, src/main.stet)
-- The notes are written once. Each listed ticket gets exactly one line, under its own heading, and
-  no title can add a line or pass for a heading.
+- The notes are written once. Each listed ticket, with any duplicates that join it, gets exactly one
+  line, under its own heading, and no title or id can add a line or pass for a heading.
 - The accounts are written once too, and no title or id can add a line to them.
 
 **Only tested**
@@ -166,14 +186,16 @@ it was last made, copied or redone for it.
   sent. These run against fake servers, which also fail.
 - That gathering succeeds when the records are sound, and that `main` prints nothing else.
 - Fetching changes from a third line, and the tickets that only they name.
-- The words of the first line and of each ticket's, the "(1 of 2 changes, was 0)" counts, the order
-  within a section, the warnings, and which changes an error names.
-- The words of an account, the order of its "needs" lines, that copies share one, and which tickets
-  are said to be named by neither history.
+- The words of the first line and of each ticket's, the "(1 of 2 changes, was 0)" counts, writing
+  out the ids after "also", their order and that within a section, the warnings, and which changes an
+  error names.
+- The words of an account, the order of its "needs" lines, that copies share one, which tickets are
+  said to be named by neither history, and that marks make no difference to it.
 
 For those, the whole command runs on generated builds and tickets, and its calls, notes, accounts and
 warnings are compared with a slow model's. Accounts are also compared with the notes that a second run
-prints. A script runs the built command on 4,000 builds with 89,000 changes, with and without `--why`.
+prints. A script runs the built command on 4,000 builds with 89,000 changes, with and without `--why`,
+and with a chain of marks through 2,000 tickets.
 Three laws are tested without the model: an undo that's then undone changes nothing, a withdrawn fix
 comes back if what brought it is ported in again, and changes for other boards make no difference
 unless they're refused.
