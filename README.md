@@ -113,14 +113,19 @@ Each answers a GET with JSON. Fields marked `?` may be left out, and any others 
 A change is redone by undoing its undo, or by copying it in again under a new id.
 
 ## What's proved and what's tested
-The proofs begin at the records as they were read, and end at the lines on standard output. They
-don't rule out a panic, or say how long a run takes.
+The proofs begin at the records as they were read. Three limits apply to all of them:
+- They cover only the tickets that are fetched. The notes find a ticket through the histories' changes,
+  or what those copy or undo. **If none of those names it, it's left out, even if its fix comes or goes.**
+- They cover what's decided about each ticket, and which line of the notes it gets. Putting that into
+  words, with the right ids, titles, builds and counts, is only tested.
+- They don't rule out a panic, or say how long a run takes.
 
 **Proved about gathering** (src/gather.stet, src/lineage.stet)
-- Each history runs link by link from a first build to the one that was asked for. For the notes, every
-  ticket that its changes name is fetched, and for `--why`, the given tickets and no others. Nothing
-  is printed if a fetch fails for good. A 404 for a change doesn't count as a failure. Which answers
-  do count is only tested.
+- Each history runs link by link from a first build to the one that was asked for.
+- The notes fetch every ticket that a history's own changes name. `--why` fetches the given tickets
+  and no others.
+- There are no notes or accounts if a fetch fails for good. Which answers count as failures is only
+  tested. A 404 for a change isn't one.
 - Every change is traced to its original and its boards, and a redo to the undo that it reverses.
   Tracing never refuses changes whose links are all there and run in no circle.
 
@@ -130,11 +135,11 @@ don't rule out a panic, or say how long a run takes.
 
 **Proved about the fetched tickets** (src/compare.stet)
 - A ticket is announced as fixed only if every change that it requires for the board is in effect. A
-  required undo counts if any undo of that change stands. If the ticket requires more than undos, it
-  also counts if the build never had that change.
+  required undo is met if any undo of that change stands. If the ticket requires more than undos, it's
+  also met if the build never had that change.
 - A ticket is listed only if a change that it depends on is in effect in just one of the two builds.
 - Each ticket is listed at most once.
-- A fix that requires more than undos, and is whole in just one build, is listed as gained or lost.
+- If a fix requires more than undos, and just one build has all of it, it's listed as gained or lost.
 - Otherwise, if a part of a fix arrives, the ticket is listed as gained if the fix is then whole, and
   as in part if it isn't. If parts only go, it's listed as lost. Here the undo of a change that one of
   the builds never had doesn't count as arriving or going.
@@ -142,16 +147,19 @@ don't rule out a panic, or say how long a run takes.
 **Proved about duplicates** (src/duplicates.stet)
 - Whatever the marks say, each listed ticket is named just once, in its own section, and no other
   ticket is named.
-- A ticket is named after "also" only on its main ticket's line, and always if that's in its section.
+- A ticket is named after "also" just when its main ticket is in the same section, and then on that
+  ticket's line. Marks aren't followed through a ticket that wasn't fetched, so a duplicate of one
+  keeps its own line.
 - Where no ticket is marked, each listed ticket has a line to itself, with its own title and counts.
 
 **Proved about refusals** (src/order.stet, src/firmware.stet, src/difference.stet, src/duplicates.stet)
-- There are no notes if either history lists a change after one that undoes that very id, or has a
-  stray undo of a change that it had brought to the board.
-- Nor are there if the fetched tickets' marks run in a circle, and that error names a ticket of the
-  circle. Once the changes are traced, nothing else is refused.
+- There are no notes if either history lists a change after one that undoes that very id. If the undo
+  names another copy of the change, or is itself a copy, the change counts as made afresh.
+- There are none if a history has a stray undo of a change that it had brought to the board.
+- There are none if the fetched tickets' marks run in a circle, and the error names one of its tickets.
+- Once the records are gathered and their changes traced, nothing else is refused.
 
-**Proved again from the change lists,** in case that definition is wrong (src/difference.stet)
+**Proved again from the change lists,** in case "in effect" is defined wrongly (src/difference.stet)
 
 A change is *plainly in* a build if it was made or copied for this board, with no later undo for it. A
 redo of this board's change counts as a copy if the board never got its undo. A change is *plainly out*
@@ -166,11 +174,12 @@ it was last made, copied or redone for it.
   plainly the other way.
 
 **Proved about accounts** (src/account.stet, src/standing.stet, src/trail.stet)
-- Each given ticket has one account, and the same histories are refused as for the notes.
-- Unless it's said to be named by neither history, a ticket is listed just as notes made from the same
-  changes would list it, with their counts. That's never said of a ticket that a history's own change
-  names. A run for the notes also fetches the changes that other tickets require, and it's only tested
-  that those make no difference.
+- Each given ticket has one account, and the same histories are refused as for the notes. But an
+  account may say "gained" where another ticket's records would stop the notes altogether.
+- Unless it says "neither history names it", an account gives the section and counts that the notes
+  work out for that ticket from the same changes. But a duplicate that's named after "also" is printed
+  beside its main ticket's counts, which may differ.
+- "Neither history names it" is never said of a ticket that a history's own change names.
 - A build is named as having a fix only if it's made for the board, and its own history has the fix
   by the rule that the notes use.
 - A change that's named as a cause is listed by the build that's named with it, in that history.
@@ -185,12 +194,13 @@ it was last made, copied or redone for it.
 - Reading the command line, the HTTP calls and their JSON, and that a record is passed on as it was
   sent. These run against fake servers, which also fail.
 - That gathering succeeds when the records are sound, and that `main` prints nothing else.
-- Fetching changes from a third line, and the tickets that only they name.
-- The words of the first line and of each ticket's, the "(1 of 2 changes, was 0)" counts, writing
-  out the ids after "also", their order and that within a section, the warnings, and which changes an
-  error names.
-- The words of an account, the order of its "needs" lines, that copies share one, which tickets are
-  said to be named by neither history, and that marks make no difference to it.
+- Fetching the changes that are in neither history, and the tickets that only they name. The proofs
+  take a required change that wasn't fetched as not yet made, and "unknown to the build server".
+- That the changes which the notes fetch for other tickets make no difference to a ticket's account.
+- The "(1 of 2 changes, was 0)" counts, the order of tickets in a section and after "also", the
+  warnings, and which changes an error names.
+- In an account, the order of the "needs" lines, that copies share one, which tickets are said to be
+  named by neither history, and that marks make no difference.
 
 For those, the whole command runs on generated builds and tickets, and its calls, notes, accounts and
 warnings are compared with a slow model's. Accounts are also compared with the notes that a second run
