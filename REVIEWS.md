@@ -56,3 +56,54 @@ with 0 and no warning.
 9. **One bad old ticket stops the notes for every later build.** A ticket that only a's changes name is
    marked as its own duplicate, or is missing. There are no notes, and the exit code is 1, though it
    would never have been listed.
+
+## 2027-01-08, a second look, at a4939f0
+**No bug found.** The first gap below comes nearest, as it turns on how one rule is read.
+
+### What I tried
+All of it ran on the built command, against a fake server, and went where the review above didn't.
+- Records built from a known answer, by a lab that only applies a change that's out and only undoes
+  one that's in. About 15,000 sets had their notes, counts, warnings and accounts compared in full. The
+  102 that differed all had the shape of gap 1.
+- Answers that are gzipped, chunked, ended by closing, or sent over TLS, and nine odd answers for a
+  missing change. Nulls, and deep or odd values in ignored fields. Unicode line breaks in titles.
+- Servers with a rate limit, one worker, a short backlog or steady passing faults (gap 3).
+- 50,000 warnings to a slow reader, a closed or non-blocking output, and signals during a call and
+  during the write. No line was lost, and no run that was cut short exited with 0.
+- 5,000 tickets on a change with 2,000 undos and redos took 2 s, and 5,000 strays among 1,000 boards
+  took 6 s. On 80,000 changes, five accounts took 0.5 s, and 2,000 took 13 s.
+- README.md's `stet release` works in a clean clone.
+
+### For the owner to decide
+These are new, and worst first. The setting is that of the list above.
+
+1. **A fix that's brought back by undoing an older undo is missed, with no warning.** Build a lists c,
+   u, p (a copy of c) and v, which undoes p. Build b lists r, which undoes u, and so puts c's code back.
+   The notes are empty, and `--why FW-1` says that b is "not fixed". If a later build undoes r, its
+   customer isn't told of the loss. Yet if p undoes u instead of copying c, FW-1 is gained and then
+   lost. NOTES.md leaves v standing, as "redoing one undo leaves any other standing". But it also makes
+   r a copy if u "has been redone already", and README.md calls copying a change in again a way to
+   redo it. Should a redo count as a copy whenever its undo no longer stands?
+2. **A misspelled board can get a withdrawn or partial fix announced, with no warning.** Build b lists
+   c and u, and u names the board `z1`. FW-1 is gained. So it is if FW-1 also requires d on `z1`, and
+   no build has d. If c names `z1`, the notes are empty. Boards are compared exactly, and only a change
+   that names none can be a stray. Should a board that no build of either history is made for get a
+   warning?
+3. **A server that's busy but working can stop the notes.** Each of these exits with 1.
+   - A call can get just one of its "up to four" tries. There are 6,000 tickets, each call takes 40 ms,
+     and every fourth ticket gets one 503. After 22 s, the run ended on a ticket's first 503.
+   - After 100 calls, the server answers 429 with `Retry-After: 60`. The run ends at once, so a history
+     with more tickets than a minute's allowance never gets notes.
+   - The server answers one call at a time, in 1.5 s, and there are 24 tickets. The command sends eight
+     at once, and they time out in the server's queue. It gave up after 41 s.
+4. **A customer isn't told that a known fault arrives.** c is a fix that broke something else, which
+   FW-7 reports. FW-7 requires only u, which is in another line, and c names both tickets. Build b
+   lists c. The notes say that FW-1 is gained and nothing is lost. From b to a, they don't say that
+   FW-7's fault goes. The owner has settled that such a ticket isn't listed, but should it get a warning?
+5. **A required copy that the server has forgotten holds back a whole fix for ever.** FW-1 requires c
+   and p, which was a copy of c in a retired line and now gets a 404. Build b lists c. FW-1 is in part,
+   "(1 of 2 changes, was 0)", and only `--why` shows that p is unknown. A mistyped id does the same.
+6. **Records that make no difference to Z1 can stop its notes,** with exit code 1.
+   - FW-1 also requires q, but only on Q7. The server answers 403 for q, or q copies a change that it
+     doesn't have. The second stops `--why FW-1` too.
+   - Two builds list the same change, one with the boards Z1 and Q7, and the other with Q7 and Z1.
