@@ -484,6 +484,46 @@ test "a ticket that requires only an undo isn't lost by a customer who never had
   })
 }
 
+// ## Redos
+
+const fan_fault = Ticket { ..ticket("FW-1", ["c"]), title: "The fan stalls" }
+const fan_fix = Change { id: "c", tickets: ["FW-1"] }
+const fw1 = "FW-1: The fan stalls"
+
+test "a fix that was copied in again and withdrawn comes back if its first undo is undone" {
+  builds = [
+    build("a", none, [fan_fix, undid("u", "c"), copied("p", "c"), undid("v", "p")]),
+    build("b", "a", [undid("r", "u")]),
+    build("z", "b", [undid("w", "r")]),
+  ]
+  serve(builds, [fan_fault])
+  with_lab(() => {
+    expect run_command("--board Z1 a b") == notes_for("a", "b", gained: fw1)
+    expect run_command("--board Z1 b z") == notes_for("b", "z", lost: fw1)
+    expect run_command("--board Z1 --why FW-1 a b") == accounts_for(
+      "a",
+      "b",
+      """
+        FW-1: The fan stalls
+          In the notes: gained
+          Build a: not fixed (0 of 1 changes)
+            needs c: withdrawn by v in build a
+          Build b: fixed since build b
+            needs c: in effect by r in build b
+        """,
+    )
+  })
+}
+
+test "redoing an undo that stands leaves another standing" {
+  builds = [
+    build("a", none, [fan_fix, undid("u", "c"), undid("v", "c")]),
+    build("b", "a", [undid("r", "u")]),
+  ]
+  serve(builds, [fan_fault])
+  with_lab(() => { expect run_command("--board Z1 a b") == notes_for("a", "b") })
+}
+
 // ## Duplicates
 
 const fan_stalls = Ticket { ..ticket("FW-2", ["c"]), title: "The fan stalls" }
