@@ -168,7 +168,8 @@ spec fn is_plainly_in(
   }
 }
 
-// A redo is as good as a copy if it has the change for this board, which never got its undo.
+// A redo is as good as a copy if it has the change for this board, which never got its undo or has
+// had the change copied in since.
 spec fn is_fresh(board: Board, effects: Effects, changes: [Change], at: Int) -> Bool {
   change = changes.get(at) else return false
   effect = effect_of(effects, change.id)
@@ -176,6 +177,10 @@ spec fn is_fresh(board: Board, effects: Effects, changes: [Change], at: Int) -> 
     covers(effect.target_limit, board) and every earlier in 0..at {
       effect_of(effects, changes[earlier].id).action != :undo(id)
         or not is_for(board, effects, changes[earlier])
+        or any since in earlier + 1..at {
+          brings(board, effects, changes[since], effect.original)
+            and effect_of(effects, changes[since].id).action is :make
+        }
     }
   }
 }

@@ -17,6 +17,29 @@ test "a change is made, undone, redone and undone again" {
   expect status_of_a(changes) == :in_effect
 }
 
+// Each way in which a lab can take "a" out and put it back, this many times in all. Each change
+// undoes any earlier one that did the opposite, or copies any that did the same.
+fn every_back_and_forth(turns: Int) -> List<List<Change>> {
+  var histories: List<List<Change>> = [[made("a")]]
+  for turn in 1..=turns {
+    id = ChangeId("t{turn}")
+    histories = histories.flat_map(changes => List.filled_by(turn, at => {
+      changes + [
+        if (turn - at) % 2 == 1 { undid(id, changes[at].id) } else { copied(id, changes[at].id) },
+      ]
+    }))
+  }
+
+  histories
+}
+
+test "a change that goes back and forth is where its last turn left it, however each was recorded" {
+  turns = each(1..=7)
+  for changes in every_back_and_forth(turns) {
+    expect status_of_a(changes) == if turns % 2 == 0 { :in_effect } else { :withdrawn }
+  }
+}
+
 test "a fresh copy brings back a change that was undone" {
   expect status_of_a([made("a"), undid("u", "a"), copied("b", "a")]) == :in_effect
 }
