@@ -51,12 +51,13 @@
   histories list may be a stray in just one. An undo of a redo counts as an undo, and a redo that
   counts as a copy has brought its change.
 - An undo takes out every copy of its change on its boards, so undoing a second copy withdraws the
-  first too. It stands until it's undone itself, or the change is copied in again, so redoing one undo
-  leaves any other standing.
+  first too. It stands until it's undone itself, or the change is copied in again, so redoing an undo
+  that stands leaves any other standing.
 - An undo and its redo bring nothing to a board that never had the change.
-- A redo counts as a copy of the original change if its undo was never made for this board in this
-  line, or has been redone already. It then only reaches the boards that it shares with its undo and
-  with what that undid, unless it's ported by a copy that names its own.
+- A redo counts as a copy of the original change whenever its undo doesn't stand for this board in
+  this line: it was never made, or was redone, or the change has been copied in since. It then only
+  reaches the boards that it shares with its undo and with what that undid, unless it's ported by a
+  copy that names its own.
 - Both histories are read back to their first builds, with every ticket that's named by their
   changes, or by what those copy or undo. `--why` reads the given tickets in place of those, so a
   broken change that only another ticket requires doesn't stop it either.

@@ -162,9 +162,9 @@ The proofs begin at the records as they were read. Three limits apply to all of 
 **Proved again from the change lists,** in case "in effect" is defined wrongly (src/difference.stet)
 
 A change is *plainly in* a build if it was made or copied for this board, with no later undo for it. A
-redo of this board's change counts as a copy if the board never got its undo. A change is *plainly out*
-if it's in no build of the history, is there only for other boards, or was undone for this board after
-it was last made, copied or redone for it.
+redo of this board's change counts as a copy if the board never got its undo, or has had the change
+copied in since. A change is *plainly out* if it's in no build of the history, is there only for other
+boards, or was undone for this board after it was last made, copied or redone for it.
 - A fix isn't announced if, in the new build, one of its changes is plainly out, or one that it has to
   undo is plainly in.
 - A ticket isn't listed if each of its changes is plainly in both builds, or plainly out of both. So

@@ -54,7 +54,6 @@ pub fn of(board: Board, gathered: Gathered, asked: [TicketId]) -> Accounts {
 }
 
 fn account_of(move: Move, gathered: Gathered, ticket: Ticket) -> Account {
-  proved require every _, effect in move.effects { lineage.holds_own_undo(effect, move.effects) }
   proved require ends_with_board(gathered.before, move.board)
     and ends_with_board(gathered.after, move.board)
   proved require move.before.events == events_of(move.board, gathered.before, move.effects)

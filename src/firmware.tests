@@ -99,6 +99,18 @@ test "a redo doesn't bring a change to a board that never had it" {
   expect status_of_a([undid("u", "a"), undid("r", "u")], [made("a")]) == :absent
 }
 
+test "a redo whose undo no longer stands only reaches the boards that had what that undid" {
+  changes = [
+    made("a", ["Z2"]),
+    undid("u", "a", ["Z1", "Z2"]),
+    copied("p", "a", ["Z1"]),
+    undid("v", "p"),
+    undid("r", "u"),
+  ]
+  expect status_of_a(changes) == :withdrawn
+  expect status_of_a(changes + [copied("r2", "r", ["Z1"])]) == :in_effect
+}
+
 test "a redo for all boards leaves an earlier undo for this one standing" {
   expect status_of_a([made("a"), undid("u", "a", ["Z1"]), undid("v", "a"), undid("r", "v")])
     == :withdrawn

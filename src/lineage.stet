@@ -150,7 +150,7 @@ pub spec fn is_traced(
 }
 
 // The undo whose id an effect holds is about the same original.
-pub spec fn holds_own_undo(effect: Effect, effects: Map<ChangeId, Effect>) -> Bool {
+spec fn holds_own_undo(effect: Effect, effects: Map<ChangeId, Effect>) -> Bool {
   if effect.action is :undo(undo) | :redo(undo) { effects.get(undo)?.original == effect.original }
 }
 

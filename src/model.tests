@@ -70,20 +70,18 @@ data Replay { was_made: Bool, standing: List<Int> }
 
 // Returns what a line has done to this original on Z1.
 fn replay(story: [Step], line: Line, original: Int) -> Replay {
-  var was_made = false, standing = List<Int>(), not_redone = List<Int>()
+  var was_made = false, standing = List<Int>()
   for at, step in story {
     if step.line != line and step.line != :both { continue }
     if original_of(story, at) != original or inherited_limit(story, at) == :only_z2 { continue }
 
     undo = undo_of(story, at)
     if undo is some(id) and takes_out(story, at) {
-      not_redone.push(id)
       standing.push(id)
-    } else if not_redone.all(id => id != undo) and traces_to(story, at, :only_z1) {
+    } else if standing.all(id => id != undo) and traces_to(story, at, :only_z1) {
       was_made = true
       standing.clear()
     } else {
-      not_redone.retain(id => id != undo)
       standing.retain(id => id != undo)
     }
   }

@@ -22,7 +22,6 @@ type Effects = Map<ChangeId, Effect>
 
 // `goals` is what the ticket requires on this board. The history's last build is made for it.
 pub fn of(board: Board, history: [Build], effects: Effects, goals: [Goal]) -> Standing {
-  proved require every _, effect in effects { lineage.holds_own_undo(effect, effects) }
   proved require every goal in goals { goal.status != :absent }
   proved require history.last() is some(last) and last.boards.has(board)
 
@@ -125,8 +124,6 @@ data Replay { trails: Map<ChangeId, Trail>, has_fix: List<Bool> }
 
 // This takes one pass, however many builds there are and however much the fix requires.
 fn replay(board: Board, history: [Build], effects: Effects, fix: Fix) -> Replay {
-  proved require every _, effect in effects { lineage.holds_own_undo(effect, effects) }
-
   spec events = events_of(board, history, effects)
   claim are_trails(result.trails, fix, events, events.size)
   claim result.has_fix.size == history.size
@@ -134,7 +131,6 @@ fn replay(board: Board, history: [Build], effects: Effects, fix: Fix) -> Replay 
     has == is_complete(fix, events_of(board, history[..at + 1], effects))
   }
 
-  proof undos_keep_to_one_original(board, history, effects)
   originals = fix.made.union(fix.undone).into_list()
   var trails = Map.of(originals, original => (original, Trail()))
   var holding_back = Set.of(originals.filter(original => fix.is_held_back_by(original, :absent)))

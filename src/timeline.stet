@@ -49,28 +49,29 @@ pub spec fn effect_of(effects: Map<ChangeId, Effect>, id: ChangeId) -> Effect {
   effects.get(id) else Effect { original: id, action: :make }
 }
 
-// What the event at `at` does to this original on the board. A redo that has no undo to reverse
-// there counts as a copy of the original.
+// What the event at `at` does to this original on the board. A redo whose undo doesn't stand there
+// counts as a copy of the original.
 pub spec fn action_at(events: [Event], at: Int, original: ChangeId) -> Action? {
   event = events.get(at) else return none
   if event.original != original or not event.is_for_board { return none }
-  if event.action is :redo(id) and not is_open_undo(events, at, id) and event.is_target_for_board {
+  if event.action is :redo(id)
+      and not stands(events, at, original, id)
+      and event.is_target_for_board {
     return :make
   }
 
   event.action
 }
 
-// Whether, before `end`, this undo was made for the board and not then redone for it.
-pub spec fn is_open_undo(events: [Event], end: Int, id: ChangeId) -> Bool {
-  any at in 0..end {
-    does_for_board(events, at, :undo(id))
-      and every later in at + 1..end { not does_for_board(events, later, :redo(id)) }
+// Whether this undo of the original, or a copy of it, stands after the events before `end`.
+pub spec fn stands(events: [Event], end: Int, original: ChangeId, id: ChangeId) -> Bool {
+  if end <= 0 { return false }
+  match action_at(events, end - 1, original) {
+    some(:make) => false
+    some(:undo(undo)) if undo == id => true
+    some(:redo(undo)) if undo == id => false
+    else => stands(events, end - 1, original, id)
   }
-}
-
-spec fn does_for_board(events: [Event], at: Int, action: Action) -> Bool {
-  events.get(at) is some(event) and event.is_for_board and event.action == action
 }
 
 // An undo stands until it's undone itself, or its change is made afresh.
@@ -110,6 +111,18 @@ pub spec fn is_unclear_undo(events: [Event], at: Int) -> Bool {
 
 pub spec fn is_clear(events: [Event]) -> Bool {
   every at in 0..events.size { not is_unclear_undo(events, at) }
+}
+
+// `stands` goes an event at a time, and comes to the same as `is_standing_undo`.
+pub proof fn stands_as_listed(events: [Event], end: Int, original: ChangeId) {
+  claim every id: ChangeId {
+    stands(events, end, original, id) == any at in 0..end {
+      action_at(events, at, original) == some(:undo(id))
+        and is_standing_undo(events, at, end, original)
+    }
+  }
+
+  if end > 0 { stands_as_listed(events, end - 1, original) }
 }
 
 // Says where in a history's events to find a build's change.

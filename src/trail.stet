@@ -4,7 +4,7 @@ part proofs/trail
 import ./firmware { Status, action_for }
 import ./lineage { Action, Effect }
 import ./records { Board, BuildId, ChangeId, allows, covers }
-import ./timeline { Event, action_at, is_open_undo, is_standing_undo, status_at }
+import ./timeline { Event, action_at, is_standing_undo, status_at }
 
 // A change as a history lists it. `line` is how many changes the history lists before it.
 pub data Cause { change: ChangeId, build: BuildId, line: Int }
@@ -14,12 +14,11 @@ pub type State = in_effect(Cause) | withdrawn(Cause) | for_other_boards(Cause) |
 pub type Trail {
   brought_by: Cause?,              // what last put it into effect
   standing: Map<ChangeId, Cause>,  // for each undo that stands, the oldest copy that does
-  open_undos: Set<ChangeId>,       // those that were made for this board, and not redone for it
   for_other_boards: Cause?,        // the first time that it was made or copied for them
 }
 
 pub fn Trail.new() -> Trail {
-  Trail { brought_by: none, standing: Map(), open_undos: Set(), for_other_boards: none }
+  Trail { brought_by: none, standing: Map(), for_other_boards: none }
 }
 
 // Adds the history's next change that's about this original.
@@ -30,6 +29,8 @@ pub fn Trail.add(edit self, board: Board, effect: Effect, take cause: Cause) {
         and is_next(events, board, effect, old cause) {
       is_trail(self, events, line + 1, effect.original)
     }
+  } by {
+    timeline.stands_as_listed(events, line, effect.original)
   }
 
   if not allows(effect.limit, board) {
@@ -38,17 +39,13 @@ pub fn Trail.add(edit self, board: Board, effect: Effect, take cause: Cause) {
   }
 
   was_in_effect = @status() == :in_effect
-  match action_for(board, effect, @open_undos) {
+  match action_for(board, effect, undo => @standing.has(undo)) {
     :make => if not was_in_effect {
       @standing = Map()
       @brought_by = cause
     }
-    :undo(id) => {
-      @open_undos.add(id)
-      _ = @standing.get_or_insert(id, cause)
-    }
+    :undo(id) => _ = @standing.get_or_insert(id, cause)
     :redo(id) => {
-      @open_undos.swap_remove(id)
       @standing.swap_remove(id)
       if not was_in_effect and @status() == :in_effect { @brought_by = cause }
     }

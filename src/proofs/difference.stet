@@ -77,6 +77,8 @@ proof fn plainly_in(
     if brings(board, effects, change, original) and is_fresh(board, effects, changes, at) {
       action_at(events, at, original) == some(:make)
     }
+  } by {
+    timeline.stands_as_listed(events, at, original)
   }
 }
 

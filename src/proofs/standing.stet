@@ -86,24 +86,26 @@ proof fn own_history(
 proof fn same_status(own: [Event], events: [Event], original: ChangeId) {
   require own.is_prefix_of(events)
   claim status_in(own, original) == status_at(events, own.size, original)
+
+  same_actions(own, events, own.size, original)
+}
+
+proof fn same_actions(own: [Event], events: [Event], end: Int, original: ChangeId) {
+  require own.is_prefix_of(events), end <= own.size
+  claim every at in 0..end {
+    timeline.action_at(own, at, original) == timeline.action_at(events, at, original)
+  }
+
+  claim every id: ChangeId {
+    timeline.stands(own, end, original, id) == timeline.stands(events, end, original, id)
+  }
+
+  if end > 0 { same_actions(own, events, end - 1, original) }
 }
 
 proof fn events_are_listed(board: Board, history: [Build], effects: Effects) {
   claim every event in events_of(board, history, effects) {
     lists(history, event.build, event.change)
-  }
-}
-
-proof fn undos_keep_to_one_original(board: Board, history: [Build], effects: Effects) {
-  require every _, effect in effects { lineage.holds_own_undo(effect, effects) }
-
-  spec events = events_of(board, history, effects)
-  claim every event in events {
-    if event.action is :undo(id) | :redo(id) { trail.is_undo_of(events, id, event.original) }
-  }
-
-  prove every event in events {
-    if event.action is :undo(id) | :redo(id) { effects.get(id)?.original == event.original }
   }
 }
 

@@ -4,16 +4,9 @@ part of trail
 // What a trail holds once it has been given its original's events before `end`.
 pub spec fn is_trail(trail: Trail, events: [Event], end: Int, original: ChangeId) -> Bool {
   opaque
-  has_open_undos(trail.open_undos, events, end, original)
-    and has_standing(trail.standing, events, end, original)
+  has_standing(trail.standing, events, end, original)
     and has_bringer(trail.brought_by, events, end, original)
     and has_first_for_others(trail.for_other_boards, events, end, original)
-}
-
-spec fn has_open_undos(open: Set<ChangeId>, events: [Event], end: Int, original: ChangeId) -> Bool {
-  every id: ChangeId {
-    if is_undo_of(events, id, original) { open.has(id) == is_open_undo(events, end, id) }
-  }
 }
 
 spec fn has_standing(
@@ -49,13 +42,6 @@ spec fn has_first_for_others(first: Cause?, events: [Event], end: Int, original:
   is_listed(events, end, cause) and is_first_for_others(events, cause.line, original)
 }
 
-// Whether each copy of this undo, and each redo of it, is about this original.
-pub spec fn is_undo_of(events: [Event], id: ChangeId, original: ChangeId) -> Bool {
-  every event in events {
-    if event.action == :undo(id) or event.action == :redo(id) { event.original == original }
-  }
-}
-
 // Whether the cause's line has this effect, as the board sees it.
 pub spec fn is_next(events: [Event], board: Board, effect: Effect, cause: Cause) -> Bool {
   is_listed(events, events.size, cause)
@@ -64,7 +50,6 @@ pub spec fn is_next(events: [Event], board: Board, effect: Effect, cause: Cause)
     and event.action == effect.action
     and event.is_for_board == covers(effect.limit, board)
     and event.is_target_for_board == covers(effect.target_limit, board)
-    and if effect.action is :undo(id) | :redo(id) { is_undo_of(events, id, effect.original) }
 }
 
 pub proof fn status_is_right(trail: Trail, events: [Event], end: Int, original: ChangeId) {
