@@ -524,6 +524,61 @@ test "redoing an undo that stands leaves another standing" {
   with_lab(() => { expect run_command("--board Z1 a b") == notes_for("a", "b") })
 }
 
+// ## Tickets that require an undo beside what it undoes
+
+const redone_fan_fix = [fan_fix, undid("u", "c"), undid("r", "u")]
+
+test "a ticket that requires an undo and its redo is gained and lost with the change" {
+  tickets = [requiring(fan_fault, ["c", "u", "r"])]
+  with_lab(() => {
+    serve([build("a", none, redone_fan_fix), build("b", "a", [undid("v", "r")])], tickets)
+    expect run_command("--board Z1 a b") == notes_for("a", "b", lost: fw1)
+
+    serve([build("a", none, []), build("b", "a", redone_fan_fix)], tickets)
+    expect run_command("--board Z1 a b") == notes_for("a", "b", gained: fw1)
+    expect run_command("--board Z1 --why FW-1 a b") == accounts_for(
+      "a",
+      "b",
+      """
+        FW-1: The fan stalls
+          In the notes: gained
+          Build a: not fixed (0 of 1 changes)
+            needs c: absent
+          Build b: fixed since build b
+            needs c: in effect by r in build b
+        """,
+    )
+  })
+}
+
+fn both_ways(id: Str, change: Str) -> CommandResult {
+  refusal("ticket {id} requires change {change} both in effect and undone")
+}
+
+test "a ticket that requires a change and its undo stops the notes that would list it" {
+  serve(
+    [build("a", none, [fan_fix]), build("b", "a", [undid("u", "c")])],
+    [requiring(fan_fault, ["c", "u"])],
+  )
+  with_lab(() => {
+    expect run_command("--board Z1 {each("", "--why FW-1")} {each("a b", "b a")}")
+      == both_ways("FW-1", "c")
+  })
+}
+
+test "it stops nothing if they wouldn't list it" {
+  builds = [
+    build("a", none, [fan_fix, undid("u", "c")]),
+    build("b", "a", [Change { id: "d", tickets: ["FW-2"] }]),
+  ]
+  slow_boot = Ticket { ..ticket("FW-2", ["d"]), title: "Slow boot" }
+  serve(builds, [requiring(fan_fault, ["c", "u"]), slow_boot])
+  with_lab(() => {
+    expect run_command("--board Z1 a b") == notes_for("a", "b", gained: "FW-2: Slow boot")
+    expect listings("--board Z1 --why FW-1 --why FW-2 a b") == ["not listed", "gained"]
+  })
+}
+
 // ## Duplicates
 
 const fan_stalls = Ticket { ..ticket("FW-2", ["c"]), title: "The fan stalls" }
