@@ -1,6 +1,6 @@
 // Says where each ticket that the customer asks about stands, and why.
 import ./compare { Entry, Move, Outcome, Progress }
-import ./difference { is_trusted }
+import ./difference { is_contradictory, is_trusted }
 import ./gather { Gathered }
 import ./lineage
 import ./records { Board, Build, ChangeId, Ticket, TicketId }
@@ -37,6 +37,15 @@ pub fn of(board: Board, gathered: Gathered, asked: [TicketId]) -> Accounts {
         and is_trusted(board, gathered.after, effects))
   } else {
     fails
+  }
+
+  // No ticket is said to be listed that requires a change both in effect and undone.
+  claim if succeeds and lineage.effects_of(gathered.changes) returns effects {
+    every one in result.accounts {
+      if one.listing is :listed(_) {
+        not is_contradictory(board, effects, gathered.tickets[one.id])
+      }
+    }
   }
 
   // Each ticket that's asked about has one account, and no other has any.

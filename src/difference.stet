@@ -6,7 +6,7 @@ import ./compare { Entry, Move }
 import ./gather { Gathered, has_changes_of }
 import ./lineage { Effect }
 import ./order { is_in_order }
-import ./records { Board, Build, Change, ChangeId, Ticket, changes_of, covers }
+import ./records { Board, Build, Change, ChangeId, Requirement, Ticket, changes_of, covers }
 import ./strays
 import ./timeline { Event, action_at, effect_of, events_of, is_clear, status_in }
 
@@ -37,6 +37,14 @@ pub fn of(board: Board, gathered: Gathered) -> Difference {
 
   // There are no notes from a history that lists a change after its own undo.
   claim if succeeds { is_in_order(gathered.before) and is_in_order(gathered.after) }
+
+  // No ticket is listed that requires a change both in effect and undone.
+  claim if succeeds and lineage.effects_of(gathered.changes) returns effects {
+    every entry in result.entries {
+      gathered.tickets.get(entry.id) is some(ticket)
+        and not is_contradictory(board, effects, ticket)
+    }
+  }
 
   // A fix is never announced if a change that it requires is in no build of the new history, is
   // there only for other boards, or has been undone. Nor is it if what it has to undo is plainly
@@ -102,9 +110,31 @@ pub spec fn is_trusted(board: Board, history: [Build], effects: Effects) -> Bool
   is_in_order(history) and is_clear(events_of(board, history, effects))
 }
 
+// A ticket requires what it lists for this board, but for an undo whose redo it lists too.
+spec fn is_required(board: Board, effects: Effects, ticket: Ticket, need: Requirement) -> Bool {
+  covers(need.boards, board)
+    and if effect_of(effects, need.change).action is :undo(id) {
+      not any other in ticket.requires {
+        covers(other.boards, board) and effect_of(effects, other.change).action == :redo(id)
+      }
+    }
+}
+
+pub spec fn is_contradictory(board: Board, effects: Effects, ticket: Ticket) -> Bool {
+  any undo in ticket.requires {
+    is_required(board, effects, ticket, undo)
+      and is_undo(effects, undo.change)
+      and any other in ticket.requires {
+        is_required(board, effects, ticket, other)
+          and not is_undo(effects, other.change)
+          and original_of(effects, other.change) == original_of(effects, undo.change)
+      }
+  }
+}
+
 spec fn lacks_part(board: Board, history: [Build], effects: Effects, ticket: Ticket) -> Bool {
   any need in ticket.requires {
-    covers(need.boards, board)
+    is_required(board, effects, ticket, need)
       and if is_undo(effects, need.change) {
         is_plainly_in(board, history, effects, original_of(effects, need.change))
       } else {
@@ -117,10 +147,10 @@ spec fn lacks_part(board: Board, history: [Build], effects: Effects, ticket: Tic
 // undone ones.
 spec fn has_all(board: Board, history: [Build], effects: Effects, ticket: Ticket) -> Bool {
   (any need in ticket.requires {
-    covers(need.boards, board) and not is_undo(effects, need.change)
+    is_required(board, effects, ticket, need) and not is_undo(effects, need.change)
   })
     and every need in ticket.requires {
-      if covers(need.boards, board) {
+      if is_required(board, effects, ticket, need) {
         if is_undo(effects, need.change) {
           is_plainly_out(board, history, effects, original_of(effects, need.change))
         } else {
@@ -132,7 +162,7 @@ spec fn has_all(board: Board, history: [Build], effects: Effects, ticket: Ticket
 
 spec fn is_no_news(board: Board, gathered: Gathered, effects: Effects, ticket: Ticket) -> Bool {
   every need in ticket.requires {
-    if covers(need.boards, board) {
+    if is_required(board, effects, ticket, need) {
       is_plainly_same(board, gathered, effects, original_of(effects, need.change))
     }
   }
