@@ -31,6 +31,8 @@
 - A ticket that isn't complete in the new build is "in part" if any of its changes arrives, and
   otherwise "lost" if any goes, even if the customer only ever had a part.
 - A ticket may name a required change by any copy of it. Several copies count as one change.
+- If a ticket requires both an undo and a redo of that undo on this board, the undo isn't required.
+  That goes by the boards of the two requirements, whichever boards the changes themselves name.
 - A ticket that requires nothing on this board is never listed.
 - A required change that's limited to other boards holds a fix back, unless the ticket limits it too.
 - A ticket that the server doesn't have stops the notes, even an old one. It only stops `--why` if

@@ -2,9 +2,9 @@
 part proofs/compare
 
 import ./firmware { Firmware, Status }
-import ./lineage { Effect }
+import ./lineage { Action, Effect }
 import ./records { Board, Build, ChangeId, Requirement, Ticket, TicketId, allows }
-import ./timeline { Event, events_of, is_clear, status_in }
+import ./timeline { Event, effect_of, events_of, is_clear, status_in }
 
 // A customer's move from one build to another.
 pub type Move {
@@ -186,8 +186,42 @@ pub fn Move.distinct_goals(self, ticket: Ticket) -> List<Goal> {
 fn Move.goals(self, ticket: Ticket) -> List<Goal> {
   claim are_goals_of(self, ticket, result)
 
-  ticket.requires.filter(need => allows(need.boards, @board)).map(need => @goal(need.change))
+  @required(ticket).map(need => @goal(need.change))
 }
+
+// Returns what a ticket lists for this board, but for any undo whose redo it lists too.
+fn Move.required(self, ticket: Ticket) -> List<Requirement> {
+  claim every need in result {
+    ticket.requires.has(need) and is_required(self, ticket, need)
+  }
+
+  claim every need in ticket.requires {
+    if is_required(self, ticket, need) { result.has(need) }
+  }
+
+  listed = ticket.requires.filter(need => allows(need.boards, @board))
+  actions = Set.of(listed.map(need => @action(need.change)))
+  prove every action in actions {
+    any need in ticket.requires {
+      applies(need, @board) and effect_of(@effects, need.change).action == action
+    }
+  }
+
+  prove every need in ticket.requires {
+    if applies(need, @board) {
+      listed.has(need) and actions.has(effect_of(@effects, need.change).action)
+    }
+  }
+
+  prove every need in listed {
+    is_required(self, ticket, need)
+      == not (@action(need.change) is :undo(id) and actions.has(:redo(id)))
+  }
+
+  listed.filter(need => not (@action(need.change) is :undo(id) and actions.has(:redo(id))))
+}
+
+fn Move.action(self, change: ChangeId) -> Action { @effects.get(change)?.action else :make }
 
 fn Move.goal(self, change: ChangeId) -> Goal {
   // The build server doesn't know a change that's still being written, and no build has it.
@@ -231,6 +265,15 @@ spec fn applies(need: Requirement, board: Board) -> Bool {
   boards.has(board)
 }
 
+spec fn is_required(move: Move, ticket: Ticket, need: Requirement) -> Bool {
+  applies(need, move.board)
+    and if effect_of(move.effects, need.change).action is :undo(id) {
+      not any other in ticket.requires {
+        applies(other, move.board) and effect_of(move.effects, other.change).action == :redo(id)
+      }
+    }
+}
+
 spec fn original_of(move: Move, change: ChangeId) -> ChangeId {
   move.effects.get(change)?.original else change
 }
@@ -245,13 +288,15 @@ spec fn is_met(move: Move, events: [Event], need: Requirement) -> Bool {
 }
 
 spec fn needs_more_than_undos(move: Move, ticket: Ticket) -> Bool {
-  any need in ticket.requires { applies(need, move.board) and not is_undo(move, need.change) }
+  any need in ticket.requires {
+    is_required(move, ticket, need) and not is_undo(move, need.change)
+  }
 }
 
 // Beside other changes, a required undo is as good as made in a build that never had its change.
 pub spec fn is_fixed(move: Move, events: [Event], ticket: Ticket) -> Bool {
   every need in ticket.requires {
-    if applies(need, move.board) {
+    if is_required(move, ticket, need) {
       is_met(move, events, need)
         or (is_undo(move, need.change)
           and needs_more_than_undos(move, ticket)
@@ -282,14 +327,15 @@ spec fn is_moot(move: Move, need: Requirement) -> Bool {
 
 spec fn must_be_told(move: Move, ticket: Ticket) -> Bool {
   is_fixed(move, move.before.events, ticket) != is_fixed(move, move.after.events, ticket)
-    and (needs_more_than_undos(move, ticket)
-      or not any need in ticket.requires { applies(need, move.board) and is_moot(move, need) })
+    and (needs_more_than_undos(move, ticket) or not any need in ticket.requires {
+      is_required(move, ticket, need) and is_moot(move, need)
+    })
 }
 
 // Whether `firmware` has a part of this fix that `other` lacks.
 spec fn has_more(move: Move, firmware: Firmware, other: Firmware, ticket: Ticket) -> Bool {
   any need in ticket.requires {
-    applies(need, move.board)
+    is_required(move, ticket, need)
       and not is_moot(move, need)
       and is_met(move, firmware.events, need)
       and not is_met(move, other.events, need)
@@ -312,7 +358,7 @@ spec fn is_right_outcome(move: Move, ticket: Ticket, outcome: Outcome) -> Bool {
 
 spec fn is_touched(move: Move, ticket: Ticket) -> Bool {
   any need in ticket.requires {
-    applies(need, move.board)
+    is_required(move, ticket, need)
       and (status_in(move.before.events, original_of(move, need.change)) == :in_effect)
         != (status_in(move.after.events, original_of(move, need.change)) == :in_effect)
   }

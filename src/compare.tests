@@ -77,6 +77,20 @@ test "a fix that requires a change and its undo is never whole" {
   expect move_between(changes, changes[..1]).outcome_requiring(["a", "u"]) == :partial
 }
 
+test "an undo isn't required beside its redo, whichever copies of them the ticket names" {
+  changes = [made("a"), undid("u", "a"), copied("u2", "u"), undid("r", "u2"), copied("r2", "r")]
+  required = [each(ChangeId("u"), ChangeId("u2")), each(ChangeId("r"), ChangeId("r2"))]
+  expect move_between(changes[..3], changes).outcome_requiring(required) == :gained
+  expect move_between(changes, changes[..3]).outcome_requiring(required) == :lost
+}
+
+test "it's still required if only other boards require the redo" {
+  changes = [made("a"), undid("u", "a"), undid("r", "u")]
+  requires = [Requirement { change: "u" }, Requirement { change: "r", boards: ["Z2"] }]
+  move = move_between(changes[..2], changes)
+  expect move.outcome(Ticket { id: "FW-1", title: "", requires }) == :lost
+}
+
 test "copies of one change count as one" {
   move = move_between([], [made("a"), copied("a2", "a")])
   tickets = Map.of_pairs([(TicketId("FW-1"), samples.ticket("FW-1", ["a", "a2", "b"]))])

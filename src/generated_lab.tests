@@ -145,9 +145,8 @@ fn Plan.found_tickets(self) -> List<Number> {
 }
 
 fn Plan.required_on_z1(self, number: Number) -> List<Int> {
-  @tickets[number - first_number]
-    .filter(need => need.limit != :only_z2)
-    .map(need => @place_of(need))
+  needs = @tickets[number - first_number].filter(need => need.limit != :only_z2)
+  model.required_of(@story(), needs.map(need => @place_of(need)))
 }
 
 // The paths that it should ask for, sorted.

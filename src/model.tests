@@ -45,6 +45,14 @@ fn undo_of(story: [Step], at: Int) -> Int? {
   undos_behind(story, at).reversed().get(if takes_out(story, at) { 0 } else { 1 })
 }
 
+// What a ticket requires if it lists these changes. An undo isn't required beside a redo of it.
+pub fn required_of(story: [Step], listed: [Int]) -> List<Int> {
+  redos = listed.filter(at => not takes_out(story, at))
+  listed.filter(at => {
+    not takes_out(story, at) or redos.all(redo => undo_of(story, redo) != undo_of(story, at))
+  })
+}
+
 fn inherited_limit(story: [Step], at: Int) -> Limit {
   if story[at].limit != :unlimited { return story[at].limit }
   inherited_limit(story, source(story, at) else return :unlimited)
@@ -286,9 +294,10 @@ fn possible_tickets(story: [Step]) -> List<[Int; 2]> {
 fn expect_agreement(story: [Step]) {
   move = move_in(story) else return
   var tickets = Map<TicketId, Ticket>(), expected = List<Entry>()
-  for number, required in possible_tickets(story) {
+  for number, listed in possible_tickets(story) {
     id = TicketId("FW-{number}")
-    tickets[id] = samples.ticket(id, required.map(at => id_of(at)))
+    tickets[id] = samples.ticket(id, listed.map(at => id_of(at)))
+    required = required_of(story, listed)
     expected.push(Entry {
       id,
       title: "About FW-{number}",

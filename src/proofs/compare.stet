@@ -8,10 +8,12 @@ spec fn is_goal_of(move: Move, need: Requirement, goal: Goal) -> Bool {
 
 spec fn are_goals_of(move: Move, ticket: Ticket, goals: [Goal]) -> Bool {
   (every goal in goals {
-    any need in ticket.requires { applies(need, move.board) and is_goal_of(move, need, goal) }
+    any need in ticket.requires {
+      is_required(move, ticket, need) and is_goal_of(move, need, goal)
+    }
   })
     and every need in ticket.requires {
-      if applies(need, move.board) {
+      if is_required(move, ticket, need) {
         any goal in goals { is_goal_of(move, need, goal) }
       }
     }
