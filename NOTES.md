@@ -13,7 +13,7 @@
    A fix that's whole, as below, counts as having them all.
 2. A change that was made and then undone between my two builds isn't listed.
 3. Each ticket appears once, however often it was copied.
-4. If I'm about to gain or lose a fix, I'm told.
+4. If I'm about to gain or lose a fix, I'm told, or I get an error and no notes.
 5. A fix that both builds have isn't listed, even if one of them has it as a copy.
 6. I never get notes made from part of the records. If one can't be read, I get an error instead.
 7. I get no notes from a history that lists a change after its own undo.
@@ -25,6 +25,7 @@
 13. A ticket is named after "also" only on the line of a ticket that it repeats, directly or through
     others.
 14. Where no ticket is marked as a duplicate, the notes are just as they were before there were marks.
+15. I'm never given notes that list a ticket which requires a change both in effect and undone.
 
 ## Other rules
 - The servers' API is the one in README.md, with each build's changes oldest first.
@@ -33,6 +34,8 @@
 - A ticket may name a required change by any copy of it. Several copies count as one change.
 - If a ticket requires both an undo and a redo of that undo on this board, the undo isn't required.
   That goes by the boards of the two requirements, whichever boards the changes themselves name.
+- A ticket that still requires a change both in effect and undone is never whole, so it would be listed
+  just when one of its parts comes or goes. If several would be, the error names one.
 - A ticket that requires nothing on this board is never listed.
 - A required change that's limited to other boards holds a fix back, unless the ticket limits it too.
 - A ticket that the server doesn't have stops the notes, even an old one. It only stops `--why` if

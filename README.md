@@ -31,7 +31,8 @@ FW-2 isn't listed because the pro line has a copy of its fix, and FW-4 because i
 
 It exits with 2 for a wrong command line or setting. It prints no notes, and exits with 1, if a record
 can't be read, the records contradict each other, a history lists a change after its own undo, an undo
-has to name its boards (see below), or FROM or TO isn't made for the board.
+has to name its boards or a listed ticket requires a change both ways (see the limits below), or FROM or
+TO isn't made for the board.
 
 ## Duplicate tickets
 A ticket may have `duplicate_of`, the id of the ticket that it repeats. Its *main ticket* is where
@@ -101,6 +102,17 @@ board was meant, and the command doesn't guess.
 
       build-notes: warning: change ID inherits none of its build's boards
 
+## A limit: tickets that require a change both ways
+If a ticket requires an undo and also a redo of that undo, both on your board, the undo isn't required.
+So a ticket may list a change, its undo and the redo, or copies of them, and it just requires the change.
+
+If it then still requires one change both in effect and undone, the records can't say which is meant.
+Where the notes would list that ticket, there are none, and no accounts if `--why` asks about it:
+
+    build-notes: ticket FW-1 requires change c both in effect and undone
+
+Where they wouldn't list it, it stops nothing, and its account has a line for each of the two.
+
 ## What the servers send
 Each answers a GET with JSON. Fields marked `?` may be left out, and any others are ignored.
 
@@ -134,6 +146,8 @@ The proofs begin at the records as they were read. Three limits apply to all of 
   that board still stands. A change that names or inherits only other boards counts for nothing.
 
 **Proved about the fetched tickets** (src/compare.stet)
+
+Here and below, a ticket doesn't require an undo on a board where it requires a redo of that undo.
 - A ticket is announced as fixed only if every change that it requires for the board is in effect. A
   required undo is met if any undo of that change stands. If the ticket requires more than undos, it's
   also met if the build never had that change.
@@ -156,6 +170,7 @@ The proofs begin at the records as they were read. Three limits apply to all of 
 - There are no notes if either history lists a change after one that undoes that very id. If the undo
   names another copy of the change, or is itself a copy, the change counts as made afresh.
 - There are none if a history has a stray undo of a change that it had brought to the board.
+- There are none if they would list a ticket that requires a change both in effect and undone.
 - There are none if the fetched tickets' marks run in a circle, and the error names one of its tickets.
 - Once the records are gathered and their changes traced, nothing else is refused.
 
@@ -174,8 +189,9 @@ boards, or was undone for this board after it was last made, copied or redone fo
   plainly the other way.
 
 **Proved about accounts** (src/account.stet, src/standing.stet, src/trail.stet)
-- Each given ticket has one account, and the same histories are refused as for the notes. But an
-  account may say "gained" where another ticket's records would stop the notes altogether.
+- Each given ticket has one account. The same histories are refused as for the notes, and so is a given
+  ticket that they would list though it requires a change both ways. But an account may say "gained"
+  where another ticket's records would stop the notes altogether.
 - Unless it says "neither history names it", an account gives the section and counts that the notes
   work out for that ticket from the same changes. But a duplicate that's named after "also" is printed
   beside its main ticket's counts, which may differ.

@@ -30,11 +30,13 @@ pub fn of(board: Board, gathered: Gathered, asked: [TicketId]) -> Accounts {
   proved require ends_with_board(gathered.before, board) and ends_with_board(gathered.after, board)
   proved require every id in asked { gathered.tickets.get(id)?.id == id }
 
-  // Records are refused just when the notes refuse them.
+  // The histories and the given tickets are refused just when the notes refuse them.
   claim if lineage.effects_of(gathered.changes) returns effects {
     succeeds
       == (is_trusted(board, gathered.before, effects)
-        and is_trusted(board, gathered.after, effects))
+        and is_trusted(board, gathered.after, effects)
+        and difference.trusted_move(board, gathered) returns move
+        and every id in asked { not stops_notes(move, gathered, gathered.tickets[id]) })
   } else {
     fails
   }
@@ -56,6 +58,14 @@ pub fn of(board: Board, gathered: Gathered, asked: [TicketId]) -> Accounts {
   }
 
   move = difference.trusted_move(board, gathered)
+  proof difference.requirements_agree(move)
+  for at, id in asked {
+    invariant every done in asked[..at] { not stops_notes(move, gathered, gathered.tickets[done]) }
+
+    ticket = gathered.tickets[id]
+    if listing_of(move, gathered.named, ticket) is :listed(_) { move.check_requirements(ticket) }
+  }
+
   Accounts {
     accounts: Set.of(asked).into_list().map(id => account_of(move, gathered, gathered.tickets[id])),
     strays: strays.in_just_one(board, gathered.before, gathered.after, move.effects),
@@ -120,6 +130,12 @@ fn listing_of(move: Move, named: Set<TicketId>, ticket: Ticket) -> Listing {
 
 spec fn ends_with_board(history: [Build], board: Board) -> Bool {
   history.last() is some(last) and last.boards.has(board)
+}
+
+spec fn stops_notes(move: Move, gathered: Gathered, ticket: Ticket) -> Bool {
+  gathered.named.has(ticket.id)
+    and is_contradictory(move.board, move.effects, ticket)
+    and move.outcome(ticket) is not none
 }
 
 spec fn agrees_with(one: Account, entries: [Entry]) -> Bool {

@@ -24,6 +24,15 @@ pub data Entry { id: TicketId, title: Text, outcome: Outcome, progress: Progress
 // What a required change comes down to, whichever copy of it the ticket names.
 pub data Goal { original: ChangeId, status: Status }
 
+// A ticket that requires an original change both in effect and undone.
+pub data Contradiction { ticket: TicketId, change: ChangeId }
+
+pub Contradiction is Shown {
+  fn text(self) -> LogLine {
+    "ticket {Str(@ticket)} requires change {Str(@change)} both in effect and undone"
+  }
+}
+
 // `before` and `after` are the two builds' histories, and `effects` has all their changes.
 pub fn Move.new(
   board: Board,
@@ -156,6 +165,22 @@ pub fn Move.outcome(self, ticket: Ticket) -> Outcome? {
   if goals.any(goal => @affects(goal) and goal.is_met(@after)) { :partial } else { :lost }
 }
 
+// Call this for each ticket that would be listed. If it requires a change both in effect and
+// undone, the records can't say which is meant.
+pub fn Move.check_requirements(self, ticket: Ticket) {
+  claim succeeds == not is_contradictory(self, ticket)
+  claim if fails Contradiction { ticket: id, change } {
+    id == ticket.id and requires_both_ways(self, ticket, change)
+  }
+
+  goals = @goals(ticket)
+  undone = Set.of(goals.filter(goal => goal.status == :withdrawn).map(goal => goal.original))
+  if goals.first_where(goal => goal.status == :in_effect and undone.has(goal.original))
+      is some(goal) {
+    fail Contradiction { ticket: ticket.id, change: goal.original }
+  }
+}
+
 pub fn Move.progress(self, ticket: Ticket) -> Progress {
   goals = @distinct_goals(ticket)
   Progress {
@@ -265,7 +290,7 @@ spec fn applies(need: Requirement, board: Board) -> Bool {
   boards.has(board)
 }
 
-spec fn is_required(move: Move, ticket: Ticket, need: Requirement) -> Bool {
+pub spec fn is_required(move: Move, ticket: Ticket, need: Requirement) -> Bool {
   applies(need, move.board)
     and if effect_of(move.effects, need.change).action is :undo(id) {
       not any other in ticket.requires {
@@ -285,6 +310,24 @@ spec fn is_undo(move: Move, change: ChangeId) -> Bool {
 spec fn is_met(move: Move, events: [Event], need: Requirement) -> Bool {
   status_in(events, original_of(move, need.change))
     == if is_undo(move, need.change) { :withdrawn } else { :in_effect }
+}
+
+pub spec fn is_contradictory(move: Move, ticket: Ticket) -> Bool {
+  opaque
+  any need in ticket.requires {
+    requires_both_ways(move, ticket, original_of(move, need.change))
+  }
+}
+
+spec fn requires_both_ways(move: Move, ticket: Ticket, original: ChangeId) -> Bool {
+  requires_as(move, ticket, Goal { original, status: :in_effect })
+    and requires_as(move, ticket, Goal { original, status: :withdrawn })
+}
+
+spec fn requires_as(move: Move, ticket: Ticket, goal: Goal) -> Bool {
+  any need in ticket.requires {
+    is_required(move, ticket, need) and is_goal_of(move, need, goal)
+  }
 }
 
 spec fn needs_more_than_undos(move: Move, ticket: Ticket) -> Bool {

@@ -20,11 +20,16 @@ pub fn of(board: Board, gathered: Gathered) -> Difference {
   proved require has_changes_of(gathered.changes, gathered.before)
   proved require has_changes_of(gathered.changes, gathered.after)
 
-  // Records are refused just when their links are broken, or a history can't be trusted.
+  // Records are refused just when their links are broken, a history can't be trusted, or a ticket
+  // that would be listed contradicts itself.
   claim if lineage.effects_of(gathered.changes) returns effects {
     succeeds
       == (is_trusted(board, gathered.before, effects)
-        and is_trusted(board, gathered.after, effects))
+        and is_trusted(board, gathered.after, effects)
+        and Move(board, gathered.before, gathered.after, effects) returns move
+        and every _, ticket in gathered.tickets {
+          move.outcome(ticket) is none or not is_contradictory(board, effects, ticket)
+        })
   } else {
     fails
   }
@@ -87,8 +92,18 @@ pub fn of(board: Board, gathered: Gathered) -> Difference {
   proof plain_cases_agree(board, gathered.before, gathered.changes, move.effects)
   proof plain_cases_agree(board, gathered.after, gathered.changes, move.effects)
 
+  entries = move.entries(gathered.tickets)
+  proof requirements_agree(move)
+  for at, entry in entries {
+    invariant every done in entries[..at] {
+      not is_contradictory(board, move.effects, gathered.tickets[done.id])
+    }
+
+    move.check_requirements(gathered.tickets[entry.id])
+  }
+
   Difference {
-    entries: move.entries(gathered.tickets),
+    entries,
     unexplained: move.unexplained(gathered.tickets),
     strays: strays.in_just_one(board, gathered.before, gathered.after, move.effects),
   }
@@ -121,6 +136,7 @@ spec fn is_required(board: Board, effects: Effects, ticket: Ticket, need: Requir
 }
 
 pub spec fn is_contradictory(board: Board, effects: Effects, ticket: Ticket) -> Bool {
+  opaque
   any undo in ticket.requires {
     is_required(board, effects, ticket, undo)
       and is_undo(effects, undo.change)

@@ -62,6 +62,16 @@ pub fn Plan.about_one_change(self) -> Plan {
   Plan { commits, tickets: @tickets }
 }
 
+// Moves the steps from the one that `pick` chooses on to the new line.
+pub fn Plan.forked_at(self, pick: u8) -> Plan {
+  var commits = @commits
+  for at, edit commit in commits {
+    if at >= Int(pick) % @commits.size { commit.step.line = :new_line }
+  }
+
+  Plan { commits, tickets: @tickets }
+}
+
 // A Plan seldom lists several tickets. This one has just a change of the old line and one of the
 // new, which name every ticket.
 pub fn Plan.with_many_listed(self) -> Plan {
@@ -168,6 +178,14 @@ pub fn Plan.expected_refusal(self) -> (ChangeId, BuildId)? {
   stray = id_of(try model.refused_undo(@story()))
   builds = @builds()
   (stray, (try builds.first_where(build => build.changes.any(change => change.id == stray))).id)
+}
+
+// Those of these tickets that would be listed but require a change both ways, each with such a
+// change.
+pub fn Plan.contradictions(self, fetched: [Number]) -> List<(Number, ChangeId)> {
+  fetched.filter(number => not @listing(number).starts_with("not listed")).flat_map(number => {
+    model.required_both_ways(@story(), @required_on_z1(number)).map(at => (number, id_of(at)))
+  })
 }
 
 // The tickets that this one repeats, nearest first. Four steps are enough to go round any circle.

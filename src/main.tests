@@ -118,6 +118,13 @@ test "the lab is warned of a difference that the notes don't show" {
   })
 }
 
+// Whether there are any such contradictions, in which case the run has to name one.
+fn is_rightly_refused(run: CommandResult, contradictions: [(Number, ChangeId)]) -> Bool {
+  if contradictions.is_empty() { return false }
+  expect contradictions.any(((number, change)) => run == both_ways("FW-{number}", Str(change)))
+  true
+}
+
 fn expect_run_as_modeled(plan: Plan, marks: Marks = no_marks) {
   Peers.records = plan.records(marks)
   with_lab(() => {
@@ -127,6 +134,8 @@ fn expect_run_as_modeled(plan: Plan, marks: Marks = no_marks) {
       expect run == must_name_boards(Str(stray), Str(listed_by))
       return
     }
+
+    if is_rightly_refused(run, plan.contradictions([8, 9, 10, 11])) { return }
 
     in_circles = plan.in_circles(marks)
     if not in_circles.is_empty() {
@@ -146,6 +155,13 @@ test "on generated records, it fetches and prints just what the model says" (pla
 
 test "and it refuses or warns of a stray just as the model says" (plan: Plan, ported_on: Line) {
   expect_run_as_modeled(plan.with_stray(ported_on))
+}
+
+test "and it judges tickets that require much of one change just as the model says" (
+  plan: Plan,
+  fork: u8,
+) {
+  expect_run_as_modeled(plan.about_one_change().forked_at(fork))
 }
 
 test "and it groups duplicates just as the model says" (plan: Plan, marks: Marks) {
@@ -563,6 +579,31 @@ test "a ticket that requires a change and its undo stops the notes that would li
   with_lab(() => {
     expect run_command("--board Z1 {each("", "--why FW-1")} {each("a b", "b a")}")
       == both_ways("FW-1", "c")
+  })
+}
+
+test "it does so if it names a copy, is a duplicate, or would be listed for another change" {
+  (required, listed_by_b) = each<(List<ChangeId>, Change)>(
+    (["p", "u2"], copied("p2", "p")),
+    (["c", "u", "r", "v"], copied("p2", "p")),
+    (["c", "u", "d"], Change { id: "d" }),
+  )
+  changes = [
+    Change { id: "c", tickets: ["FW-2", "FW-9"] },
+    copied("p", "c"),
+    undid("u", "c"),
+    copied("u2", "u"),
+    undid("r", "u"),
+    undid("v", "r"),
+  ]
+  serve(
+    [build("a", none, changes), build("b", "a", [listed_by_b])],
+    [requiring(fan_stalls, [listed_by_b.id]), requiring(fan_stops, required)],
+  )
+  with_lab(() => {
+    expect run_command("--board Z1 a b") == both_ways("FW-9", "c")
+    expect run_command("--board Z1 --why FW-2 --why FW-9 a b") == both_ways("FW-9", "c")
+    expect listings("--board Z1 --why FW-2 a b") == ["gained"]
   })
 }
 
@@ -1009,6 +1050,8 @@ fn expect_accounts_as_modeled(plan: Plan, asked: [Number], marks: Marks = no_mar
       return
     }
 
+    if is_rightly_refused(run, plan.contradictions(asked)) { return }
+
     expect run.exit_code == 0
     expect run.stdout == plan.expected_accounts(asked)
     expect run.stderr.lines().map(line => copy line).sorted() == plan.stray_warnings()
@@ -1021,6 +1064,10 @@ test "--why fetches and prints just what the model says" (plan: Plan, asked: [Nu
 
 test "it does so if much happens to one change" (plan: Plan) {
   expect_accounts_as_modeled(plan.about_one_change(), [8, 9, 10, 11])
+}
+
+test "it does so if just the new line has the last of that" (plan: Plan, fork: u8, asked: Number) {
+  expect_accounts_as_modeled(plan.about_one_change().forked_at(fork), [asked])
 }
 
 test "it does so if there's a stray" (plan: Plan, ported_on: Line, asked: Number) {
@@ -1054,6 +1101,13 @@ test "an account's listing and counts are those that the notes print" (plan: Pla
   Peers.records = plan.records()
   with_lab(() => {
     (notes, why) = (ask_why([]), ask_why([asked]))
+
+    // Only a ticket's own contradiction stops its account.
+    if notes.stderr.ends_with("both in effect and undone\n") {
+      if notes.stderr.contains("FW-{asked} ") { expect why == notes }
+      return
+    }
+
     expect why.exit_code == notes.exit_code
     if notes.exit_code != 0 { return }
 

@@ -53,6 +53,15 @@ pub fn required_of(story: [Step], listed: [Int]) -> List<Int> {
   })
 }
 
+// The originals that are required both in effect and undone.
+pub fn required_both_ways(story: [Step], required: [Int]) -> List<Int> {
+  undone = required.filter(at => takes_out(story, at)).map(at => original_of(story, at))
+  required
+    .filter(at => not takes_out(story, at))
+    .map(at => original_of(story, at))
+    .filter(original => undone.has(original))
+}
+
 fn inherited_limit(story: [Step], at: Int) -> Limit {
   if story[at].limit != :unlimited { return story[at].limit }
   inherited_limit(story, source(story, at) else return :unlimited)
