@@ -12,8 +12,14 @@ with scenarios
 
 const example = embed "../example/"
 
-// Each record is under its path, such as "builds/desk-1.0". A broken path gets a 500.
-shared type Lab { records: Map<Text, Text>, broken: List<Text> = [], asked: List<Text> = [] }
+shared type Lab {
+  records: Map<Text, Text>,  // each under its path, such as "builds/desk-1.0"
+  broken: List<Text> = [],  // the paths that get a 500
+  first_answers: Map<Text, List<FakeResponse>> = Map(),  // what a path gets before its record
+  delay_ms: Int = 0,
+  asked: List<Text> = [],
+  times: Map<Text, List<Moment>> = Map(),  // when each path was asked for
+}
 
 Lab is Peers {
   fn respond(edit self, request: PeerRequest) -> FakeResponse {
@@ -21,9 +27,14 @@ Lab is Peers {
     expect (request.peer == "tickets") == (request.route[1] == "tickets")
     path = request.route[1..].join("/")
     @asked.push(path)
+    @times.get_or_insert(path, []).push(request.at)
     if @broken.has(path) { return FakeResponse { status: 500 } }
+    if @first_answers.get(path)?.get(@times[path].size - 1) is some(answer) {
+      return FakeResponse { ..answer, delay_ms: @delay_ms }
+    }
+
     body = @records.get(path) else return FakeResponse { status: 404 }
-    FakeResponse { body }
+    FakeResponse { body, delay_ms: @delay_ms }
   }
 }
 
@@ -617,6 +628,55 @@ test "it stops nothing if they wouldn't list it" {
   with_lab(() => {
     expect run_command("--board Z1 a b") == notes_for("a", "b", gained: "FW-2: Slow boot")
     expect listings("--board Z1 --why FW-1 --why FW-2 a b") == ["not listed", "gained"]
+  })
+}
+
+// ## Busy servers
+
+// Build a is empty, and b has a change for each of this many tickets. Returns the notes.
+fn serve_many_tickets(count: Int) -> CommandResult {
+  tickets = List.filled_by(count, at => ticket(TicketId("FW-{at}"), [ChangeId("c{at}")]))
+  changes = tickets.map(one => Change { id: one.requires[0].change, tickets: [one.id] })
+  serve([build("a", none, []), build("b", "a", changes)], tickets)
+  notes_for("a", "b", gained: tickets.map(one => "{Str(one.id)}: {one.title}").join("\n  "))
+}
+
+fn come_back_in(seconds: Int, status: Int = 429) -> FakeResponse {
+  FakeResponse { status, headers: [("retry-after", "{seconds}")] }
+}
+
+test "a 503 for every fourth of 6,000 tickets doesn't stop the notes" {
+  set_time_limit(120s)
+  notes = serve_many_tickets(6000)
+  Peers.delay_ms = 40
+  for at in 0..6000 by 4 {
+    Peers.first_answers["tickets/FW-{at}"] = [FakeResponse { status: 503 }]
+  }
+
+  with_lab(() => { expect run_command("--board Z1 a b") == notes })
+}
+
+test "a server that allows 100 calls in a minute is waited for" {
+  notes = serve_many_tickets(150)
+  limited = List.filled_by(8, at => "tickets/FW-{100 + at}")  // Only eight are sent at once.
+  for path in limited { Peers.first_answers[path] = [come_back_in(60)] }
+  with_lab(() => {
+    expect run_command("--board Z1 a b") == notes
+    for path in limited {
+      expect Peers.times[path] is [refused, repeated] and repeated - refused >= 60s
+    }
+  })
+}
+
+test "one that asks for an hour isn't" {
+  _ = serve_many_tickets(150)
+  Peers.first_answers["tickets/FW-100"] = [come_back_in(3600)]
+  with_lab(() => {
+    start = Clock.now()
+    run = run_command("--board Z1 a b")
+    expect run.exit_code == 1 and run.stdout == ""
+    expect run.stderr.starts_with("build-notes: can't read ticket FW-100: ")
+    expect Clock.now() - start < 1s
   })
 }
 
