@@ -680,6 +680,63 @@ test "one that asks for an hour isn't" {
   })
 }
 
+// A passing failure, and how many seconds its Retry-After asks for.
+type Seconds = Int where 0 <= it <= 130
+type PassingStatus = Int where it is 429 | 500 | 502 | 503 | 504
+data Setback { status: PassingStatus, wait: Seconds? }
+type Setbacks = List<Setback> where it.size <= 5
+
+// The last ticket meets these setbacks, after this many others have each needed all four tries.
+fn expect_four_tries_and_two_minutes(setbacks: [Setback], others: Int) {
+  notes = serve_many_tickets(others + 1)
+  Peers.delay_ms = 3000
+  for at in 0..others {
+    Peers.first_answers["tickets/FW-{at}"] = List.filled(3, FakeResponse { status: 503 })
+  }
+
+  last = "tickets/FW-{others}"
+  Peers.first_answers[last] = setbacks.map(one => {
+    come_back_in(one.wait else return FakeResponse { status: one.status }, one.status)
+  })
+
+  waits = setbacks.map(one => one.wait else 0)
+  var tries = 1
+  while tries < 4 and tries <= waits.size and waits[..tries].sum() <= 120 { tries += 1 }
+
+  with_lab(() => {
+    run = run_command("--board Z1 a b")
+    times = Peers.times.get(last) else []
+    expect times.size == tries
+    for at in 1..tries {
+      waited = times[at] - times[at - 1] - 3s
+      expect 1s * waits[at - 1] <= waited <= 1s * (waits[at - 1] + 1)
+    }
+
+    if tries > setbacks.size {
+      expect run == notes
+    } else {
+      expect run.exit_code == 1 and run.stdout == ""
+      expect run.stderr.starts_with("build-notes: can't read ticket FW-{others}: ")
+    }
+  })
+}
+
+test "a call gets four tries and two minutes of waiting, however other calls fared" (
+  setbacks: Setbacks,
+  has_others: Bool,
+) {
+  expect_four_tries_and_two_minutes(setbacks, if has_others { 24 } else { 0 })
+}
+
+test "it waits for just two minutes but not a second more, whichever of its tries are asked to" {
+  waits: [Seconds?; 3] = [
+    each<Seconds?>(none, 40, 60, 120, 121),
+    each<Seconds?>(none, 40, 60, 61),
+    each<Seconds?>(none, 1, 40, 41, 120),
+  ]
+  expect_four_tries_and_two_minutes(waits.map(wait => Setback { status: 429, wait }), 0)
+}
+
 // ## Duplicates
 
 const fan_stalls = Ticket { ..ticket("FW-2", ["c"]), title: "The fan stalls" }
