@@ -85,5 +85,7 @@
   their boards, and even if the undo has been undone since. The error names both changes.
 - An empty list of boards is refused, and so is a change that two builds list differently.
 - Each section is sorted by ticket id, with FW-9 before FW-10. Control characters print as U+FFFD.
-- A call is tried up to four times, for 10 s each. A record may be up to 16 MiB, and redirects
-  aren't followed.
+- Each call is tried up to four times, for 10 s each, however other calls fared. It waits as
+  Retry-After asks, for up to two minutes in all, not counting its tries. If it's asked for a wait that
+  would go past that, it fails at once.
+- A record may be up to 16 MiB, and redirects aren't followed.

@@ -124,6 +124,9 @@ Each answers a GET with JSON. Fields marked `?` may be left out, and any others 
 
 A change is redone by undoing its undo, or by copying it in again under a new id.
 
+A busy server only slows the notes down. Each call gets four tries, and waits as `Retry-After` asks for
+up to two minutes in all. A call that still fails stops the notes.
+
 ## What's proved and what's tested
 The proofs begin at the records as they were read. Three limits apply to all of them:
 - They cover only the tickets that are fetched. The notes find a ticket through the histories' changes,
@@ -207,8 +210,8 @@ boards, or was undone for this board after it was last made, copied or redone fo
 - The accounts are written once too, and no title or id can add a line to them.
 
 **Only tested**
-- Reading the command line, the HTTP calls and their JSON, and that a record is passed on as it was
-  sent. These run against fake servers, which also fail.
+- Reading the command line, the HTTP calls with their tries, waits and JSON, and that a record is passed
+  on as it was sent. These run against fake servers, which also fail.
 - That gathering succeeds when the records are sound, and that `main` prints nothing else.
 - Fetching the changes that are in neither history, and the tickets that only they name. The proofs
   take a required change that wasn't fetched as not yet made, and "unknown to the build server".

@@ -4,6 +4,14 @@ import settings
 import web
 import ./records { Build, BuildId, Change, ChangeId, Ticket, TicketId }
 
+const max_tries = 4
+const timeout = 10s  // for each try
+
+// How long one call waits as Retry-After asks, in all. That's in whole seconds, and the pauses that
+// the client makes unasked, of 100, 200 and 400 ms, are too short to let another one in.
+const max_asked_wait = 2m
+const own_pauses = 700ms
+
 pub type Servers { builds: web.Client, tickets: web.Client }
 
 pub fn from_settings() -> Servers {
@@ -14,7 +22,16 @@ pub fn from_settings() -> Servers {
 
 // Every call only reads, so it's safe to try again even after a 500.
 fn client_for(url: Url) -> web.Client {
-  web.Client { site: web.site(url), retry: web.Retry { statuses: [429, 500, 502, 503, 504] } }
+  retry = web.Retry {
+    max_attempts: max_tries,
+    statuses: [429, 500, 502, 503, 504],
+    budget: false,  // That would take tries from one call because others had needed theirs.
+    // The client lets a call's waits add up to `timeout + max_delay` for each try, and no pause of
+    // its own comes near this. A `time_limit` would count the tries' own time too.
+    max_delay: (max_asked_wait + own_pauses) / max_tries - timeout,
+  }
+
+  web.Client { site: web.site(url), timeout, retry }
 }
 
 pub type Kind = build | change | ticket
