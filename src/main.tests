@@ -631,6 +631,35 @@ test "it stops nothing if they wouldn't list it" {
   })
 }
 
+// ## Records that make no difference to this board
+
+// FW-1 requires c, which b lists, and on these boards q, which is in neither history.
+fn serve_broken_requirement(boards: Boards) {
+  requires = [Requirement { change: "c" }, Requirement { change: "q", boards }]
+  serve([build("a", none, []), build("b", "a", [fan_fix])], [Ticket { ..fan_fault, requires }])
+  Peers.first_answers["changes/q"] = List.filled(
+    2,
+    each(FakeResponse { status: 403 }, FakeResponse { body: json.encode(copied("q", "gone")) }),
+  )
+}
+
+test "a broken change that only other boards require stops nothing" {
+  serve_broken_requirement(["Q7"])
+  with_lab(() => {
+    expect run_command("--board Z1 a b") == notes_for("a", "b", gained: fw1)
+    expect listings("--board Z1 --why FW-1 a b") == ["gained"]
+  })
+}
+
+test "one that this board requires too stops the notes and the account" {
+  serve_broken_requirement(["Q7", "Z1"])
+  with_lab(() => {
+    run = run_command("--board Z1 {each("", "--why FW-1")} a b")
+    expect run.exit_code == 1 and run.stdout == ""
+    expect run.stderr.contains("change q") or run.stderr.contains("change gone")
+  })
+}
+
 // ## Busy servers
 
 // Build a is empty, and b has a change for each of this many tickets. Returns the notes.
