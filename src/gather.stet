@@ -1,6 +1,6 @@
 // Follows the links between records, to collect all that the notes depend on.
 import tasks
-import ./records { Board, Build, BuildId, Change, ChangeId, Ticket, TicketId }
+import ./records { Board, Build, BuildId, Change, ChangeId, Ticket, TicketId, covers }
 import ./servers { Servers }
 
 const max_calls_at_once = 8
@@ -52,6 +52,17 @@ pub fn between(lab: Servers, board: Board, from: BuildId, to: BuildId, wanted: W
 
   claim before Servers.ticket(_, id) {
     if wanted is :only(ids) { ids.has(id) }
+  }
+
+  // The search for changes starts only from what the histories' changes copy or undo, and from what
+  // the fetched tickets require on this board.
+  claim never uses Servers.change except [add_changes]
+  claim before add_changes(_, ids, _) {
+    every id in ids {
+      (any listed_changes(_) returned listed {
+        any _, change in listed { change.source() == id }
+      }) or any fetch_tickets(_, _) returned tickets { is_required_on(board, tickets, id) }
+    }
   }
 
   // A ticket that a change in either history names is never taken for one that the notes leave out.
@@ -217,6 +228,12 @@ pub spec fn has_tickets_of(tickets: Map<TicketId, Ticket>, builds: [Build]) -> B
     every change in build.changes {
       every id in change.tickets { tickets.get(id)?.id == id }
     }
+  }
+}
+
+spec fn is_required_on(board: Board, tickets: Map<TicketId, Ticket>, id: ChangeId) -> Bool {
+  any _, ticket in tickets {
+    any need in ticket.requires { need.change == id and covers(need.boards, board) }
   }
 }
 

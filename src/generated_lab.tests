@@ -81,6 +81,12 @@ pub fn Plan.with_many_listed(self) -> Plan {
   Plan { commits: [going, coming], tickets: @tickets }
 }
 
+pub fn Plan.without_z2_requirements(self) -> Plan {
+  var tickets = @tickets
+  for edit needs in tickets { needs.retain(need => need.limit != :only_z2) }
+  Plan { commits: @commits, tickets }
+}
+
 // ## The records
 
 // Each record is under its path, such as "builds/old".
@@ -154,16 +160,19 @@ fn Plan.found_tickets(self) -> List<Number> {
   Set.of(@with_sources(@in_histories()).flat_map(at => @named_by(at))).into_list().sorted()
 }
 
+fn Plan.needs_on_z1(self, number: Number) -> List<Need> {
+  @tickets[number - first_number].filter(need => need.limit != :only_z2)
+}
+
 fn Plan.required_on_z1(self, number: Number) -> List<Int> {
-  needs = @tickets[number - first_number].filter(need => need.limit != :only_z2)
-  model.required_of(@story(), needs.map(need => @place_of(need)))
+  model.required_of(@story(), @needs_on_z1(number).map(need => @place_of(need)))
 }
 
 // The paths that it should ask for, sorted.
 pub fn Plan.expected_calls(self) -> List<Text> { @calls_for(@found_tickets()) }
 
 pub fn Plan.calls_for(self, fetched: [Number]) -> List<Text> {
-  needs = fetched.flat_map(number => @tickets[number - first_number])
+  needs = fetched.flat_map(number => @needs_on_z1(number))
   wanted = @with_sources(@in_histories() + needs.map(need => @place_of(need)))
   paths = @builds()
       .map(build => "builds/{Str(build.id)}")

@@ -660,6 +660,22 @@ test "one that this board requires too stops the notes and the account" {
   })
 }
 
+// This doesn't use the model.
+test "other boards' requirements change nothing, even if every record that just they lead to is broken" (
+  plan: Plan,
+  asked: Number?,
+) {
+  why = if asked is some(number) { "--why FW-{number}" } else { "" }
+  with_lab(() => {
+    Peers.records = plan.without_z2_requirements().records()
+    without = run_command("--board Z1 {why} old new")
+
+    Peers.records = plan.records()
+    Peers.broken = Peers.records.keys().filter(path => not Peers.asked.has(path))
+    expect run_command("--board Z1 {why} old new") == without
+  })
+}
+
 // ## Busy servers
 
 // Build a is empty, and b has a change for each of this many tickets. Returns the notes.
