@@ -15,7 +15,8 @@
 3. Each ticket appears once, however often it was copied.
 4. If I'm about to gain or lose a fix, I'm told, or I get an error and no notes.
 5. A fix that both builds have isn't listed, even if one of them has it as a copy.
-6. I never get notes made from part of the records. If one can't be read, I get an error instead.
+6. I never get notes made from part of the records. If one that they need can't be read, I get an
+   error instead.
 7. I get no notes from a history that lists a change after its own undo.
 8. A change that's limited to other boards, by name or inheritance, never brings or takes away my fix.
 9. If a fix that requires more than undos is whole in just one of my builds, I'm told.
@@ -26,6 +27,7 @@
     others.
 14. Where no ticket is marked as a duplicate, the notes are just as they were before there were marks.
 15. I'm never given notes that list a ticket which requires a change both in effect and undone.
+16. A record that only other boards' requirements lead to never changes or stops my notes.
 
 ## Other rules
 - The servers' API is the one in README.md, with each build's changes oldest first.

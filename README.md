@@ -119,7 +119,7 @@ Each answers a GET with JSON. Fields marked `?` may be left out, and any others 
 | Call | Record |
 |-|-|
 | `BUILDS_URL/builds/ID` | `id`, `predecessor` (null for a first build), the `boards` that it's made for, and its `changes` since the predecessor, oldest first |
-| `BUILDS_URL/changes/ID` | One change, as in a build's list: `id`, `tickets?`, the `boards?` that it's limited to, and either `copy_of?` or `undoes?`. It's asked only for changes that are in neither build's history |
+| `BUILDS_URL/changes/ID` | One change, as in a build's list: `id`, `tickets?`, the `boards?` that it's limited to, and either `copy_of?` or `undoes?`. It's asked only for changes that are in neither build's history, and not for those that only other boards' requirements lead to |
 | `TICKETS_URL/tickets/ID` | `id`, `title`, the id that it's a `duplicate_of?`, and what it `requires`: a list of a `change` and the `boards?` that need it |
 
 A change is redone by undoing its undo, or by copying it in again under a new id.
@@ -139,6 +139,8 @@ The proofs begin at the records as they were read. Three limits apply to all of 
 - Each history runs link by link from a first build to the one that was asked for.
 - The notes fetch every ticket that a history's own changes name. `--why` fetches the given tickets
   and no others.
+- The search for other changes starts only from what the histories' changes copy or undo, and from what
+  the fetched tickets require on this board. That it follows just their links is only tested.
 - There are no notes or accounts if a fetch fails for good. Which answers count as failures is only
   tested. A 404 for a change isn't one.
 - Every change is traced to its original and its boards, and a redo to the undo that it reverses.

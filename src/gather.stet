@@ -1,6 +1,6 @@
 // Follows the links between records, to collect all that the notes depend on.
 import tasks
-import ./records { Board, Build, BuildId, Change, ChangeId, Ticket, TicketId, covers }
+import ./records { Board, Build, BuildId, Change, ChangeId, Ticket, TicketId, allows, covers }
 import ./servers { Servers }
 
 const max_calls_at_once = 8
@@ -93,7 +93,8 @@ pub fn between(lab: Servers, board: Board, from: BuildId, to: BuildId, wanted: W
   }
 
   // A ticket may name a change by its copy in a third line.
-  required = tickets.values().flat_map(ticket => ticket.requires.map(need => need.change))
+  needs = tickets.values().flat_map(ticket => ticket.requires)
+  required = needs.filter(need => allows(need.boards, board)).map(need => need.change)
   add_changes(lab, required, edit changes)
 
   Gathered { before, after, changes, named, tickets }
