@@ -676,6 +676,42 @@ test "other boards' requirements change nothing, even if every record that just 
   })
 }
 
+const listed_for_two = Change { id: "c", tickets: ["FW-1", "T1"], boards: ["Z1", "Q7"] }
+
+// Two first builds each list c, and b lists it like this.
+fn serve_listed_twice(in_b: Change) {
+  serve(
+    [build("a", none, [listed_for_two]), build("b", none, [in_b])],
+    [fan_fault, ticket("T1", ["c"])],
+  )
+}
+
+test "two builds may list a change's boards or tickets in another order, or with repeats" {
+  boards = each<Boards>(["Z1", "Q7"], ["Q7", "Z1"], ["Z1", "Q7", "Z1"])
+  tickets = each<List<TicketId>>(["FW-1", "T1"], ["T1", "FW-1"], ["T1", "T1", "FW-1"])
+  serve_listed_twice(Change { id: "c", tickets, boards })
+  with_lab(() => {
+    expect run_command("--board Z1 a b") == notes_for("a", "b")
+    expect listings("--board Z1 --why FW-1 a b") == ["not listed"]
+  })
+}
+
+test "any other difference between them is refused" {
+  serve_listed_twice(
+    each(
+      Change { ..listed_for_two, boards: ["Z1"] },
+      Change { ..listed_for_two, boards: none },
+      Change { ..listed_for_two, tickets: ["T1", "T1"] },
+      Change { ..listed_for_two, copy_of: "d" },
+      Change { ..listed_for_two, undoes: "d" },
+    )
+  )
+  with_lab(() => {
+    expect run_command("--board Z1 {each("a b", "b a")}")
+      == refusal("the build server has two different records of change c")
+  })
+}
+
 // ## Busy servers
 
 // Build a is empty, and b has a change for each of this many tickets. Returns the notes.
