@@ -1,6 +1,8 @@
 // Follows the links between records, to collect all that the notes depend on.
 import tasks
-import ./records { Board, Build, BuildId, Change, ChangeId, Ticket, TicketId, allows, covers }
+import ./records {
+  Board, Build, BuildId, Change, ChangeId, Ticket, TicketId, allows, covers, say_the_same,
+}
 import ./servers { Servers }
 
 const max_calls_at_once = 8
@@ -176,6 +178,17 @@ fn listed_changes(builds: Map<BuildId, Build>) -> Map<ChangeId, Change> {
     }
   }
 
+  // A change is only refused if two of its listings really differ.
+  claim if fails Mismatch.conflicting(id) {
+    any first: Change {
+      any second: Change {
+        is_listed(builds, id, first)
+          and is_listed(builds, id, second)
+          and not say_the_same(first, second)
+      }
+    }
+  }
+
   var changes = Map<ChangeId, Change>()
   for _, build in builds {
     for change in build.changes {
@@ -230,6 +243,10 @@ pub spec fn has_tickets_of(tickets: Map<TicketId, Ticket>, builds: [Build]) -> B
       every id in change.tickets { tickets.get(id)?.id == id }
     }
   }
+}
+
+spec fn is_listed(builds: Map<BuildId, Build>, id: ChangeId, change: Change) -> Bool {
+  change.id == id and any _, build in builds { build.changes.has(change) }
 }
 
 spec fn is_required_on(board: Board, tickets: Map<TicketId, Ticket>, id: ChangeId) -> Bool {

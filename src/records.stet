@@ -51,5 +51,16 @@ pub spec fn covers(limit: List<Board>?, board: Board) -> Bool {
   }
 }
 
+// Whether two records say the same. The order of their boards and tickets, and repeats, mean
+// nothing.
+pub spec fn say_the_same(first: Change, second: Change) -> Bool {
+  first.id == second.id
+    and first.copy_of == second.copy_of
+    and first.undoes == second.undoes
+    and (first.boards is none) == (second.boards is none)
+    and (every board: Board { covers(first.boards, board) == covers(second.boards, board) })
+    and every id: TicketId { first.tickets.has(id) == second.tickets.has(id) }
+}
+
 // All that a history lists, oldest first.
 pub spec fn changes_of(history: [Build]) -> [Change] { history.flat_map(build => build.changes) }
