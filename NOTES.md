@@ -85,7 +85,8 @@
 - Ids and boards are compared exactly, including case. A record has to have the id that was asked for.
 - A history is out of order if it lists a change after one whose `undoes` is that very id, whatever
   their boards, and even if the undo has been undone since. The error names both changes.
-- An empty list of boards is refused, and so is a change that two builds list differently.
+- An empty list of boards is refused, and so is a change that two builds list differently. The order of
+  its boards and tickets makes no difference, and nor do repeats.
 - Each section is sorted by ticket id, with FW-9 before FW-10. Control characters print as U+FFFD.
 - Each call is tried up to four times, for 10 s each, however other calls fared. It waits as
   Retry-After asks, for up to two minutes in all, not counting its tries. If it's asked for a wait that

@@ -139,6 +139,8 @@ The proofs begin at the records as they were read. Three limits apply to all of 
 - Each history runs link by link from a first build to the one that was asked for.
 - The notes fetch every ticket that a history's own changes name. `--why` fetches the given tickets
   and no others.
+- Two listings of one change are refused just if they differ in more than the order of their boards
+  and tickets, and repeats among those.
 - The search for other changes starts only from what the histories' changes copy or undo, and from what
   the fetched tickets require on this board. That it follows just their links is only tested.
 - There are no notes or accounts if a fetch fails for good. Which answers count as failures is only

@@ -88,7 +88,8 @@ pub fn between(lab: Servers, board: Board, from: BuildId, to: BuildId, wanted: W
 
   // Tickets from the shared history count too, since one may require a change that doesn't name it.
   named = named_tickets(changes)
-  prove names_tickets_of(named, before) and names_tickets_of(named, after)
+  proof names_listed_tickets(named, changes, before)
+  proof names_listed_tickets(named, changes, after)
   tickets = fetch_tickets(lab, if wanted is :only(ids) { Set.of(ids) } else { named })
   prove if wanted is :named {
     has_tickets_of(tickets, before) and has_tickets_of(tickets, after)
@@ -174,7 +175,7 @@ fn oldest_first(chain: [BuildId], builds: Map<BuildId, Build>) -> List<Build> {
 fn listed_changes(builds: Map<BuildId, Build>) -> Map<ChangeId, Change> {
   claim if succeeds {
     every _, build in builds {
-      every change in build.changes { result.get(change.id) == change }
+      every change in build.changes { has_change(result, change) }
     }
   }
 
@@ -191,8 +192,15 @@ fn listed_changes(builds: Map<BuildId, Build>) -> Map<ChangeId, Change> {
 
   var changes = Map<ChangeId, Change>()
   for _, build in builds {
+    invariant every id, kept in changes { is_listed(builds, id, kept) }
+
     for change in build.changes {
-      if changes.get_or_insert(change.id, change) != change { fail Mismatch.conflicting(change.id) }
+      invariant every id, kept in changes { is_listed(builds, id, kept) }
+
+      prove is_listed(builds, change.id, change)
+      if not changes.get_or_insert(change.id, change).matches(change) {
+        fail Mismatch.conflicting(change.id)
+      }
     }
   }
 
@@ -230,11 +238,15 @@ pub spec fn is_history_of(newest: BuildId, board: Board, builds: [Build]) -> Boo
     and every at in 1..builds.size { builds[at].predecessor == some(some(builds[at - 1].id)) }
 }
 
-// Whether `changes` has each change of these builds, just as its build lists it.
+// Whether `changes` has each change of these builds.
 pub spec fn has_changes_of(changes: Map<ChangeId, Change>, builds: [Build]) -> Bool {
   every build in builds {
-    every change in build.changes { changes.get(change.id) == change }
+    every change in build.changes { has_change(changes, change) }
   }
+}
+
+pub spec fn has_change(changes: Map<ChangeId, Change>, change: Change) -> Bool {
+  changes.get(change.id) is some(kept) and say_the_same(kept, change)
 }
 
 pub spec fn has_tickets_of(tickets: Map<TicketId, Ticket>, builds: [Build]) -> Bool {
@@ -261,4 +273,19 @@ spec fn names_tickets_of(named: Set<TicketId>, builds: [Build]) -> Bool {
       every id in change.tickets { named.has(id) }
     }
   }
+}
+
+// ## Lemmas
+
+proof fn names_listed_tickets(
+  named: Set<TicketId>,
+  changes: Map<ChangeId, Change>,
+  builds: [Build],
+) {
+  require has_changes_of(changes, builds)
+  require every _, change in changes {
+    every id in change.tickets { named.has(id) }
+  }
+
+  claim names_tickets_of(named, builds)
 }

@@ -38,6 +38,20 @@ pub data Requirement is Json { change: ChangeId, boards: Boards? = none }
 // Returns the change that this one copies or undoes.
 pub fn Change.source(self) -> ChangeId? { @copy_of else @undoes }
 
+// Whether these differ in no more than the order of their boards and tickets, and in repeats.
+pub fn Change.matches(self, other: Change) -> Bool {
+  claim result == say_the_same(self, other)
+
+  self == other
+    or (Change { ..self, tickets: other.tickets, boards: other.boards } == other
+      and have_same_items(@tickets, other.tickets)
+      and have_same_items(@boards else [], other.boards else []))
+}
+
+fn have_same_items<T: Key + Copy>(first: [T], second: [T]) -> Bool {
+  Set.of(first) == Set.of(second)
+}
+
 // Whether a limit to certain boards lets this one through. None is no limit.
 pub fn allows(limit: List<Board>?, board: Board) -> Bool {
   boards = limit else return true
@@ -51,8 +65,7 @@ pub spec fn covers(limit: List<Board>?, board: Board) -> Bool {
   }
 }
 
-// Whether two records say the same. The order of their boards and tickets, and repeats, mean
-// nothing.
+// What `matches` should mean.
 pub spec fn say_the_same(first: Change, second: Change) -> Bool {
   first.id == second.id
     and first.copy_of == second.copy_of

@@ -26,7 +26,7 @@ spec fn is_traced_history(
   effects: Effects,
 ) -> Bool {
   every change in changes_of(history) {
-    known.get(change.id) == change and lineage.is_traced(change.id, known, effects)
+    gather.has_change(known, change) and lineage.is_traced(change.id, known, effects)
   }
 }
 
