@@ -198,6 +198,31 @@ test "a misspelled build or board is refused" {
   })
 }
 
+test "an id on the command line that can't be asked for is called invalid" {
+  (arguments, what) = each(
+    (`"" pro-2.1`, `build ""`),
+    ("desk-1.1 ..", "build .."),
+    (`--why "" desk-1.1 pro-2.1`, `ticket ""`),
+  )
+  with_lab(() => {
+    expect run_command("--board Z1 {arguments}")
+      == refusal("can't read {what}: that isn't a valid id")
+  })
+}
+
+test "so is one in a record" {
+  (follows, change, required, what) = each<(BuildId, Change, ChangeId, Text)>(
+    ("", fix, "c", `build ""`),
+    ("a", Change { id: "c", tickets: [""] }, "c", `ticket ""`),
+    ("a", fix, "", `change ""`),
+    ("a", Change { ..fix, copy_of: "." }, "c", "change ."),
+  )
+  serve([build("a", none, []), build("b", follows, [change])], [ticket("T1", [required])])
+  with_lab(() => {
+    expect run_command("--board Z1 a b") == refusal("can't read {what}: that isn't a valid id")
+  })
+}
+
 test "both builds have to be for the board, but their predecessors don't" {
   Peers.records["builds/mini-1"] =
     `{"id": "mini-1", "predecessor": "desk-1.0", "boards": ["M1"], "changes": []}`
