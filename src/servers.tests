@@ -68,3 +68,41 @@ test "an id can't lead to another path on the server" {
 
   expect http.sent.is_empty()
 }
+
+// What ids are made of, where servers and clients disagree about paths.
+table Piece   | text: Str {
+  letter      | "a"
+  dot         | "."
+  slash       | "/"
+  backslash   | "\\"
+  encoded_dot | "%2e"
+  semicolon   | ";"
+  query       | "?"
+  fragment    | "#"
+  nul         | "\u{0}"
+}
+
+type Pieces = List<Piece> where it.size <= 4
+
+test "each id is either asked for or called invalid, for each kind of record" (
+  pieces: Pieces,
+  kind: Kind,
+) {
+  id = pieces.map(piece => piece.text).join("")
+  servers = lab()
+  var http = web.FakeHttp { replies: [web.reply(410)] }, message = ""
+  with Http = edit http {
+    {
+      match kind {
+        :build => _ = servers.build(BuildId(id))
+        :change => _ = servers.change(ChangeId(id))
+        :ticket => _ = servers.ticket(TicketId(id))
+      }
+    } catch e {
+      message = "{e}"
+    }
+  }
+
+  reason = if http.sent.is_empty() { "that isn't a valid id" } else { "the server doesn't have it" }
+  expect message.starts_with("can't read {kind.name} ") and message.ends_with(": {reason}")
+}
