@@ -83,6 +83,8 @@
   never stops `--why`.
 - A `duplicate_of` of null is no mark. One that's neither null nor a string makes its ticket unreadable.
 - Ids and boards are compared exactly, including case. A record has to have the id that was asked for.
+- An id can't be asked for if it's empty, has a NUL, or has a part that a server could read as `.` or
+  `..`. It's called invalid, but only once its record is needed.
 - A history is out of order if it lists a change after one whose `undoes` is that very id, whatever
   their boards, and even if the undo has been undone since. The error names both changes.
 - An empty list of boards is refused, and so is a change that two builds list differently. The order of

@@ -35,12 +35,13 @@ fn client_for(url: Url) -> web.Client {
 }
 
 pub type Kind = build | change | ticket
-pub type Reason = missing | other_id(Text) | call_failed(error.Error)
+pub type Reason = invalid_id | missing | other_id(Text) | call_failed(error.Error)
 pub data Unreadable { kind: Kind, id: Text, reason: Reason }
 
 pub Unreadable is Shown {
   fn text(self) -> LogLine {
     reason: LogLine = match @reason {
+      :invalid_id => "that isn't a valid id"
       :missing => "the server doesn't have it"
       :other_id(other) => "the server sent {other} instead"
       :call_failed(e) => "{e}"
@@ -87,7 +88,15 @@ pub fn Servers.ticket(self, id: TicketId) -> Ticket {
 }
 
 fn unreadable(kind: Kind, id: Str, take e: error.Error) -> Unreadable {
-  Unreadable { kind, id, reason: if e.cause is :missing { :missing } else { :call_failed(e) } }
+  reason: Reason = match (e.cause, e.source) {
+    // The client wouldn't send the call, and the id is all that varies. It refuses more ids than
+    // `Url.is_valid` does, such as %2e%2e.
+    (:invalid, :app) => :invalid_id
+    (:missing, _) => :missing
+    else => :call_failed(e)
+  }
+
+  Unreadable { kind, id, reason }
 }
 
 fn check_id(kind: Kind, id: Str, received: Str) {

@@ -63,7 +63,10 @@ test "a change that gets no answer isn't taken for one that was never made" {
 test "an id can't lead to another path on the server" {
   var http = web.FakeHttp { replies: [] }
   with Http = edit http {
-    expect lab().build("..") fails Unreadable { reason: :call_failed(_), .. }
+    expect lab().build(each(BuildId(".."), BuildId("%2e%2e"))) fails Unreadable {
+      reason: :invalid_id,
+      ..,
+    }
   }
 
   expect http.sent.is_empty()
