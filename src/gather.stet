@@ -195,9 +195,6 @@ fn listed_changes(builds: Map<BuildId, Build>) -> Map<ChangeId, Change> {
     invariant every id, kept in changes { is_listed(builds, id, kept) }
 
     for change in build.changes {
-      invariant every id, kept in changes { is_listed(builds, id, kept) }
-
-      prove is_listed(builds, change.id, change)
       if not changes.get_or_insert(change.id, change).matches(change) {
         fail Mismatch.conflicting(change.id)
       }

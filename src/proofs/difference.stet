@@ -117,7 +117,6 @@ proof fn plainly_out(
   events_match_changes(board, history, effects)
   spec changes = changes_of(history)
   spec last = last_brought(events, events.size, original)
-  prove if last >= 0 { brings(board, effects, changes[last], original) }
   prove every at in last + 1..changes.size {
     if takes_out(board, effects, changes[at], original) {
       timeline.is_standing_undo(events, at, events.size, original)

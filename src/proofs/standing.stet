@@ -43,8 +43,6 @@ proof fn others_stay(trails: Map<ChangeId, Trail>, events: [Event], at: Int) {
 
   claim every original, kept in trails {
     if original != events[at].original { is_trail(kept, events, at + 1, original) }
-  } by {
-    trail.passes_over(kept, events, at, original)
   }
 
   claim every original: ChangeId {

@@ -56,10 +56,3 @@ pub proof fn status_is_right(trail: Trail, events: [Event], end: Int, original: 
   require is_trail(trail, events, end, original)
   claim trail.status() == status_at(events, end, original)
 }
-
-// An event that's about another original leaves a trail as it is.
-pub proof fn passes_over(trail: Trail, events: [Event], at: Int, original: ChangeId) {
-  require is_trail(trail, events, at, original)
-  require events.get(at) is some(event) and event.original != original
-  claim is_trail(trail, events, at + 1, original)
-}
