@@ -128,6 +128,11 @@ assert accounts == (
     )
 ), accounts[:1000]
 
+# Now the first ticket also lists every undo that was redone, and every redo. It requires no more.
+records["/tickets/FW-0"]["requires"] += [{"change": undo["id"]} for undo in undos[:-1]]
+notes = output_with()
+assert notes == notes_losing(lost), notes[:1000]
+
 # Now each ticket repeats the next, so that one chain of marks runs through them all.
 for number in range(BUILDS - 1):
     records[f"/tickets/FW-{number}"]["duplicate_of"] = f"FW-{number + 1}"
