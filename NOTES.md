@@ -1,12 +1,7 @@
 # Notes
 
 ## Open questions
-- **May a duplicate keep its own line if its main ticket isn't in the same section?** The ticket gives
-  it none. But the main ticket may be in another section, not listed or never fetched. Naming the
-  duplicate in another section, or nowhere, would break rule 10, and could break 1, 4 and 9. So there
-  it keeps its line, even if it repeats another duplicate that's in its section.
-- **Should it also keep its line if only its counts differ?** We say no. The ticket makes a line's
-  counts the main ticket's, so the notes give none for the duplicate. `--why` gives its own.
+None.
 
 ## Rules that must always hold
 1. I'm told that a ticket is fixed only if every change that it requires is in effect for my board.
@@ -77,6 +72,8 @@
 - An account calls a stray copy "for other boards", by the boards that it inherits.
 - An account says `absent` if the history has only a redo for other boards, and neither the change nor
   a copy.
+- A duplicate that keeps its own line does so even if it repeats another duplicate in its section. One
+  whose counts alone differ from its main ticket's doesn't keep it, so only `--why` gives its counts.
 - A ticket isn't fetched just because a mark names it, so the marks end at one that wasn't fetched. They
   do lead through a fetched ticket that isn't listed.
 - A circle of marks among the fetched tickets stops the notes, even if none of them would be listed. It

@@ -113,6 +113,11 @@ Where the notes would list that ticket, there are none, and no accounts if `--wh
 
 Where they wouldn't list it, it stops nothing, and its account has a line for each of the two.
 
+## A limit: misspelled boards
+Boards are compared exactly. **A misspelled board, such as `z1` for `Z1`, counts as another board, and
+gets no warning.** On a change, it hides the fix. On an undo or a requirement, it can get a withdrawn or
+partial fix announced.
+
 ## What the servers send
 Each answers a GET with JSON. Fields marked `?` may be left out, and any others are ignored.
 
@@ -228,10 +233,12 @@ boards, or was undone for this board after it was last made, copied or redone fo
 For those, the whole command runs on generated builds and tickets, and its calls, notes, accounts and
 warnings are compared with a slow model's. Accounts are also compared with the notes that a second run
 prints. A script runs the built command on 4,000 builds with 89,000 changes, with and without `--why`,
-and with a chain of marks through 2,000 tickets.
-Three laws are tested without the model: an undo that's then undone changes nothing, a withdrawn fix
-comes back if what brought it is ported in again, and changes for other boards make no difference
-unless they're refused.
+with a ticket that lists 50,000 undos and redos, and with a chain of marks through 2,000 tickets.
+
+Five laws are tested without the model: an undo that's then undone changes nothing, a withdrawn fix
+comes back if what brought it is ported in again, a change that goes back and forth is where its last
+turn left it, changes for other boards make no difference unless they're refused, and nor do other
+boards' requirements.
 
 **Checked on every run:** circular links, a copy or an undo of a missing change, a change that two
 builds list differently, a record with the wrong id, and that both builds are made for the board.
