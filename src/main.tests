@@ -1375,3 +1375,114 @@ test "there are no accounts if any record that they need is cut short" (plan: Pl
     expect run.stderr.starts_with("build-notes: can't read ") and run.stderr.count("\n") == 1
   })
 }
+
+// ## The limits that README.md gives
+
+// Serves a change that neither history lists.
+fn serve_elsewhere(change: Change) {
+  Peers.records["changes/{Str(change.id)}"] = json.encode(change)
+}
+
+test "a port that names no boards gets no warning in a build that's also made for the old board" {
+  serve([build("a", none, []), build("b", "a", [copied("p", "c")], ["Z1", "Q7"])], [fan_fault])
+  serve_elsewhere(Change { ..fan_fix, boards: ["Q7"] })
+  with_lab(() => {
+    expect run_command("--board Z1 a b") == notes_for("a", "b")
+    expect run_command("--board Z1 --why FW-1 a b") == accounts_for(
+      "a",
+      "b",
+      """
+        FW-1: The fan stalls
+          In the notes: not listed
+          Build a: not fixed (0 of 1 changes)
+            needs c: absent
+          Build b: not fixed (0 of 1 changes)
+            needs c: for other boards as p in build b
+        """,
+    )
+  })
+}
+
+test "the warning of an unexplained change comes before that of a stray" {
+  serve(
+    [build("a", none, []), build("b", "a", [copied("p", "c"), Change { id: "d" }])],
+    [fan_fault],
+  )
+  serve_elsewhere(Change { ..fan_fix, boards: ["Q7"] })
+  warnings: [Str] = ["change d differs, but no ticket accounts for it", stray_warning("p")]
+  with_lab(() => {
+    expect run_command("--board Z1 a b") == notes_for("a", "b", warnings: warnings)
+  })
+}
+
+test "an undo with a misspelled board withdraws nothing, and gets no warning" {
+  serve([build("a", none, []), build("b", "a", [fan_fix, undid("u", "c", ["z1"])])], [fan_fault])
+  with_lab(() => {
+    expect run_command("--board Z1 a b") == notes_for("a", "b", gained: fw1)
+  })
+}
+
+test "a fix is received in part if one change arrives, though more of them go" {
+  builds = [
+    build("a", none, [fan_fix, Change { id: "e" }]),
+    build("b", "a", [undid("u", "c"), undid("v", "e"), Change { id: "d" }]),
+  ]
+  serve(builds, [requiring(fan_fault, ["c", "d", "e"])])
+  with_lab(() => {
+    expect run_command("--board Z1 a b")
+      == notes_for("a", "b", in_part: "{fw1} (1 of 3 changes, was 2)")
+  })
+}
+
+test "a fix that requires only undos stays in part if one of them is for other boards" {
+  builds = [build("a", none, [fan_fix]), build("b", "a", [undid("u", "c")])]
+  serve(builds, [requiring(fan_fault, ["u", "v"])])
+  serve_elsewhere(Change { id: "d", boards: ["Q7"] })
+  serve_elsewhere(undid("v", "d"))
+  with_lab(() => {
+    expect run_command("--board Z1 a b")
+      == notes_for("a", "b", in_part: "{fw1} (1 of 2 changes, was 0)")
+  })
+}
+
+test "a required copy holds its fix back if it gets a 404, and otherwise counts as its original" {
+  serve([build("a", none, []), build("b", "a", [fan_fix])], [requiring(fan_fault, ["c", "p"])])
+  with_lab(() => {
+    expect run_command("--board Z1 a b")
+      == notes_for("a", "b", in_part: "{fw1} (1 of 2 changes, was 0)")
+
+    serve_elsewhere(copied("p", "c"))
+    expect run_command("--board Z1 a b") == notes_for("a", "b", gained: fw1)
+  })
+}
+
+test "an unlisted ticket that requires a change both ways has a line for each in its account" {
+  builds = [build("a", none, [fan_fix, undid("u", "c")]), build("b", "a", [])]
+  serve(builds, [requiring(fan_fault, ["c", "u"])])
+  with_lab(() => {
+    expect run_command("--board Z1 a b") == notes_for("a", "b")
+    expect run_command("--board Z1 --why FW-1 a b") == accounts_for(
+      "a",
+      "b",
+      """
+        FW-1: The fan stalls
+          In the notes: not listed
+          Build a: not fixed (1 of 2 changes)
+            needs c: withdrawn by u in build a
+            needs c undone: withdrawn by u in build a
+          Build b: not fixed (1 of 2 changes)
+            needs c: withdrawn by u in build a
+            needs c undone: withdrawn by u in build a
+        """,
+    )
+  })
+}
+
+test "a copy of a fix that's listed after a copy of its undo makes the fix afresh" {
+  serve([build("a", none, []), build("b", "a", [copied("u2", "u"), copied("p", "c")])], [fan_fault])
+  serve_elsewhere(fan_fix)
+  serve_elsewhere(undid("u", "c"))
+  with_lab(() => {
+    expect run_command("--board Z1 a b") == notes_for("a", "b", gained: fw1)
+  })
+}
