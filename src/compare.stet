@@ -1,7 +1,8 @@
 // Decides which tickets the customer gains, loses or receives only in part.
 part proofs/compare
 
-import ./firmware { Firmware, Status }
+import ./firmware { Firmware }
+import ./presence { Status }
 import ./lineage { Action, Effect }
 import ./records { Board, Build, ChangeId, Requirement, Ticket, TicketId, allows }
 import ./timeline { Event, effect_of, events_of, is_clear, status_in }

@@ -2,7 +2,7 @@
 part proofs/standing
 
 import ./compare { Goal, meets }
-import ./firmware { Status }
+import ./presence { Status }
 import ./lineage { Effect }
 import ./records { Board, Build, BuildId, ChangeId }
 import ./timeline { Event, events_of, status_at, status_in }
@@ -69,7 +69,7 @@ pub fn of(board: Board, history: [Build], effects: Effects, goals: [Goal]) -> St
   verdict: Verdict = if goals.is_empty() {
     :nothing_required
   } else if goals.all(
-    goal => goal.status == :withdrawn and trails[goal.original].status() == :absent
+    goal => goal.status == :withdrawn and trails[goal.original].presence.status() == :absent
   ) {
     :not_affected
   } else {
@@ -159,7 +159,7 @@ fn replay(board: Board, history: [Build], effects: Effects, fix: Fix) -> Replay 
         prove trail.is_next(events, board, effect, cause)
         followed.add(board, effect, cause)
         proof status_is_right(followed, events, line + 1, effect.original)
-        if fix.is_held_back_by(effect.original, followed.status()) {
+        if fix.is_held_back_by(effect.original, followed.presence.status()) {
           holding_back.add(effect.original)
         } else {
           holding_back.swap_remove(effect.original)

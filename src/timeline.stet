@@ -1,6 +1,6 @@
 // Says what it means for a change to be in effect for a board, after a history of builds. Only
 // claims use this, and it calls none of the code that they're about.
-import ./firmware { Status }
+import ./presence { Status }
 import ./lineage { Action, Effect }
 import ./records { Board, Build, BuildId, Change, ChangeId, covers }
 

@@ -1,8 +1,8 @@
 // Follows one original change through a history, to say what put it where it is on the board.
 part proofs/trail
 
-import ./firmware { Status, action_for }
-import ./lineage { Action, Effect }
+import ./lineage { Effect }
+import ./presence { Presence, is_presence }
 import ./records { Board, BuildId, ChangeId, allows, covers }
 import ./timeline { Event, action_at, is_standing_undo, status_at }
 
@@ -12,13 +12,14 @@ pub data Cause { change: ChangeId, build: BuildId, line: Int }
 pub type State = in_effect(Cause) | withdrawn(Cause) | for_other_boards(Cause) | unknown | absent
 
 pub type Trail {
-  brought_by: Cause?,              // what last put it into effect
-  standing: Map<ChangeId, Cause>,  // for each undo that stands, the oldest copy that does
-  for_other_boards: Cause?,        // the first time that it was made or copied for them
+  pub readonly presence: Presence,
+  brought_by: Cause?,               // what last put it into effect
+  undone_by: Map<ChangeId, Cause>,  // for each undo, the listing from which it has last stood
+  for_other_boards: Cause?,         // the first time that it was made or copied for them
 }
 
 pub fn Trail.new() -> Trail {
-  Trail { brought_by: none, standing: Map(), for_other_boards: none }
+  Trail { presence: Presence(), brought_by: none, undone_by: Map(), for_other_boards: none }
 }
 
 // Adds the history's next change that's about this original.
@@ -38,23 +39,10 @@ pub fn Trail.add(edit self, board: Board, effect: Effect, take cause: Cause) {
     return
   }
 
-  was_in_effect = @status() == :in_effect
-  match action_for(board, effect, undo => @standing.has(undo)) {
-    :make => if not was_in_effect {
-      @standing = Map()
-      @brought_by = cause
-    }
-    :undo(id) => _ = @standing.get_or_insert(id, cause)
-    :redo(id) => {
-      @standing.swap_remove(id)
-      if not was_in_effect and @status() == :in_effect { @brought_by = cause }
-    }
-  }
-}
-
-pub fn Trail.status(self) -> Status {
-  if not @standing.is_empty() { return :withdrawn }
-  if @brought_by is none { :absent } else { :in_effect }
+  if effect.action is :undo(id) and not @presence.standing_undos.has(id) { @undone_by[id] = cause }
+  was_in_effect = @presence.status() == :in_effect
+  @presence.apply(board, effect)
+  if not was_in_effect and @presence.status() == :in_effect { @brought_by = cause }
 }
 
 pub fn Trail.state(self) -> State {
@@ -64,9 +52,14 @@ pub fn Trail.state(self) -> State {
     }
   }
 
-  if @standing.values().min_by(undo => undo.line) is some(oldest) { return :withdrawn(oldest) }
-  if @brought_by is some(cause) { return :in_effect(cause) }
-  :for_other_boards(@for_other_boards else return :absent)
+  match @presence.status() {
+    :in_effect => :in_effect(@brought_by else panic("nothing brought a change that's in effect"))
+    :withdrawn => {
+      undos = @presence.standing_undos.map(id => @undone_by[id])
+      :withdrawn(undos.min_by(undo => undo.line) else panic("no undo of a withdrawn change stands"))
+    }
+    :absent => :for_other_boards(@for_other_boards else return :absent)
+  }
 }
 
 // ## What the claims mean

@@ -114,7 +114,9 @@ proof fn same_rule(fix: Fix, goals: [Goal], events: [Event]) {
 
 proof fn ends_of_trails(trails: Map<ChangeId, Trail>, events: [Event]) {
   require every original, kept in trails { is_trail(kept, events, events.size, original) }
-  claim every original, kept in trails { kept.status() == status_in(events, original) } by {
+  claim every original, kept in trails {
+    kept.presence.status() == status_in(events, original)
+  } by {
     status_is_right(kept, events, events.size, original)
   }
 }
