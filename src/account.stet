@@ -1,9 +1,10 @@
 // Says where each ticket that the customer asks about stands, and why.
 import ./compare { Entry, Move, Outcome, Progress }
-import ./difference { is_contradictory, is_trusted }
+import ./difference { is_trusted }
 import ./gather { Gathered }
 import ./lineage
 import ./records { Board, Build, ChangeId, Ticket, TicketId }
+import ./requirements { is_contradictory, is_fixed }
 import ./standing { Standing, Verdict, is_standing }
 import ./strays
 import ./timeline { events_of }
@@ -58,7 +59,6 @@ pub fn of(board: Board, gathered: Gathered, asked: [TicketId]) -> Accounts {
   }
 
   move = difference.trusted_move(board, gathered)
-  proof difference.requirements_agree(move)
   for at, id in asked {
     invariant every done in asked[..at] { not stops_notes(move, gathered, gathered.tickets[done]) }
 
@@ -82,7 +82,7 @@ fn account_of(move: Move, gathered: Gathered, ticket: Ticket) -> Account {
   claim (result.listing is :unnamed) == not gathered.named.has(ticket.id)
 
   // Each build's standing is the one that its own history gives this ticket.
-  spec required = move.distinct_goals(ticket)
+  spec required = move.fix(ticket).goals
   claim is_standing(result.before, move.board, gathered.before, move.effects, required)
   claim is_standing(result.after, move.board, gathered.after, move.effects, required)
 
@@ -110,7 +110,7 @@ fn account_of(move: Move, gathered: Gathered, ticket: Ticket) -> Account {
 
   claim every need in result.after.needs { standing.names_listed_cause(need.state, gathered.after) }
 
-  goals = move.distinct_goals(ticket)
+  goals = move.fix(ticket).goals
   Account {
     id: ticket.id,
     title: ticket.title,
@@ -152,7 +152,12 @@ spec fn names_fixed_build(verdict: Verdict, move: Move, history: [Build], ticket
     any at, build in history {
       build.id == id
         and build.boards.has(move.board)
-        and compare.is_fixed(move, events_of(move.board, history[..at + 1], move.effects), ticket)
+        and is_fixed(
+          move.board,
+          move.effects,
+          events_of(move.board, history[..at + 1], move.effects),
+          ticket,
+        )
     }
   }
 }

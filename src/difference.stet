@@ -6,7 +6,8 @@ import ./compare { Entry, Move }
 import ./gather { Gathered, has_changes_of }
 import ./lineage { Effect }
 import ./order { is_in_order }
-import ./records { Board, Build, Change, ChangeId, Requirement, Ticket, changes_of, covers }
+import ./records { Board, Build, Change, ChangeId, Ticket, changes_of, covers }
+import ./requirements { is_contradictory, is_required, is_undo, original_of }
 import ./strays
 import ./timeline { Event, action_at, effect_of, events_of, is_clear, status_in }
 
@@ -93,7 +94,6 @@ pub fn of(board: Board, gathered: Gathered) -> Difference {
   proof plain_cases_agree(board, gathered.after, gathered.changes, move.effects)
 
   entries = move.entries(gathered.tickets)
-  proof requirements_agree(move)
   for at, entry in entries {
     invariant every done in entries[..at] {
       not is_contradictory(board, move.effects, gathered.tickets[done.id])
@@ -123,29 +123,6 @@ type Effects = Map<ChangeId, Effect>
 
 pub spec fn is_trusted(board: Board, history: [Build], effects: Effects) -> Bool {
   is_in_order(history) and is_clear(events_of(board, history, effects))
-}
-
-// A ticket requires what it lists for this board, but for an undo whose redo it lists too.
-spec fn is_required(board: Board, effects: Effects, ticket: Ticket, need: Requirement) -> Bool {
-  covers(need.boards, board)
-    and if effect_of(effects, need.change).action is :undo(id) {
-      not any other in ticket.requires {
-        covers(other.boards, board) and effect_of(effects, other.change).action == :redo(id)
-      }
-    }
-}
-
-pub spec fn is_contradictory(board: Board, effects: Effects, ticket: Ticket) -> Bool {
-  opaque
-  any undo in ticket.requires {
-    is_required(board, effects, ticket, undo)
-      and is_undo(effects, undo.change)
-      and any other in ticket.requires {
-        is_required(board, effects, ticket, other)
-          and not is_undo(effects, other.change)
-          and original_of(effects, other.change) == original_of(effects, undo.change)
-      }
-  }
 }
 
 spec fn lacks_part(board: Board, history: [Build], effects: Effects, ticket: Ticket) -> Bool {
@@ -262,10 +239,4 @@ spec fn takes_out(board: Board, effects: Effects, change: Change, original: Chan
 
 spec fn is_for(board: Board, effects: Effects, change: Change) -> Bool {
   covers(change.boards else effect_of(effects, change.id).limit, board)
-}
-
-spec fn original_of(effects: Effects, id: ChangeId) -> ChangeId { effect_of(effects, id).original }
-
-spec fn is_undo(effects: Effects, id: ChangeId) -> Bool {
-  effect_of(effects, id).action is :undo(_)
 }

@@ -161,7 +161,7 @@ fn need_line(need: Need) -> Text {
     :absent => "absent"
   }
 
-  undone = if need.goal.status == :withdrawn { " undone" } else { "" }
+  undone = if need.goal.is_undo { " undone" } else { "" }
   "    needs {Str(need.goal.original)}{undone}: {state}"
 }
 

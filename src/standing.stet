@@ -1,7 +1,7 @@
 // Works out where one fix stands at the end of one history, and which builds have had it.
 part proofs/standing
 
-import ./compare { Goal, meets }
+import ./requirements { Goal, meets }
 import ./presence { Status }
 import ./lineage { Effect }
 import ./records { Board, Build, BuildId, ChangeId }
@@ -22,7 +22,6 @@ type Effects = Map<ChangeId, Effect>
 
 // `goals` is what the ticket requires on this board. The history's last build is made for it.
 pub fn of(board: Board, history: [Build], effects: Effects, goals: [Goal]) -> Standing {
-  proved require every goal in goals { goal.status != :absent }
   proved require history.last() is some(last) and last.boards.has(board)
 
   claim is_standing(result, board, history, effects, goals)
@@ -68,9 +67,7 @@ pub fn of(board: Board, history: [Build], effects: Effects, goals: [Goal]) -> St
 
   verdict: Verdict = if goals.is_empty() {
     :nothing_required
-  } else if goals.all(
-    goal => goal.status == :withdrawn and trails[goal.original].presence.status() == :absent
-  ) {
+  } else if goals.all(goal => goal.is_undo and trails[goal.original].presence.status() == :absent) {
     :not_affected
   } else {
     fixed_or_not(board, history, has_fix)
@@ -99,11 +96,7 @@ fn Fix.new(goals: [Goal]) -> Fix {
 
   var fix = Fix { made: Set(), undone: Set() }
   for goal in goals {
-    if goal.status == :in_effect {
-      fix.made.add(goal.original)
-    } else {
-      fix.undone.add(goal.original)
-    }
+    if not goal.is_undo { fix.made.add(goal.original) } else { fix.undone.add(goal.original) }
   }
 
   fix
@@ -208,9 +201,7 @@ spec fn is_verdict(
   if goals.is_empty() { return verdict is :nothing_required }
 
   events = events_of(board, history, effects)
-  if every goal in goals {
-    goal.status == :withdrawn and status_in(events, goal.original) == :absent
-  } {
+  if every goal in goals { goal.is_undo and status_in(events, goal.original) == :absent } {
     return verdict is :not_affected
   }
 

@@ -123,16 +123,3 @@ proof fn plainly_out(
     }
   }
 }
-
-// `compare` reads a ticket's requirements as these claims do.
-pub proof fn requirements_agree(move: Move) {
-  claim every ticket: Ticket {
-    every need in ticket.requires {
-      compare.is_required(move, ticket, need) == is_required(move.board, move.effects, ticket, need)
-    }
-  }
-
-  claim every ticket: Ticket {
-    compare.is_contradictory(move, ticket) == is_contradictory(move.board, move.effects, ticket)
-  }
-}

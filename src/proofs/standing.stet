@@ -7,10 +7,9 @@ spec fn depends_on(fix: Fix, original: ChangeId) -> Bool {
 
 spec fn is_fix_for(fix: Fix, goals: [Goal]) -> Bool {
   every original: ChangeId {
-    fix.made.has(original)
-        == (any goal in goals { goal.original == original and goal.status == :in_effect })
+    fix.made.has(original) == (any goal in goals { goal.original == original and not goal.is_undo })
       and fix.undone.has(original)
-        == (any goal in goals { goal.original == original and goal.status != :in_effect })
+        == (any goal in goals { goal.original == original and goal.is_undo })
   }
 }
 
@@ -108,7 +107,7 @@ proof fn events_are_listed(board: Board, history: [Build], effects: Effects) {
 }
 
 proof fn same_rule(fix: Fix, goals: [Goal], events: [Event]) {
-  require is_fix_for(fix, goals), every goal in goals { goal.status != :absent }
+  require is_fix_for(fix, goals)
   claim is_complete(fix, events) == meets(events, goals)
 }
 

@@ -1,0 +1,167 @@
+// Reads what a ticket requires on one board.
+import ./lineage { Action, Effect }
+import ./presence { Status }
+import ./records { Board, ChangeId, Requirement, Ticket, allows, covers }
+import ./timeline { Event, effect_of, status_in }
+
+// What a required change comes down to, whichever copy of it the ticket names: that an original is
+// in effect, or that it's undone.
+pub data Goal { original: ChangeId, is_undo: Bool }
+
+pub fn Goal.is_met(self, status: Status) -> Bool {
+  status == if @is_undo { :withdrawn } else { :in_effect }
+}
+
+// All that a ticket requires on one board.
+pub type Fix {
+  pub readonly goals: List<Goal>,  // each once, in the order that the ticket first names them
+  pub readonly is_more_than_undos: Bool,
+}
+  claim @is_more_than_undos == any goal in @goals { not goal.is_undo }
+
+// A ticket requires what it lists for this board, but for any undo whose redo it lists too.
+pub fn Fix.new(board: Board, effects: Map<ChangeId, Effect>, ticket: Ticket) -> Fix {
+  claim are_goals_of(board, effects, ticket, result.goals)
+  claim result.goals.is_empty() == not any need in ticket.requires { covers(need.boards, board) }
+
+  // A build meets these goals just when it has the ticket's fix.
+  claim every events: ProofOnly<List<Event>> {
+    meets(events, result.goals) == is_fixed(board, effects, events, ticket)
+  } by {
+    goals_say_the_same(board, effects, ticket, result.goals, events)
+  }
+
+  listed = ticket.requires.filter(need => allows(need.boards, board))
+  parts = listed.map(need => part_for(effects, need.change))
+  actions = Set.of(parts.map(one => one.action))
+  required = parts.filter(one => not (one.action is :undo(id) and actions.has(:redo(id))))
+  goals = Set.of(required.map(one => one.goal())).into_list()
+  Fix { is_more_than_undos: goals.any(goal => not goal.is_undo), goals }
+}
+
+// What a change that a ticket lists does, and to which original.
+data Part { original: ChangeId, action: Action }
+
+fn part_for(effects: Map<ChangeId, Effect>, change: ChangeId) -> Part {
+  // The build server doesn't know a change that's still being written, and no build has it.
+  effect = effects.get(change) else return Part { original: change, action: :make }
+  Part { original: effect.original, action: effect.action }
+}
+
+fn Part.goal(self) -> Goal { Goal { original: @original, is_undo: @action is :undo(_) } }
+
+// Returns an original that's required both in effect and undone, if there is one.
+pub fn Fix.required_both_ways(self) -> ChangeId? {
+  undone = Set.of(@goals.filter(goal => goal.is_undo).map(goal => goal.original))
+  @goals.first_where(goal => not goal.is_undo and undone.has(goal.original))?.original
+}
+
+// ## What the claims mean
+
+type Effects = Map<ChangeId, Effect>
+
+pub spec fn is_required(board: Board, effects: Effects, ticket: Ticket, need: Requirement) -> Bool {
+  covers(need.boards, board)
+    and if effect_of(effects, need.change).action is :undo(id) {
+      not any other in ticket.requires {
+        covers(other.boards, board) and effect_of(effects, other.change).action == :redo(id)
+      }
+    }
+}
+
+pub spec fn original_of(effects: Effects, id: ChangeId) -> ChangeId {
+  effect_of(effects, id).original
+}
+
+pub spec fn is_undo(effects: Effects, id: ChangeId) -> Bool {
+  effect_of(effects, id).action is :undo(_)
+}
+
+spec fn is_goal_of(effects: Effects, need: Requirement, goal: Goal) -> Bool {
+  goal.original == original_of(effects, need.change)
+    and goal.is_undo == is_undo(effects, need.change)
+}
+
+spec fn requires_as(board: Board, effects: Effects, ticket: Ticket, goal: Goal) -> Bool {
+  any need in ticket.requires {
+    is_required(board, effects, ticket, need) and is_goal_of(effects, need, goal)
+  }
+}
+
+// Whether these goals are all that the ticket requires, and no more.
+pub spec fn are_goals_of(board: Board, effects: Effects, ticket: Ticket, goals: [Goal]) -> Bool {
+  (every goal in goals { requires_as(board, effects, ticket, goal) })
+    and every need in ticket.requires {
+      if is_required(board, effects, ticket, need) {
+        any goal in goals { is_goal_of(effects, need, goal) }
+      }
+    }
+}
+
+pub spec fn requires_both_ways(
+  board: Board,
+  effects: Effects,
+  ticket: Ticket,
+  original: ChangeId,
+) -> Bool {
+  requires_as(board, effects, ticket, Goal { original, is_undo: false })
+    and requires_as(board, effects, ticket, Goal { original, is_undo: true })
+}
+
+pub spec fn is_contradictory(board: Board, effects: Effects, ticket: Ticket) -> Bool {
+  opaque
+  any need in ticket.requires {
+    requires_both_ways(board, effects, ticket, original_of(effects, need.change))
+  }
+}
+
+pub spec fn needs_more_than_undos(board: Board, effects: Effects, ticket: Ticket) -> Bool {
+  any need in ticket.requires {
+    is_required(board, effects, ticket, need) and not is_undo(effects, need.change)
+  }
+}
+
+pub spec fn is_met(effects: Effects, events: [Event], need: Requirement) -> Bool {
+  status_in(events, original_of(effects, need.change))
+    == if is_undo(effects, need.change) { :withdrawn } else { :in_effect }
+}
+
+// Whether a build with these events has the ticket's fix. Beside other changes, a required undo is
+// as good as made in a build that never had its change.
+pub spec fn is_fixed(board: Board, effects: Effects, events: [Event], ticket: Ticket) -> Bool {
+  every need in ticket.requires {
+    if is_required(board, effects, ticket, need) {
+      is_met(effects, events, need)
+        or (is_undo(effects, need.change)
+          and needs_more_than_undos(board, effects, ticket)
+          and status_in(events, original_of(effects, need.change)) == :absent)
+    }
+  }
+}
+
+// `is_fixed` again, for the claims on code that has a ticket's goals but not the ticket. The lemma
+// below proves that the two agree.
+pub spec fn meets(events: [Event], goals: [Goal]) -> Bool {
+  every goal in goals {
+    status = status_in(events, goal.original)
+    if goal.is_undo {
+      status == :withdrawn or (status == :absent and any other in goals { not other.is_undo })
+    } else {
+      status == :in_effect
+    }
+  }
+}
+
+// ## Lemmas
+
+pub proof fn goals_say_the_same(
+  board: Board,
+  effects: Effects,
+  ticket: Ticket,
+  goals: [Goal],
+  events: [Event],
+) {
+  require are_goals_of(board, effects, ticket, goals)
+  claim needs_more_than_undos(board, effects, ticket) == any goal in goals { not goal.is_undo }
+  claim meets(events, goals) == is_fixed(board, effects, events, ticket)
+}
