@@ -110,14 +110,14 @@ fn account_of(move: Move, gathered: Gathered, ticket: Ticket) -> Account {
 
   claim every need in result.after.needs { standing.names_listed_cause(need.state, gathered.after) }
 
-  goals = move.fix(ticket).goals
+  fix = move.fix(ticket)
   Account {
     id: ticket.id,
     title: ticket.title,
     listing: listing_of(move, gathered.named, ticket),
     progress: move.progress(ticket),
-    before: standing.of(move.board, gathered.before, move.effects, goals),
-    after: standing.of(move.board, gathered.after, move.effects, goals),
+    before: standing.of(move.board, gathered.before, move.effects, fix),
+    after: standing.of(move.board, gathered.after, move.effects, fix),
   }
 }
 

@@ -128,9 +128,9 @@ pub fn Move.entries(self, tickets: Map<TicketId, Ticket>) -> List<Entry> {
 pub fn Move.unexplained(self, tickets: Map<TicketId, Ticket>) -> List<ChangeId> {
   var explained = Set<ChangeId>()
   for _, ticket in tickets {
-    goals = @fix(ticket).goals
-    comes_or_goes = @comes_or_goes(goals)
-    for goal in goals {
+    fix = @fix(ticket)
+    comes_or_goes = @comes_or_goes(fix)
+    for goal in fix.goals {
       if comes_or_goes or @affects(goal) { explained.add(goal.original) }
     }
   }
@@ -152,16 +152,16 @@ pub fn Move.outcome(self, ticket: Ticket) -> Outcome? {
     not has_more(self, @after, @before, ticket) and not has_more(self, @before, @after, ticket)
   }
 
-  goals = @fix(ticket).goals
-  proof requirements.goals_say_the_same(@board, @effects, ticket, goals, @before.events)
-  proof requirements.goals_say_the_same(@board, @effects, ticket, goals, @after.events)
-  if @comes_or_goes(goals) {
-    return if is_whole(goals, @after) { :gained } else { :lost }
+  fix = @fix(ticket)
+  proof requirements.goals_say_the_same(@board, @effects, ticket, fix.goals, @before.events)
+  proof requirements.goals_say_the_same(@board, @effects, ticket, fix.goals, @after.events)
+  if @comes_or_goes(fix) {
+    return if has_fix(@after, fix) { :gained } else { :lost }
   }
 
-  if not goals.any(goal => @affects(goal)) { return none }
-  if goals.all(goal => meets(@after, goal)) { return :gained }
-  if goals.any(goal => @affects(goal) and meets(@after, goal)) { :partial } else { :lost }
+  if not fix.goals.any(goal => @affects(goal)) { return none }
+  if has_fix(@after, fix) { return :gained }
+  if fix.goals.any(goal => @affects(goal) and has_part(@after, goal)) { :partial } else { :lost }
 }
 
 // Call this for each ticket that would be listed. If it requires a change both in effect and
@@ -178,37 +178,37 @@ pub fn Move.check_requirements(self, ticket: Ticket) {
 }
 
 pub fn Move.progress(self, ticket: Ticket) -> Progress {
-  goals = @fix(ticket).goals
+  fix = @fix(ticket)
   Progress {
-    required: goals.size,
-    before: count_met(goals, @before),
-    after: count_met(goals, @after),
+    required: fix.goals.size,
+    before: count_parts(@before, fix),
+    after: count_parts(@after, fix),
   }
-}
-
-fn count_met(goals: [Goal], firmware: Firmware) -> Int {
-  if is_whole(goals, firmware) { goals.size } else { goals.count(goal => meets(firmware, goal)) }
 }
 
 pub fn Move.fix(self, ticket: Ticket) -> Fix { Fix(@board, @effects, ticket) }
 
-fn meets(firmware: Firmware, goal: Goal) -> Bool { goal.is_met(firmware.status(goal.original)) }
-
-// Whether a build has all of a fix that requires more than undos. It needs no undo of a change that
-// it never had.
-fn is_whole(goals: [Goal], firmware: Firmware) -> Bool {
-  goals.any(goal => not goal.is_undo)
-    and goals.all(goal => (firmware.status(goal.original) == :in_effect) == (not goal.is_undo))
+fn has_fix(firmware: Firmware, fix: Fix) -> Bool {
+  not fix.goals.any(goal => fix.is_held_back_by(goal, firmware.status(goal.original)))
 }
 
-fn Move.comes_or_goes(self, goals: [Goal]) -> Bool {
-  is_whole(goals, @before) != is_whole(goals, @after)
+fn has_part(firmware: Firmware, goal: Goal) -> Bool { goal.is_met(firmware.status(goal.original)) }
+
+// A build that has the fix counts as having all its parts, even an undo that it didn't need.
+fn count_parts(firmware: Firmware, fix: Fix) -> Int {
+  if has_fix(firmware, fix) { return fix.goals.size }
+  fix.goals.count(goal => has_part(firmware, goal))
+}
+
+// Whether just one of the builds has a fix that requires more than undos.
+fn Move.comes_or_goes(self, fix: Fix) -> Bool {
+  fix.is_more_than_undos and has_fix(@before, fix) != has_fix(@after, fix)
 }
 
 // The fix for a regression may be an undo. That's no news to a customer who never had what it
 // undid.
 fn Move.affects(self, goal: Goal) -> Bool {
-  @differs(goal.original) and meets(@before, goal) != meets(@after, goal)
+  @differs(goal.original) and has_part(@before, goal) != has_part(@after, goal)
 }
 
 // Whether this change is in effect in just one of the two builds.

@@ -1,4 +1,4 @@
-// Reads what a ticket requires on one board.
+// Reads what a ticket requires on one board, and says what a build needs to have that fix.
 import ./lineage { Action, Effect }
 import ./presence { Status }
 import ./records { Board, ChangeId, Requirement, Ticket, allows, covers }
@@ -49,6 +49,13 @@ fn part_for(effects: Map<ChangeId, Effect>, change: ChangeId) -> Part {
 }
 
 fn Part.goal(self) -> Goal { Goal { original: @original, is_undo: @action is :undo(_) } }
+
+// A build has the fix unless one of its goals holds it back, given the status of that goal's
+// original. Beside other changes, an undo isn't needed in a build that never had what it undoes.
+pub fn Fix.is_held_back_by(self, goal: Goal, status: Status) -> Bool {
+  is_excused = goal.is_undo and status == :absent and @is_more_than_undos
+  not goal.is_met(status) and not is_excused
+}
 
 // Returns an original that's required both in effect and undone, if there is one.
 pub fn Fix.required_both_ways(self) -> ChangeId? {

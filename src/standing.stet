@@ -1,8 +1,7 @@
 // Works out where one fix stands at the end of one history, and which builds have had it.
 part proofs/standing
 
-import ./requirements { Goal, meets }
-import ./presence { Status }
+import ./requirements { Fix, Goal, meets }
 import ./lineage { Effect }
 import ./records { Board, Build, BuildId, ChangeId }
 import ./timeline { Event, events_of, status_at, status_in }
@@ -20,10 +19,11 @@ pub data Need { goal: Goal, state: State }
 
 type Effects = Map<ChangeId, Effect>
 
-// `goals` is what the ticket requires on this board. The history's last build is made for it.
-pub fn of(board: Board, history: [Build], effects: Effects, goals: [Goal]) -> Standing {
+// `fix` is what the ticket requires on this board. The history's last build is made for it.
+pub fn of(board: Board, history: [Build], effects: Effects, fix: Fix) -> Standing {
   proved require history.last() is some(last) and last.boards.has(board)
 
+  spec goals = fix.goals
   claim is_standing(result, board, history, effects, goals)
 
   // A build is only named if it's made for the board, and has the fix.
@@ -43,20 +43,12 @@ pub fn of(board: Board, history: [Build], effects: Effects, goals: [Goal]) -> St
   claim every need in result.needs { names_listed_cause(need.state, history) }
 
   proof events_are_listed(board, history, effects)
-  fix = Fix(goals)
   Replay { trails, has_fix } = replay(board, history, effects, fix)
   proof ends_of_trails(trails, events_of(board, history, effects))
-  prove has_fix == which_meet(board, history, effects, goals) by {
-    prove every at in 0..history.size {
-      has_fix[at] == meets(events_of(board, history[..at + 1], effects), goals)
-    } by {
-      same_rule(fix, goals, events_of(board, history[..at + 1], effects))
-    }
-  }
-
+  prove has_fix == which_meet(board, history, effects, goals)
   prove every goal in goals { trails.has(goal.original) }
 
-  needs = goals.map(goal => Need {
+  needs = fix.goals.map(goal => Need {
     goal,
     state: if effects.has(goal.original) { trails[goal.original].state() } else { :unknown },
   })
@@ -65,9 +57,11 @@ pub fn of(board: Board, history: [Build], effects: Effects, goals: [Goal]) -> St
     trail.is_state(trails[goal.original].state(), events_of(board, history, effects), goal.original)
   }
 
-  verdict: Verdict = if goals.is_empty() {
+  verdict: Verdict = if fix.goals.is_empty() {
     :nothing_required
-  } else if goals.all(goal => goal.is_undo and trails[goal.original].presence.status() == :absent) {
+  } else if fix.goals.all(
+    goal => goal.is_undo and trails[goal.original].presence.status() == :absent
+  ) {
     :not_affected
   } else {
     fixed_or_not(board, history, has_fix)
@@ -88,30 +82,6 @@ fn fixed_or_not(board: Board, history: [Build], has_fix: [Bool]) -> Verdict {
   :not_fixed(ours.last_where(at => has_fix[at]).map(at => history[at].id))
 }
 
-// The originals that a ticket needs in effect, and those that it needs undone.
-data Fix { made: Set<ChangeId>, undone: Set<ChangeId> }
-
-fn Fix.new(goals: [Goal]) -> Fix {
-  claim is_fix_for(result, goals)
-
-  var fix = Fix { made: Set(), undone: Set() }
-  for goal in goals {
-    if not goal.is_undo { fix.made.add(goal.original) } else { fix.undone.add(goal.original) }
-  }
-
-  fix
-}
-
-// Whether one of the fix's originals holds it back. Beside other changes, an undo isn't needed in a
-// build that never had what it undoes.
-fn Fix.is_held_back_by(self, original: ChangeId, status: Status) -> Bool {
-  match status {
-    :in_effect => @undone.has(original)
-    :withdrawn => @made.has(original)
-    :absent => @made.has(original) or @made.is_empty()
-  }
-}
-
 // The trail of each of a fix's originals, and whether each build of the history has the fix.
 data Replay { trails: Map<ChangeId, Trail>, has_fix: List<Bool> }
 
@@ -121,12 +91,13 @@ fn replay(board: Board, history: [Build], effects: Effects, fix: Fix) -> Replay 
   claim are_trails(result.trails, fix, events, events.size)
   claim result.has_fix.size == history.size
   claim every at, has in result.has_fix {
-    has == is_complete(fix, events_of(board, history[..at + 1], effects))
+    has == meets(events_of(board, history[..at + 1], effects), fix.goals)
   }
 
-  originals = fix.made.union(fix.undone).into_list()
-  var trails = Map.of(originals, original => (original, Trail()))
-  var holding_back = Set.of(originals.filter(original => fix.is_held_back_by(original, :absent)))
+  goals_about = fix.goals.group_by(goal => goal.original)
+  var trails = Map.of(fix.goals, goal => (goal.original, Trail()))
+  var holding_back =
+    Set.of(fix.goals.filter(goal => fix.is_held_back_by(goal, :absent)).map(goal => goal.original))
   var has_fix = List<Bool>(), line = 0
   for build_at, build in history {
     invariant line == events_of(board, history[..build_at], effects).size
@@ -134,7 +105,7 @@ fn replay(board: Board, history: [Build], effects: Effects, fix: Fix) -> Replay 
     invariant is_holding_back(holding_back, fix, events, line)
     invariant has_fix.size == build_at
     invariant every at, has in has_fix {
-      has == is_complete(fix, events_of(board, history[..at + 1], effects))
+      has == meets(events_of(board, history[..at + 1], effects), fix.goals)
     }
 
     spec start = line
@@ -152,7 +123,8 @@ fn replay(board: Board, history: [Build], effects: Effects, fix: Fix) -> Replay 
         prove trail.is_next(events, board, effect, cause)
         followed.add(board, effect, cause)
         proof status_is_right(followed, events, line + 1, effect.original)
-        if fix.is_held_back_by(effect.original, followed.presence.status()) {
+        status = followed.presence.status()
+        if goals_about[effect.original].any(goal => fix.is_held_back_by(goal, status)) {
           holding_back.add(effect.original)
         } else {
           holding_back.swap_remove(effect.original)

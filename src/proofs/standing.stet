@@ -2,24 +2,7 @@
 part of standing
 
 spec fn depends_on(fix: Fix, original: ChangeId) -> Bool {
-  fix.made.has(original) or fix.undone.has(original)
-}
-
-spec fn is_fix_for(fix: Fix, goals: [Goal]) -> Bool {
-  every original: ChangeId {
-    fix.made.has(original) == (any goal in goals { goal.original == original and not goal.is_undo })
-      and fix.undone.has(original)
-        == (any goal in goals { goal.original == original and goal.is_undo })
-  }
-}
-
-spec fn is_complete(fix: Fix, events: [Event]) -> Bool {
-  opaque
-  every original: ChangeId {
-    if depends_on(fix, original) {
-      not fix.is_held_back_by(original, status_in(events, original))
-    }
-  }
+  any goal in fix.goals { goal.original == original }
 }
 
 spec fn are_trails(trails: Map<ChangeId, Trail>, fix: Fix, events: [Event], end: Int) -> Bool {
@@ -29,9 +12,9 @@ spec fn are_trails(trails: Map<ChangeId, Trail>, fix: Fix, events: [Event], end:
 
 spec fn is_holding_back(originals: Set<ChangeId>, fix: Fix, events: [Event], end: Int) -> Bool {
   every original: ChangeId {
-    originals.has(original)
-      == (depends_on(fix, original)
-        and fix.is_held_back_by(original, status_at(events, end, original)))
+    originals.has(original) == any goal in fix.goals {
+      goal.original == original and fix.is_held_back_by(goal, status_at(events, end, original))
+    }
   }
 }
 
@@ -67,7 +50,7 @@ proof fn own_history(
 
   require is_holding_back(holding_back, fix, events, own.size)
 
-  claim holding_back.is_empty() == is_complete(fix, own)
+  claim holding_back.is_empty() == meets(own, fix.goals)
 
   prove every original: ChangeId {
     status_in(own, original) == status_at(events, own.size, original)
@@ -75,9 +58,7 @@ proof fn own_history(
     same_status(own, events, original)
   }
 
-  if holding_back.keys().first() is some(original) {
-    prove depends_on(fix, original) and fix.is_held_back_by(original, status_in(own, original))
-  }
+  if holding_back.keys().first() is some(original) { prove not meets(own, fix.goals) }
 }
 
 proof fn same_status(own: [Event], events: [Event], original: ChangeId) {
@@ -104,11 +85,6 @@ proof fn events_are_listed(board: Board, history: [Build], effects: Effects) {
   claim every event in events_of(board, history, effects) {
     lists(history, event.build, event.change)
   }
-}
-
-proof fn same_rule(fix: Fix, goals: [Goal], events: [Event]) {
-  require is_fix_for(fix, goals)
-  claim is_complete(fix, events) == meets(events, goals)
 }
 
 proof fn ends_of_trails(trails: Map<ChangeId, Trail>, events: [Event]) {
