@@ -59,13 +59,6 @@ pub fn of(board: Board, gathered: Gathered, asked: [TicketId]) -> Accounts {
   }
 
   move = difference.trusted_move(board, gathered)
-  for at, id in asked {
-    invariant every done in asked[..at] { not stops_notes(move, gathered, gathered.tickets[done]) }
-
-    ticket = gathered.tickets[id]
-    if listing_of(move, gathered.named, ticket) is :listed(_) { move.check_requirements(ticket) }
-  }
-
   Accounts {
     accounts: Set.of(asked).into_list().map(id => account_of(move, gathered, gathered.tickets[id])),
     strays: strays.in_just_one(board, gathered.before, gathered.after, move.effects),
@@ -78,37 +71,48 @@ fn account_of(move: Move, gathered: Gathered, ticket: Ticket) -> Account {
   proved require move.before.events == events_of(move.board, gathered.before, move.effects)
   proved require move.after.events == events_of(move.board, gathered.after, move.effects)
 
-  claim result.id == ticket.id and result.title == ticket.title
-  claim (result.listing is :unnamed) == not gathered.named.has(ticket.id)
+  claim succeeds == not stops_notes(move, gathered, ticket)
+  claim if succeeds { result.id == ticket.id and result.title == ticket.title }
+  claim if succeeds {
+    (result.listing is :unnamed) == not gathered.named.has(ticket.id)
+  }
 
   // Each build's standing is the one that its own history gives this ticket.
   spec required = move.fix(ticket).goals
-  claim is_standing(result.before, move.board, gathered.before, move.effects, required)
-  claim is_standing(result.after, move.board, gathered.after, move.effects, required)
+  claim if succeeds {
+    is_standing(result.before, move.board, gathered.before, move.effects, required)
+      and is_standing(result.after, move.board, gathered.after, move.effects, required)
+  }
 
   // The listing and the counts are those of the notes, whichever other tickets those are made from.
-  claim every tickets: Map<TicketId, Ticket> {
-    if gathered.named.has(ticket.id) and tickets.get(ticket.id) == ticket {
-      agrees_with(result, move.entries(tickets))
+  claim if succeeds and gathered.named.has(ticket.id) {
+    every tickets: Map<TicketId, Ticket> {
+      if tickets.get(ticket.id) == ticket and move.entries(tickets) returns entries {
+        agrees_with(result, entries)
+      }
     }
   }
 
   // A ticket that's listed is gained just if the new build is said to have the fix.
-  claim if result.listing is :listed(outcome) {
+  claim if succeeds and result.listing is :listed(outcome) {
     (outcome == :gained) == (result.after.verdict is :fixed(_))
   }
 
   // A build is named as having the fix only if it's made for the board, and the notes' rule says
   // that it has the fix.
-  claim names_fixed_build(result.before.verdict, move, gathered.before, ticket)
-  claim names_fixed_build(result.after.verdict, move, gathered.after, ticket)
-
-  // A cause is listed by the build that's named with it, in that history.
-  claim every need in result.before.needs {
-    standing.names_listed_cause(need.state, gathered.before)
+  claim if succeeds {
+    names_fixed_build(result.before.verdict, move, gathered.before, ticket)
+      and names_fixed_build(result.after.verdict, move, gathered.after, ticket)
   }
 
-  claim every need in result.after.needs { standing.names_listed_cause(need.state, gathered.after) }
+  // A cause is listed by the build that's named with it, in that history.
+  claim if succeeds {
+    every need in result.before.needs { standing.names_listed_cause(need.state, gathered.before) }
+  }
+
+  claim if succeeds {
+    every need in result.after.needs { standing.names_listed_cause(need.state, gathered.after) }
+  }
 
   fix = move.fix(ticket)
   Account {
@@ -123,7 +127,7 @@ fn account_of(move: Move, gathered: Gathered, ticket: Ticket) -> Account {
 
 fn listing_of(move: Move, named: Set<TicketId>, ticket: Ticket) -> Listing {
   if not named.has(ticket.id) { return :unnamed }
-  :listed(move.outcome(ticket) else return :unlisted)
+  :listed(move.section_for(ticket) else return :unlisted)
 }
 
 // ## What the claims mean
@@ -133,9 +137,7 @@ spec fn ends_with_board(history: [Build], board: Board) -> Bool {
 }
 
 spec fn stops_notes(move: Move, gathered: Gathered, ticket: Ticket) -> Bool {
-  gathered.named.has(ticket.id)
-    and is_contradictory(move.board, move.effects, ticket)
-    and move.outcome(ticket) is not none
+  gathered.named.has(ticket.id) and compare.is_refused(move, ticket)
 }
 
 spec fn agrees_with(one: Account, entries: [Entry]) -> Bool {

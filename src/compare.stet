@@ -57,50 +57,69 @@ pub fn Move.new(
 
 // Returns an entry for each ticket that the move makes a difference to.
 pub fn Move.entries(self, tickets: Map<TicketId, Ticket>) -> List<Entry> {
+  // There are none if a ticket that would be listed contradicts itself.
+  claim succeeds == every _, ticket in tickets { not is_refused(self, ticket) }
+
   // A listed ticket is announced as fixed just when the new build has all that it requires.
-  claim every entry in result {
-    tickets.get(entry.id) is some(ticket)
-      and (entry.outcome == :gained) == is_fixed(@board, @effects, @after.events, ticket)
+  claim if succeeds {
+    every entry in result {
+      tickets.get(entry.id) is some(ticket)
+        and (entry.outcome == :gained) == is_fixed(@board, @effects, @after.events, ticket)
+    }
   }
 
   // Nothing is listed for changes that are in effect in both builds, or in neither.
-  claim every entry in result {
-    tickets.get(entry.id) is some(ticket) and is_touched(self, ticket)
+  claim if succeeds {
+    every entry in result {
+      tickets.get(entry.id) is some(ticket) and is_touched(self, ticket)
+    }
   }
 
   // Each ticket appears once.
-  claim every entry in result { result.count(other => other.id == entry.id) == 1 }
+  claim if succeeds {
+    every entry in result { result.count(other => other.id == entry.id) == 1 }
+  }
 
   // No fix comes or goes without a word, unless it requires only undos, and one of the builds never
   // had one of the changes that they undo.
-  claim every id, ticket in tickets {
-    if must_be_told(self, ticket) {
-      any entry in result { entry.id == id and entry.outcome != :partial }
+  claim if succeeds {
+    every id, ticket in tickets {
+      if must_be_told(self, ticket) {
+        any entry in result { entry.id == id and entry.outcome != :partial }
+      }
     }
   }
 
   // Nor does a part of one.
-  claim every id, ticket in tickets {
-    if has_more(self, @after, @before, ticket) or has_more(self, @before, @after, ticket) {
-      any entry in result { entry.id == id }
+  claim if succeeds {
+    every id, ticket in tickets {
+      if has_more(self, @after, @before, ticket) or has_more(self, @before, @after, ticket) {
+        any entry in result { entry.id == id }
+      }
     }
   }
 
-  claim every entry in result {
-    tickets.get(entry.id) is some(ticket)
-      and entry.title == ticket.title
-      and is_right_outcome(self, ticket, entry.outcome)
+  claim if succeeds {
+    every entry in result {
+      tickets.get(entry.id) is some(ticket)
+        and entry.title == ticket.title
+        and is_right_outcome(self, ticket, entry.outcome)
+    }
   }
 
   // The notes go by `outcome` and `progress` alone, as a ticket's account does.
-  claim every entry in result {
-    tickets.get(entry.id) is some(ticket)
-      and @outcome(ticket) == entry.outcome
-      and @progress(ticket) == entry.progress
+  claim if succeeds {
+    every entry in result {
+      tickets.get(entry.id) is some(ticket)
+        and @outcome(ticket) == entry.outcome
+        and @progress(ticket) == entry.progress
+    }
   }
 
-  claim every id, ticket in tickets {
-    @outcome(ticket) is none or any entry in result { entry.id == id }
+  claim if succeeds {
+    every id, ticket in tickets {
+      @outcome(ticket) is none or any entry in result { entry.id == id }
+    }
   }
 
   var entries = List<Entry>()
@@ -117,7 +136,9 @@ pub fn Move.entries(self, tickets: Map<TicketId, Ticket>) -> List<Entry> {
       _rest.has(done) or @outcome(listed) is none or any entry in entries { entry.id == done }
     }
 
-    outcome = @outcome(ticket) else continue
+    invariant every done, listed in tickets { _rest.has(done) or not is_refused(self, listed) }
+
+    outcome = @section_for(ticket) else continue
     entries.push(Entry { id, title: ticket.title, outcome, progress: @progress(ticket) })
   }
 
@@ -139,7 +160,22 @@ pub fn Move.unexplained(self, tickets: Map<TicketId, Ticket>) -> List<ChangeId> 
   originals.filter(original => @differs(original) and not explained.has(original))
 }
 
-pub fn Move.outcome(self, ticket: Ticket) -> Outcome? {
+// Returns the section of the notes that lists this ticket, if any does. It fails if one would
+// though the ticket requires a change both in effect and undone, as the records can't say which is
+// meant.
+pub fn Move.section_for(self, ticket: Ticket) -> Outcome? {
+  claim succeeds == not is_refused(self, ticket)
+  claim if succeeds { result == @outcome(ticket) }
+  claim if fails Contradiction { ticket: id, change } {
+    id == ticket.id and requires_both_ways(@board, @effects, ticket, change)
+  }
+
+  outcome = try @outcome(ticket)
+  change = @fix(ticket).required_both_ways() else return outcome
+  fail Contradiction { ticket: ticket.id, change }
+}
+
+fn Move.outcome(self, ticket: Ticket) -> Outcome? {
   claim if result is some(outcome) {
     (outcome == :gained) == is_fixed(@board, @effects, @after.events, ticket)
   }
@@ -162,19 +198,6 @@ pub fn Move.outcome(self, ticket: Ticket) -> Outcome? {
   if not fix.goals.any(goal => @affects(goal)) { return none }
   if has_fix(@after, fix) { return :gained }
   if fix.goals.any(goal => @affects(goal) and has_part(@after, goal)) { :partial } else { :lost }
-}
-
-// Call this for each ticket that would be listed. If it requires a change both in effect and
-// undone, the records can't say which is meant.
-pub fn Move.check_requirements(self, ticket: Ticket) {
-  claim succeeds == not is_contradictory(@board, @effects, ticket)
-  claim if fails Contradiction { ticket: id, change } {
-    id == ticket.id and requires_both_ways(@board, @effects, ticket, change)
-  }
-
-  if @fix(ticket).required_both_ways() is some(change) {
-    fail Contradiction { ticket: ticket.id, change }
-  }
 }
 
 pub fn Move.progress(self, ticket: Ticket) -> Progress {
@@ -217,6 +240,11 @@ fn Move.differs(self, original: ChangeId) -> Bool {
 }
 
 // ## What the claims mean
+
+// Whether the notes would list this ticket, though it requires a change both in effect and undone.
+pub spec fn is_refused(move: Move, ticket: Ticket) -> Bool {
+  is_contradictory(move.board, move.effects, ticket) and move.outcome(ticket) is not none
+}
 
 // Whether this is the undo of a change that one of the builds never had.
 spec fn is_moot(move: Move, need: Requirement) -> Bool {

@@ -6,6 +6,9 @@ fn move_between(before: [Change], after: [Change]) -> Move {
   Move("Z1", history_of(before), history_of(after), lineage.effects_of(by_id(before + after)))
 }
 
+// The model's tests use this, to judge even the tickets that `entries` refuses.
+pub fn outcome_of(move: Move, ticket: Ticket) -> Outcome? { move.outcome(ticket) }
+
 fn Move.outcome_requiring(self, changes: [ChangeId]) -> Outcome? {
   @outcome(samples.ticket("FW-1", changes))
 }

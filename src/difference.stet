@@ -2,7 +2,7 @@
 // customer. They read the builds' change lists, and don't use `timeline`'s idea of "in effect".
 part proofs/difference
 
-import ./compare { Entry, Move }
+import ./compare { Entry, Move, is_refused }
 import ./gather { Gathered, has_changes_of }
 import ./lineage { Effect }
 import ./order { is_in_order }
@@ -28,9 +28,7 @@ pub fn of(board: Board, gathered: Gathered) -> Difference {
       == (is_trusted(board, gathered.before, effects)
         and is_trusted(board, gathered.after, effects)
         and Move(board, gathered.before, gathered.after, effects) returns move
-        and every _, ticket in gathered.tickets {
-          move.outcome(ticket) is none or not is_contradictory(board, effects, ticket)
-        })
+        and every _, ticket in gathered.tickets { not is_refused(move, ticket) })
   } else {
     fails
   }
@@ -93,17 +91,8 @@ pub fn of(board: Board, gathered: Gathered) -> Difference {
   proof plain_cases_agree(board, gathered.before, gathered.changes, move.effects)
   proof plain_cases_agree(board, gathered.after, gathered.changes, move.effects)
 
-  entries = move.entries(gathered.tickets)
-  for at, entry in entries {
-    invariant every done in entries[..at] {
-      not is_contradictory(board, move.effects, gathered.tickets[done.id])
-    }
-
-    move.check_requirements(gathered.tickets[entry.id])
-  }
-
   Difference {
-    entries,
+    entries: move.entries(gathered.tickets),
     unexplained: move.unexplained(gathered.tickets),
     strays: strays.in_just_one(board, gathered.before, gathered.after, move.effects),
   }

@@ -1,6 +1,6 @@
 // Generates tangled histories, and compares the notes for the board Z1 with those of a slow model.
 // The model knows a change by its place in the story, and calls none of the program's rules.
-import ./compare { Entry, Move, Outcome, Progress }
+import ./compare { Contradiction, Entry, Move, Outcome, Progress }
 import ./lineage
 import ./records { Boards, Build, Change, ChangeId, Ticket, TicketId }
 import ./samples
@@ -284,8 +284,7 @@ fn move_in(story: [Step], from: Line = :old_line, to: Line = :new_line) -> Move?
 }
 
 fn outcome(move: Move, required: [Int]) -> Outcome? {
-  ticket = samples.ticket("FW-1", required.map(at => id_of(at)))
-  move.entries(Map.of_pairs([(TicketId("FW-1"), ticket)])).first()?.outcome
+  compare.outcome_of(move, samples.ticket("FW-1", required.map(at => id_of(at))))
 }
 
 // What each ticket would require, if there were one for each change and each pair of changes.
@@ -305,14 +304,21 @@ fn expect_agreement(story: [Step]) {
   var tickets = Map<TicketId, Ticket>(), expected = List<Entry>()
   for number, listed in possible_tickets(story) {
     id = TicketId("FW-{number}")
-    tickets[id] = samples.ticket(id, listed.map(at => id_of(at)))
+    ticket = samples.ticket(id, listed.map(at => id_of(at)))
     required = required_of(story, listed)
-    expected.push(Entry {
-      id,
-      title: "About FW-{number}",
-      outcome: expected_outcome(story, required) else continue,
-      progress: expected_progress(story, required),
-    })
+    section = expected_outcome(story, required) else {
+      tickets[id] = ticket
+      continue
+    }
+
+    progress = expected_progress(story, required)
+    if required_both_ways(story, required).is_empty() {
+      tickets[id] = ticket
+      expected.push(Entry { id, title: "About FW-{number}", outcome: section, progress })
+    } else {
+      expect outcome(move, listed) == section and move.progress(ticket) == progress
+      expect move.entries(Map.of_pairs([(id, ticket)])) fails Contradiction { .. }
+    }
   }
 
   expect move.entries(tickets) == expected
