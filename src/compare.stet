@@ -1,17 +1,17 @@
 // Decides which tickets the customer gains, loses or receives only in part.
 import ./firmware { Firmware }
-import ./lineage { Effect }
+import ./lineage { Effects, is_undo, original_of }
 import ./records { Board, Build, ChangeId, Requirement, Ticket, TicketId }
 import ./requirements {
-  Fix, Goal, is_contradictory, is_fixed, is_met, is_required, is_undo, needs_more_than_undos,
-  original_of, requires_both_ways,
+  Fix, Goal, is_contradictory, is_fixed, is_met, is_required, needs_more_than_undos,
+  requires_both_ways,
 }
 import ./timeline { events_of, is_clear, status_in }
 
 // A customer's move from one build to another.
 pub type Move {
   pub readonly board: Board,
-  pub readonly effects: Map<ChangeId, Effect>,
+  pub readonly effects: Effects,
   pub readonly before: Firmware,
   pub readonly after: Firmware,
 }
@@ -33,12 +33,7 @@ pub Contradiction is Shown {
 }
 
 // `before` and `after` are the two builds' histories, and `effects` has all their changes.
-pub fn Move.new(
-  board: Board,
-  before: [Build],
-  after: [Build],
-  take effects: Map<ChangeId, Effect>,
-) -> Move {
+pub fn Move.new(board: Board, before: [Build], after: [Build], take effects: Effects) -> Move {
   claim succeeds
     == (is_clear(events_of(board, before, effects)) and is_clear(events_of(board, after, effects)))
 

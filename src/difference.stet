@@ -4,12 +4,12 @@ part proofs/difference
 
 import ./compare { Entry, Move, is_refused }
 import ./gather { Gathered, has_changes_of }
-import ./lineage { Effect }
+import ./lineage { Effects, effect_of, is_undo, original_of }
 import ./order { is_in_order }
 import ./records { Board, Build, Change, ChangeId, Ticket, changes_of, covers }
-import ./requirements { is_contradictory, is_required, is_undo, original_of }
+import ./requirements { is_contradictory, is_required }
 import ./strays
-import ./timeline { Event, action_at, effect_of, events_of, is_clear, status_in }
+import ./timeline { Event, action_at, events_of, is_clear, status_in }
 
 pub data Difference {
   entries: List<Entry>,
@@ -108,8 +108,6 @@ pub fn trusted_move(board: Board, gathered: Gathered) -> Move {
 
 // ## What the claims mean
 
-type Effects = Map<ChangeId, Effect>
-
 pub spec fn is_trusted(board: Board, history: [Build], effects: Effects) -> Bool {
   is_in_order(history) and is_clear(events_of(board, history, effects))
 }
@@ -161,6 +159,9 @@ spec fn is_plainly_same(
     or (is_plainly_in(board, gathered.before, effects, original)
       and is_plainly_in(board, gathered.after, effects, original))
 }
+
+// "Plainly in" and "plainly out" say again what `timeline.status_at` does, for the cases that leave
+// no doubt. They're an independent check of that definition, so they mustn't use it.
 
 // Whether the history brings the original to this board afresh, with no later undo for this board.
 spec fn is_plainly_in(
@@ -226,6 +227,8 @@ spec fn takes_out(board: Board, effects: Effects, change: Change, original: Chan
     and is_for(board, effects, change)
 }
 
+// Unlike `Event.is_for_board`, this reads the boards that a change names from its own record, as an
+// independent check of the tracing.
 spec fn is_for(board: Board, effects: Effects, change: Change) -> Bool {
   covers(change.boards else effect_of(effects, change.id).limit, board)
 }

@@ -1,5 +1,5 @@
 // Works out which changes are in effect for one board in one build.
-import ./lineage { Effect }
+import ./lineage { Effects }
 import ./presence { Presence, Status, is_presence }
 import ./records { Board, Build, ChangeId, allows }
 import ./strays { UnclearUndo, is_stray }
@@ -13,7 +13,7 @@ pub type Firmware {
   claim is_replay(@events, @events.size, @presences)
 
 // `history` runs from a first build to the one that's wanted, and `effects` has all its changes.
-pub fn Firmware.new(board: Board, history: [Build], effects: Map<ChangeId, Effect>) -> Firmware {
+pub fn Firmware.new(board: Board, history: [Build], effects: Effects) -> Firmware {
   spec events = events_of(board, history, effects)
   claim succeeds == is_clear(events)
   claim if succeeds { result.events == events }

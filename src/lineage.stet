@@ -14,6 +14,8 @@ pub data Effect {
   target_limit: List<Board>? = none,
 }
 
+pub type Effects = Map<ChangeId, Effect>
+
 pub type BrokenLink = unknown(ChangeId) | circular(ChangeId)
 
 pub BrokenLink is Shown {
@@ -26,7 +28,7 @@ pub BrokenLink is Shown {
 }
 
 // Returns the effect of each of the changes.
-pub fn effects_of(changes: Map<ChangeId, Change>) -> Map<ChangeId, Effect> {
+pub fn effects_of(changes: Map<ChangeId, Change>) -> Effects {
   // Every change is traced to its original, its action and its boards, and nothing else is.
   claim if succeeds {
     every id, _ in changes { result.has(id) }
@@ -69,7 +71,7 @@ pub fn effects_of(changes: Map<ChangeId, Change>) -> Map<ChangeId, Effect> {
 fn untraced_chain(
   start: ChangeId,
   changes: Map<ChangeId, Change>,
-  effects: Map<ChangeId, Effect>,
+  effects: Effects,
 ) -> List<ChangeId> {
   claim if succeeds { effects.has(start) or result.has(start) }
   claim if succeeds {
@@ -128,11 +130,20 @@ fn both(first: List<Board>?, second: List<Board>?) -> List<Board>? {
 
 // ## What the claims mean
 
-pub spec fn is_traced(
-  id: ChangeId,
-  changes: Map<ChangeId, Change>,
-  effects: Map<ChangeId, Effect>,
-) -> Bool {
+// A change that the build server doesn't have is an original that nobody has made.
+pub spec fn effect_of(effects: Effects, id: ChangeId) -> Effect {
+  effects.get(id) else Effect { original: id, action: :make }
+}
+
+pub spec fn original_of(effects: Effects, id: ChangeId) -> ChangeId {
+  effect_of(effects, id).original
+}
+
+pub spec fn is_undo(effects: Effects, id: ChangeId) -> Bool {
+  effect_of(effects, id).action is :undo(_)
+}
+
+pub spec fn is_traced(id: ChangeId, changes: Map<ChangeId, Change>, effects: Effects) -> Bool {
   change = changes.get(id) else return false
   effect = effects.get(id) else return false
   source_id = (change.copy_of else change.undoes)
@@ -150,7 +161,7 @@ pub spec fn is_traced(
 }
 
 // The undo whose id an effect holds is about the same original.
-spec fn holds_own_undo(effect: Effect, effects: Map<ChangeId, Effect>) -> Bool {
+spec fn holds_own_undo(effect: Effect, effects: Effects) -> Bool {
   if effect.action is :undo(undo) | :redo(undo) { effects.get(undo)?.original == effect.original }
 }
 

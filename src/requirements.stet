@@ -1,8 +1,8 @@
 // Reads what a ticket requires on one board, and says what a build needs to have that fix.
-import ./lineage { Action, Effect }
+import ./lineage { Action, Effects, effect_of, is_undo, original_of }
 import ./presence { Status }
 import ./records { Board, ChangeId, Requirement, Ticket, allows, covers }
-import ./timeline { Event, effect_of, status_in }
+import ./timeline { Event, status_in }
 
 // What a required change comes down to, whichever copy of it the ticket names: that an original is
 // in effect, or that it's undone.
@@ -20,7 +20,7 @@ pub type Fix {
   claim @is_more_than_undos == any goal in @goals { not goal.is_undo }
 
 // A ticket requires what it lists for this board, but for any undo whose redo it lists too.
-pub fn Fix.new(board: Board, effects: Map<ChangeId, Effect>, ticket: Ticket) -> Fix {
+pub fn Fix.new(board: Board, effects: Effects, ticket: Ticket) -> Fix {
   claim are_goals_of(board, effects, ticket, result.goals)
   claim result.goals.is_empty() == not any need in ticket.requires { covers(need.boards, board) }
 
@@ -42,7 +42,7 @@ pub fn Fix.new(board: Board, effects: Map<ChangeId, Effect>, ticket: Ticket) -> 
 // What a change that a ticket lists does, and to which original.
 data Part { original: ChangeId, action: Action }
 
-fn part_for(effects: Map<ChangeId, Effect>, change: ChangeId) -> Part {
+fn part_for(effects: Effects, change: ChangeId) -> Part {
   // The build server doesn't know a change that's still being written, and no build has it.
   effect = effects.get(change) else return Part { original: change, action: :make }
   Part { original: effect.original, action: effect.action }
@@ -65,8 +65,6 @@ pub fn Fix.required_both_ways(self) -> ChangeId? {
 
 // ## What the claims mean
 
-type Effects = Map<ChangeId, Effect>
-
 pub spec fn is_required(board: Board, effects: Effects, ticket: Ticket, need: Requirement) -> Bool {
   covers(need.boards, board)
     and if effect_of(effects, need.change).action is :undo(id) {
@@ -74,14 +72,6 @@ pub spec fn is_required(board: Board, effects: Effects, ticket: Ticket, need: Re
         covers(other.boards, board) and effect_of(effects, other.change).action == :redo(id)
       }
     }
-}
-
-pub spec fn original_of(effects: Effects, id: ChangeId) -> ChangeId {
-  effect_of(effects, id).original
-}
-
-pub spec fn is_undo(effects: Effects, id: ChangeId) -> Bool {
-  effect_of(effects, id).action is :undo(_)
 }
 
 spec fn is_goal_of(effects: Effects, need: Requirement, goal: Goal) -> Bool {

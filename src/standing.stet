@@ -2,7 +2,7 @@
 part proofs/standing
 
 import ./requirements { Fix, Goal, meets }
-import ./lineage { Effect }
+import ./lineage { Effects }
 import ./records { Board, Build, BuildId, ChangeId }
 import ./timeline { Event, events_of, status_at, status_in }
 import ./trail { Cause, State, Trail, is_trail, status_is_right }
@@ -16,8 +16,6 @@ pub type Verdict =
   | not_fixed(last_fixed: BuildId?)
 
 pub data Need { goal: Goal, state: State }
-
-type Effects = Map<ChangeId, Effect>
 
 // `fix` is what the ticket requires on this board. The history's last build is made for it.
 pub fn of(board: Board, history: [Build], effects: Effects, fix: Fix) -> Standing {

@@ -1,6 +1,6 @@
 // A stray is a copy, an undo or a redo that names no boards, and inherits neither the customer's
 // board nor any of its own build's. The records can't say which board it was meant for.
-import ./lineage { Effect }
+import ./lineage { Effect, Effects }
 import ./records { Board, Build, BuildId, Change, ChangeId, allows }
 
 // A stray undo of a change that its history had brought to the board.
@@ -24,14 +24,14 @@ pub fn in_just_one(
   board: Board,
   before: [Build],
   after: [Build],
-  effects: Map<ChangeId, Effect>,
+  effects: Effects,
 ) -> List<ChangeId> {
   earlier = strays_in(board, before, effects)
   later = strays_in(board, after, effects)
   earlier.union(later).into_list().filter(id => earlier.has(id) != later.has(id))
 }
 
-fn strays_in(board: Board, history: [Build], effects: Map<ChangeId, Effect>) -> Set<ChangeId> {
+fn strays_in(board: Board, history: [Build], effects: Effects) -> Set<ChangeId> {
   var strays = Set<ChangeId>()
   for build in history {
     for change in build.changes {

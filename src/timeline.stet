@@ -1,7 +1,7 @@
 // Says what it means for a change to be in effect for a board, after a history of builds. Only
 // claims use this, and it calls none of the code that they're about.
 import ./presence { Status }
-import ./lineage { Action, Effect }
+import ./lineage { Action, Effect, Effects, effect_of }
 import ./records { Board, Build, BuildId, Change, ChangeId, covers }
 
 // One line of a build's change list, as one board sees it.
@@ -16,20 +16,15 @@ pub data Event {
 }
 
 // All of a history's events, oldest first.
-pub spec fn events_of(board: Board, history: [Build], effects: Map<ChangeId, Effect>) -> [Event] {
+pub spec fn events_of(board: Board, history: [Build], effects: Effects) -> [Event] {
   history.flat_map(build => events_in(board, build, effects))
 }
 
-pub spec fn events_in(board: Board, build: Build, effects: Map<ChangeId, Effect>) -> [Event] {
+pub spec fn events_in(board: Board, build: Build, effects: Effects) -> [Event] {
   build.changes.map(change => event_of(board, build, change, effects))
 }
 
-pub spec fn event_of(
-  board: Board,
-  build: Build,
-  change: Change,
-  effects: Map<ChangeId, Effect>,
-) -> Event {
+pub spec fn event_of(board: Board, build: Build, change: Change, effects: Effects) -> Event {
   effect = effect_of(effects, change.id)
   Event {
     change: change.id,
@@ -44,9 +39,12 @@ pub spec fn event_of(
   }
 }
 
-// A change that the build server doesn't have is an original that nobody has made.
-pub spec fn effect_of(effects: Map<ChangeId, Effect>, id: ChangeId) -> Effect {
-  effects.get(id) else Effect { original: id, action: :make }
+// Whether the event is that of a change with this effect.
+pub spec fn has_effect(event: Event, board: Board, effect: Effect) -> Bool {
+  event.original == effect.original
+    and event.action == effect.action
+    and event.is_for_board == covers(effect.limit, board)
+    and event.is_target_for_board == covers(effect.target_limit, board)
 }
 
 // What the event at `at` does to this original on the board. A redo whose undo doesn't stand there
@@ -63,7 +61,8 @@ pub spec fn action_at(events: [Event], at: Int, original: ChangeId) -> Action? {
   event.action
 }
 
-// Whether this undo of the original, or a copy of it, stands after the events before `end`.
+// Whether this undo of the original, or a copy of it, stands after the events before `end`. This
+// goes an event at a time, as the code does.
 pub spec fn stands(events: [Event], end: Int, original: ChangeId, id: ChangeId) -> Bool {
   if end <= 0 { return false }
   match action_at(events, end - 1, original) {
@@ -74,7 +73,8 @@ pub spec fn stands(events: [Event], end: Int, original: ChangeId, id: ChangeId) 
   }
 }
 
-// An undo stands until it's undone itself, or its change is made afresh.
+// An undo stands until it's undone itself, or its change is made afresh. This says what `stands`
+// does in the rule's own words, as an independent check, and the statuses are defined by it.
 pub spec fn is_standing_undo(events: [Event], at: Int, end: Int, original: ChangeId) -> Bool {
   action_at(events, at, original) is some(:undo(id)) and every later in at + 1..end {
     action_at(events, later, original) != some(:make)
@@ -82,23 +82,18 @@ pub spec fn is_standing_undo(events: [Event], at: Int, end: Int, original: Chang
   }
 }
 
-pub spec fn is_withdrawn(events: [Event], original: ChangeId) -> Bool {
-  any at in 0..events.size { is_standing_undo(events, at, events.size, original) }
-}
-
 pub spec fn is_made(events: [Event], end: Int, original: ChangeId) -> Bool {
   any at in 0..end { action_at(events, at, original) == some(:make) }
-}
-
-pub spec fn status_in(events: [Event], original: ChangeId) -> Status {
-  if is_withdrawn(events, original) { return :withdrawn }
-  if is_made(events, events.size, original) { :in_effect } else { :absent }
 }
 
 // The status that an original had after the events before `end`.
 pub spec fn status_at(events: [Event], end: Int, original: ChangeId) -> Status {
   if any at in 0..end { is_standing_undo(events, at, end, original) } { return :withdrawn }
   if is_made(events, end, original) { :in_effect } else { :absent }
+}
+
+pub spec fn status_in(events: [Event], original: ChangeId) -> Status {
+  status_at(events, events.size, original)
 }
 
 // Whether this is a stray undo of a change that was brought to the board at any time before it.
@@ -129,7 +124,7 @@ pub proof fn stands_as_listed(events: [Event], end: Int, original: ChangeId) {
 pub proof fn event_at(
   board: Board,
   history: [Build],
-  effects: Map<ChangeId, Effect>,
+  effects: Effects,
   build_at: Int,
   change_at: Int,
 ) {

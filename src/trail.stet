@@ -3,7 +3,7 @@ part proofs/trail
 
 import ./lineage { Effect }
 import ./presence { Presence, is_presence }
-import ./records { Board, BuildId, ChangeId, allows, covers }
+import ./records { Board, BuildId, ChangeId, allows }
 import ./timeline { Event, action_at, is_standing_undo, status_at }
 
 // A change as a history lists it. `line` is how many changes the history lists before it.

@@ -1,18 +1,12 @@
 // Shows that `timeline` gives the expected status to a change that's plainly in or out of a build.
 part of difference
 
-spec fn is_event_of(board: Board, effects: Effects, change: Change, event: Event) -> Bool {
-  effect = effect_of(effects, change.id)
-  event.original == effect.original
-    and event.action == effect.action
-    and event.is_for_board == covers(effect.limit, board)
-    and event.is_target_for_board == covers(effect.target_limit, board)
-}
-
 proof fn events_match_changes(board: Board, history: [Build], effects: Effects) {
   spec events = events_of(board, history, effects)
   claim events.size == changes_of(history).size
-  claim every at, change in changes_of(history) { is_event_of(board, effects, change, events[at]) }
+  claim every at, change in changes_of(history) {
+    timeline.has_effect(events[at], board, effect_of(effects, change.id))
+  }
 
   if history.last() is some(last) {
     spec earlier = history[..history.size - 1]

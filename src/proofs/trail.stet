@@ -48,10 +48,7 @@ spec fn has_first_for_others(first: Cause?, events: [Event], end: Int, original:
 pub spec fn is_next(events: [Event], board: Board, effect: Effect, cause: Cause) -> Bool {
   is_listed(events, events.size, cause)
     and events.get(cause.line) is some(event)
-    and event.original == effect.original
-    and event.action == effect.action
-    and event.is_for_board == covers(effect.limit, board)
-    and event.is_target_for_board == covers(effect.target_limit, board)
+    and timeline.has_effect(event, board, effect)
 }
 
 pub proof fn status_is_right(trail: Trail, events: [Event], end: Int, original: ChangeId) {
