@@ -1,13 +1,13 @@
-// Says where each ticket that the customer asks about stands, and why.
+// Says where each ticket that the customer asks about assessed, and why.
+import ./assessment { Assessment, Verdict, is_assessment }
 import ./compare { Entry, Move, Outcome, Progress }
-import ./difference { is_trusted }
 import ./gather { Gathered }
 import ./lineage
 import ./records { Board, Build, ChangeId, Ticket, TicketId }
 import ./requirements { is_contradictory, is_fixed }
-import ./standing { Standing, Verdict, is_standing }
 import ./strays
 import ./timeline { events_of }
+import ./trust { is_trusted }
 
 pub data Accounts {
   accounts: List<Account>,
@@ -19,8 +19,8 @@ pub data Account {
   title: Text,
   listing: Listing,
   progress: Progress,
-  before: Standing,
-  after: Standing,
+  before: Assessment,
+  after: Assessment,
 }
 
 // What the notes do with a ticket. They never fetch one that's `unnamed`.
@@ -36,7 +36,7 @@ pub fn of(board: Board, gathered: Gathered, asked: [TicketId]) -> Accounts {
     succeeds
       == (is_trusted(board, gathered.before, effects)
         and is_trusted(board, gathered.after, effects)
-        and difference.trusted_move(board, gathered) returns move
+        and trust.checked_move(board, gathered) returns move
         and every id in asked { not stops_notes(move, gathered, gathered.tickets[id]) })
   } else {
     fails
@@ -54,11 +54,11 @@ pub fn of(board: Board, gathered: Gathered, asked: [TicketId]) -> Accounts {
   // Each ticket that's asked about has one account, and no other has any.
   claim if succeeds { result.accounts.map(one => one.id) == Set.of(asked).keys() }
 
-  claim if succeeds and difference.trusted_move(board, gathered) returns move {
+  claim if succeeds and trust.checked_move(board, gathered) returns move {
     every one in result.accounts { one == account_of(move, gathered, gathered.tickets[one.id]) }
   }
 
-  move = difference.trusted_move(board, gathered)
+  move = trust.checked_move(board, gathered)
   Accounts {
     accounts: Set.of(asked).into_list().map(id => account_of(move, gathered, gathered.tickets[id])),
     strays: strays.in_just_one(board, gathered.before, gathered.after, move.effects),
@@ -77,11 +77,11 @@ fn account_of(move: Move, gathered: Gathered, ticket: Ticket) -> Account {
     (result.listing is :unnamed) == not gathered.named.has(ticket.id)
   }
 
-  // Each build's standing is the one that its own history gives this ticket.
+  // Each build's assessment is the one that its own history gives this ticket.
   spec required = move.fix(ticket).goals
   claim if succeeds {
-    is_standing(result.before, move.board, gathered.before, move.effects, required)
-      and is_standing(result.after, move.board, gathered.after, move.effects, required)
+    is_assessment(result.before, move.board, gathered.before, move.effects, required)
+      and is_assessment(result.after, move.board, gathered.after, move.effects, required)
   }
 
   // The listing and the counts are those of the notes, whichever other tickets those are made from.
@@ -107,11 +107,11 @@ fn account_of(move: Move, gathered: Gathered, ticket: Ticket) -> Account {
 
   // A cause is listed by the build that's named with it, in that history.
   claim if succeeds {
-    every need in result.before.needs { standing.names_listed_cause(need.state, gathered.before) }
+    every need in result.before.needs { assessment.names_listed_cause(need.state, gathered.before) }
   }
 
   claim if succeeds {
-    every need in result.after.needs { standing.names_listed_cause(need.state, gathered.after) }
+    every need in result.after.needs { assessment.names_listed_cause(need.state, gathered.after) }
   }
 
   fix = move.fix(ticket)
@@ -120,8 +120,8 @@ fn account_of(move: Move, gathered: Gathered, ticket: Ticket) -> Account {
     title: ticket.title,
     listing: listing_of(move, gathered.named, ticket),
     progress: move.progress(ticket),
-    before: standing.of(move.board, gathered.before, move.effects, fix),
-    after: standing.of(move.board, gathered.after, move.effects, fix),
+    before: assessment.of(move.board, gathered.before, move.effects, fix),
+    after: assessment.of(move.board, gathered.after, move.effects, fix),
   }
 }
 

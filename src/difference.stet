@@ -9,7 +9,8 @@ import ./order { is_in_order }
 import ./records { Board, Build, Change, ChangeId, Ticket, changes_of, covers }
 import ./requirements { is_contradictory, is_required }
 import ./strays
-import ./timeline { Event, action_at, events_of, is_clear, status_in }
+import ./timeline { Event, action_at, events_of, status_in }
+import ./trust { is_trusted }
 
 pub data Difference {
   entries: List<Entry>,
@@ -87,7 +88,7 @@ pub fn of(board: Board, gathered: Gathered) -> Difference {
     }
   }
 
-  move = trusted_move(board, gathered)
+  move = trust.checked_move(board, gathered)
   proof plain_cases_agree(board, gathered.before, gathered.changes, move.effects)
   proof plain_cases_agree(board, gathered.after, gathered.changes, move.effects)
 
@@ -98,19 +99,7 @@ pub fn of(board: Board, gathered: Gathered) -> Difference {
   }
 }
 
-// The notes and the accounts both begin here, so that they refuse the same records.
-pub fn trusted_move(board: Board, gathered: Gathered) -> Move {
-  effects = lineage.effects_of(gathered.changes)
-  order.check(gathered.before)
-  order.check(gathered.after)
-  Move(board, gathered.before, gathered.after, effects)
-}
-
 // ## What the claims mean
-
-pub spec fn is_trusted(board: Board, history: [Build], effects: Effects) -> Bool {
-  is_in_order(history) and is_clear(events_of(board, history, effects))
-}
 
 spec fn lacks_part(board: Board, history: [Build], effects: Effects, ticket: Ticket) -> Bool {
   any need in ticket.requires {

@@ -183,8 +183,8 @@ fn listed_changes(builds: Map<BuildId, Build>) -> Map<ChangeId, Change> {
   claim if fails Mismatch.conflicting(id) {
     any first: Change {
       any second: Change {
-        is_listed(builds, id, first)
-          and is_listed(builds, id, second)
+        is_in_some_build(builds, id, first)
+          and is_in_some_build(builds, id, second)
           and not say_the_same(first, second)
       }
     }
@@ -192,7 +192,7 @@ fn listed_changes(builds: Map<BuildId, Build>) -> Map<ChangeId, Change> {
 
   var changes = Map<ChangeId, Change>()
   for _, build in builds {
-    invariant every id, kept in changes { is_listed(builds, id, kept) }
+    invariant every id, kept in changes { is_in_some_build(builds, id, kept) }
 
     for change in build.changes {
       if not changes.get_or_insert(change.id, change).matches(change) {
@@ -254,7 +254,7 @@ pub spec fn has_tickets_of(tickets: Map<TicketId, Ticket>, builds: [Build]) -> B
   }
 }
 
-spec fn is_listed(builds: Map<BuildId, Build>, id: ChangeId, change: Change) -> Bool {
+spec fn is_in_some_build(builds: Map<BuildId, Build>, id: ChangeId, change: Change) -> Bool {
   change.id == id and any _, build in builds { build.changes.has(change) }
 }
 

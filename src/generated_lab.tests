@@ -274,7 +274,7 @@ pub fn Plan.expected_accounts(self, asked: [Number]) -> Text {
     parts = model.parts_of(@story(), @required_on_z1(number))
     for (tip, line) in [("old", Line.old_line), ("new", Line.new_line)] {
       history = @history(BuildId(tip))
-      text.add("  Build {tip}: {@standing(history, line, parts)}\n")
+      text.add("  Build {tip}: {@verdict(history, line, parts)}\n")
       for part in parts { text.add("    needs {@need(history, line, part)}\n") }
     }
   }
@@ -308,7 +308,7 @@ fn Plan.has_fix(self, build: Build, line: Line, parts: [Int]) -> Bool {
   model.has_fix(model.as_of(@story(), last + 1), line, parts)
 }
 
-fn Plan.standing(self, history: [Build], line: Line, parts: [Int]) -> Text {
+fn Plan.verdict(self, history: [Build], line: Line, parts: [Int]) -> Text {
   if parts.is_empty() { return "nothing required" }
 
   for_z1 = history.filter(build => build.boards.has("Z1"))

@@ -1246,13 +1246,13 @@ test "no title or id can add a line to an account, or control the terminal" {
     [build("a\n", none, [Change { id: "c\r", tickets: ["T1"] }]), build("b", "a\n", [])],
     [Ticket { ..ticket("T1", ["c\r"]), title: "Hang\n\u{1b}[2J" }],
   )
-  stands = "  Build b: fixed since build a\u{fffd}\n"
+  assessed = "  Build b: fixed since build a\u{fffd}\n"
     + "    needs c\u{fffd}: in effect by c\u{fffd} in build a\u{fffd}"
   with_lab(() => {
     expect run_command("--board Z1 --why T1 b b") == accounts_for(
       "b",
       "b",
-      "T1: Hang\u{fffd}\u{fffd}[2J\n  In the notes: not listed\n{stands}\n{stands}",
+      "T1: Hang\u{fffd}\u{fffd}[2J\n  In the notes: not listed\n{assessed}\n{assessed}",
     )
   })
 }

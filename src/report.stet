@@ -1,10 +1,10 @@
 // Words the notes, and the accounts of single tickets, for the customer.
 import printf
 import ./account { Account, Listing }
+import ./assessment { Need, Assessment }
 import ./compare { Outcome, Progress }
 import ./duplicates { Group }
 import ./records { Board, BuildId, TicketId }
-import ./standing { Need, Standing }
 import ./trail { Cause }
 
 table heading(outcome: Outcome) -> Str {
@@ -126,8 +126,8 @@ pub fn accounts(board: Board, from: BuildId, to: BuildId, asked: [Account]) -> T
 fn account_lines(from: BuildId, to: BuildId, one: Account) -> List<Text> {
   Progress { required, before, after } = one.progress
   ["", "{Str(one.id)}: {one.title}", "  In the notes: {listing_words(one.listing)}"]
-    + standing_lines(from, one.before, before, required)
-    + standing_lines(to, one.after, after, required)
+    + assessment_lines(from, one.before, before, required)
+    + assessment_lines(to, one.after, after, required)
 }
 
 table listing_words(listed: Listing) -> Str {
@@ -139,9 +139,9 @@ table listing_words(listed: Listing) -> Str {
 }
 
 // The build has `met` of the changes that are required.
-fn standing_lines(build: BuildId, stands: Standing, met: Int, required: Int) -> List<Text> {
+fn assessment_lines(build: BuildId, assessed: Assessment, met: Int, required: Int) -> List<Text> {
   not_fixed = "not fixed ({met} of {required} changes)"
-  verdict: Text = match stands.verdict {
+  verdict: Text = match assessed.verdict {
     :nothing_required => "nothing required"
     :fixed(since) => "fixed since build {Str(since)}"
     :not_affected => "not affected"
@@ -149,7 +149,7 @@ fn standing_lines(build: BuildId, stands: Standing, met: Int, required: Int) -> 
     :not_fixed(some(last)) => "{not_fixed}, last fixed in build {Str(last)}"
   }
 
-  ["  Build {Str(build)}: {verdict}"] + stands.needs.map(need => need_line(need))
+  ["  Build {Str(build)}: {verdict}"] + assessed.needs.map(need => need_line(need))
 }
 
 fn need_line(need: Need) -> Text {

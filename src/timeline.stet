@@ -1,7 +1,7 @@
 // Says what it means for a change to be in effect for a board, after a history of builds. Only
 // claims use this, and it calls none of the code that they're about.
-import ./presence { Status }
 import ./lineage { Action, Effect, Effects, effect_of }
+import ./presence { Status }
 import ./records { Board, Build, BuildId, Change, ChangeId, covers }
 
 // One line of a build's change list, as one board sees it.

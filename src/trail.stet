@@ -71,19 +71,20 @@ pub spec fn is_state(state: State, events: [Event], original: ChangeId) -> Bool 
   is_absent = status_at(events, end, original) == :absent
   match state {
     :in_effect(cause) =>
-      is_listed(events, end, cause) and has_brought(events, cause.line, end, original)
-    :withdrawn(cause) => is_listed(events, end, cause)
+      names_its_line(events, end, cause) and has_brought(events, cause.line, end, original)
+    :withdrawn(cause) => names_its_line(events, end, cause)
       and is_standing_undo(events, cause.line, end, original)
       and every at in 0..cause.line { not is_standing_undo(events, at, end, original) }
     :for_other_boards(cause) => is_absent
-      and is_listed(events, end, cause)
+      and names_its_line(events, end, cause)
       and is_first_for_others(events, cause.line, original)
     :absent => is_absent and every at in 0..end { not is_for_others(events, at, original) }
     :unknown => false
   }
 }
 
-spec fn is_listed(events: [Event], end: Int, cause: Cause) -> Bool {
+// Whether the cause names the change and the build of the event at its line, which is before `end`.
+spec fn names_its_line(events: [Event], end: Int, cause: Cause) -> Bool {
   cause.line < end
     and events.get(cause.line) is some(event)
     and event.change == cause.change

@@ -14,7 +14,7 @@ pub spec fn is_trail(trail: Trail, events: [Event], end: Int, original: ChangeId
 spec fn has_undoers(trail: Trail, events: [Event], end: Int, original: ChangeId) -> Bool {
   every id in trail.presence.standing_undos {
     trail.undone_by.get(id) is some(cause)
-      and is_listed(events, end, cause)
+      and names_its_line(events, end, cause)
       and is_standing_as(events, cause.line, end, original, id)
       and every at in 0..cause.line { not is_standing_as(events, at, end, original, id) }
   }
@@ -33,7 +33,7 @@ spec fn is_standing_as(
 spec fn has_bringer(brought_by: Cause?, events: [Event], end: Int, original: ChangeId) -> Bool {
   cause = brought_by else return not timeline.is_made(events, end, original)
   timeline.is_made(events, end, original)
-    and is_listed(events, end, cause)
+    and names_its_line(events, end, cause)
     and if status_at(events, end, original) == :in_effect {
       has_brought(events, cause.line, end, original)
     }
@@ -41,12 +41,12 @@ spec fn has_bringer(brought_by: Cause?, events: [Event], end: Int, original: Cha
 
 spec fn has_first_for_others(first: Cause?, events: [Event], end: Int, original: ChangeId) -> Bool {
   cause = first else return every at in 0..end { not is_for_others(events, at, original) }
-  is_listed(events, end, cause) and is_first_for_others(events, cause.line, original)
+  names_its_line(events, end, cause) and is_first_for_others(events, cause.line, original)
 }
 
 // Whether the cause's line has this effect, as the board sees it.
 pub spec fn is_next(events: [Event], board: Board, effect: Effect, cause: Cause) -> Bool {
-  is_listed(events, events.size, cause)
+  names_its_line(events, events.size, cause)
     and events.get(cause.line) is some(event)
     and timeline.has_effect(event, board, effect)
 }

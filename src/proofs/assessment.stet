@@ -1,5 +1,5 @@
 // Shows that one pass over a history judges each build as its own whole history would.
-part of standing
+part of assessment
 
 spec fn depends_on(fix: Fix, original: ChangeId) -> Bool {
   any goal in fix.goals { goal.original == original }

@@ -1,13 +1,14 @@
-// Works out where one fix stands at the end of one history, and which builds have had it.
-part proofs/standing
+// Assesses one fix at the end of one history: whether the build has it, which builds have had it,
+// and the state of each change that it needs.
+part proofs/assessment
 
-import ./requirements { Fix, Goal, meets }
 import ./lineage { Effects }
 import ./records { Board, Build, BuildId, ChangeId }
+import ./requirements { Fix, Goal, meets }
 import ./timeline { Event, events_of, status_at, status_in }
 import ./trail { Cause, State, Trail, is_trail, status_is_right }
 
-pub data Standing { verdict: Verdict, needs: List<Need> }
+pub data Assessment { verdict: Verdict, needs: List<Need> }
 
 pub type Verdict =
   | nothing_required
@@ -18,11 +19,11 @@ pub type Verdict =
 pub data Need { goal: Goal, state: State }
 
 // `fix` is what the ticket requires on this board. The history's last build is made for it.
-pub fn of(board: Board, history: [Build], effects: Effects, fix: Fix) -> Standing {
+pub fn of(board: Board, history: [Build], effects: Effects, fix: Fix) -> Assessment {
   proved require history.last() is some(last) and last.boards.has(board)
 
   spec goals = fix.goals
-  claim is_standing(result, board, history, effects, goals)
+  claim is_assessment(result, board, history, effects, goals)
 
   // A build is only named if it's made for the board, and has the fix.
   claim if result.verdict is :fixed(id) | :not_fixed(some(id)) {
@@ -65,7 +66,7 @@ pub fn of(board: Board, history: [Build], effects: Effects, fix: Fix) -> Standin
     fixed_or_not(board, history, has_fix)
   }
 
-  Standing { verdict, needs }
+  Assessment { verdict, needs }
 }
 
 // Goes back through the builds that are made for the board, to where the fix came or went.
@@ -147,16 +148,16 @@ spec fn which_meet(board: Board, history: [Build], effects: Effects, goals: [Goa
   range_list(0, history.size).map(at => meets(events_of(board, history[..at + 1], effects), goals))
 }
 
-pub spec fn is_standing(
-  stands: Standing,
+pub spec fn is_assessment(
+  assessed: Assessment,
   board: Board,
   history: [Build],
   effects: Effects,
   goals: [Goal],
 ) -> Bool {
-  is_verdict(stands.verdict, board, history, effects, goals)
-    and stands.needs.size == goals.size
-    and every at, need in stands.needs {
+  is_verdict(assessed.verdict, board, history, effects, goals)
+    and assessed.needs.size == goals.size
+    and every at, need in assessed.needs {
       need.goal == goals[at] and is_need(need, board, history, effects)
     }
 }
