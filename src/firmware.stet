@@ -1,13 +1,16 @@
 // Works out which changes are in effect for one board in one build.
 import ./lineage { Effects }
-import ./presence { Presence, Status, is_presence }
+import ./presence { Presence, Status }
 import ./records { Board, Build, ChangeId, allows }
 import ./strays { UnclearUndo, is_stray }
 import ./timeline { Event, events_of, is_clear, status_in }
 
+// The notes don't say which change put an original where it is, so they don't keep that.
+data NoCause {}
+
 pub type Firmware {
   // Each original that has been made or undone for this board.
-  presences: Map<ChangeId, Presence>,
+  presences: Map<ChangeId, Presence<NoCause>>,
   pub readonly events: ProofOnly<List<Event>>,  // the history that it came from
 }
   claim is_replay(@events, @events.size, @presences)
@@ -18,7 +21,7 @@ pub fn Firmware.new(board: Board, history: [Build], effects: Effects) -> Firmwar
   claim succeeds == is_clear(events)
   claim if succeeds { result.events == events }
 
-  var presences = Map<ChangeId, Presence>()
+  var presences = Map<ChangeId, Presence<NoCause>>()
   spec var done = 0
   for build_at, build in history {
     invariant done == events_of(board, history[..build_at], effects).size
@@ -32,10 +35,11 @@ pub fn Firmware.new(board: Board, history: [Build], effects: Effects) -> Firmwar
       proof timeline.event_at(board, history, effects, build_at, change_at)
       effect = effects[change.id]
       if allows(effect.limit, board) {
-        presences.get_or_insert(effect.original, Presence()).apply(board, effect)
+        presences.get_or_insert(effect.original, Presence()).apply(board, effect, NoCause {})
       } else if is_stray(board, build, change, effect)
           and effect.action is :undo(_)
-          and presences.get(effect.original)?.was_made == true {
+          and presences.get(effect.original) is some(had)
+          and had.brought_by is not none {
         prove timeline.is_unclear_undo(events, done)
         fail UnclearUndo { change: change.id, build: build.id }
       }
@@ -61,8 +65,16 @@ pub fn Firmware.status(self, original: ChangeId) -> Status {
 // ## What the claims mean
 
 // What `Firmware.new` knows once it has gone through the events before `end`.
-spec fn is_replay(events: [Event], end: Int, presences: Map<ChangeId, Presence>) -> Bool {
+spec fn is_replay(events: [Event], end: Int, presences: Map<ChangeId, Presence<NoCause>>) -> Bool {
   (every original: ChangeId {
-    is_presence(presences.get(original) else Presence(), events, end, original)
-  }) and (every at in 0..end { not timeline.is_unclear_undo(events, at) })
+    every id: ChangeId {
+      (presences.get(original) is some(one) and one.standing_undos.has(id))
+        == timeline.stands(events, end, original, id)
+    }
+  })
+    and (every original: ChangeId {
+      (presences.get(original) is some(one) and one.brought_by is not none)
+        == timeline.is_made(events, end, original)
+    })
+    and (every at in 0..end { not timeline.is_unclear_undo(events, at) })
 }

@@ -2,60 +2,43 @@
 // accounts both go by this.
 import ./lineage { Action, Effect }
 import ./records { Board, ChangeId, allows }
-import ./timeline { Event, status_at }
 
 pub type Status = absent | in_effect | withdrawn
 
-pub type Presence {
-  pub readonly was_made: Bool,  // whether the board has had the change, even if it lost it
-  pub readonly standing_undos: Set<ChangeId>,
+// A `Cause` is whatever the caller wants to remember of a change that made a difference.
+pub type Presence<Cause> {
+  pub readonly brought_by: Cause?,  // what last put it into effect, or none if nothing has made it
+  pub readonly standing_undos: Map<ChangeId, Cause>,  // for each, the oldest copy that stands
 }
 
-pub fn Presence.new() -> Presence { Presence { was_made: false, standing_undos: Set() } }
+pub fn Presence.new() -> Presence<Cause> { Presence { brought_by: none, standing_undos: Map() } }
 
 // Applies the history's next change that's about this original, and is for this board.
-pub fn Presence.apply(edit self, board: Board, effect: Effect) {
+pub fn Presence.apply(edit self, board: Board, effect: Effect, take cause: Cause) {
   proved require allows(effect.limit, board)
 
+  was_in_effect = @status() == :in_effect
   match @action_of(board, effect) {
-    :make => {
-      @was_made = true
-      @standing_undos = Set()
+    :make => if not was_in_effect {
+      @standing_undos = Map()
+      @brought_by = cause
     }
-    :undo(id) => @standing_undos.add(id)
-    :redo(id) => @standing_undos.swap_remove(id)
+    :undo(id) => _ = @standing_undos.get_or_insert(id, cause)
+    :redo(id) => {
+      _ = @standing_undos.swap_remove(id)
+      if not was_in_effect and @status() == :in_effect { @brought_by = cause }
+    }
   }
 }
 
 // With no standing undo to reverse on this board, a redo is just a copy of the original.
 fn Presence.action_of(self, board: Board, effect: Effect) -> Action {
   :redo(id) = effect.action else return effect.action
-  if not @standing_undos.has(id) and allows(effect.target_limit, board) {
-    :make
-  } else {
-    effect.action
-  }
+  is_copy = not @standing_undos.has(id) and allows(effect.target_limit, board)
+  if is_copy { :make } else { effect.action }
 }
 
 pub fn Presence.status(self) -> Status {
   if not @standing_undos.is_empty() { return :withdrawn }
-  if @was_made { :in_effect } else { :absent }
-}
-
-// ## What the claims mean
-
-// Whether this is the original's presence after the events before `end`.
-pub spec fn is_presence(presence: Presence, events: [Event], end: Int, original: ChangeId) -> Bool {
-  presence.was_made == timeline.is_made(events, end, original) and every id: ChangeId {
-    presence.standing_undos.has(id) == timeline.stands(events, end, original, id)
-  }
-}
-
-// ## Lemmas
-
-pub proof fn status_is_right(presence: Presence, events: [Event], end: Int, original: ChangeId) {
-  require is_presence(presence, events, end, original)
-  claim presence.status() == status_at(events, end, original)
-
-  timeline.stands_as_listed(events, end, original)
+  if @brought_by is none { :absent } else { :in_effect }
 }

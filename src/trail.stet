@@ -2,7 +2,7 @@
 part proofs/trail
 
 import ./lineage { Effect }
-import ./presence { Presence, is_presence }
+import ./presence { Presence }
 import ./records { Board, BuildId, ChangeId, allows }
 import ./timeline { Event, action_at, is_standing_undo, status_at }
 
@@ -12,15 +12,11 @@ pub data Cause { change: ChangeId, build: BuildId, line: Int }
 pub type State = in_effect(Cause) | withdrawn(Cause) | for_other_boards(Cause) | unknown | absent
 
 pub type Trail {
-  pub readonly presence: Presence,
-  brought_by: Cause?,               // what last put it into effect
-  undone_by: Map<ChangeId, Cause>,  // for each undo, the listing from which it has last stood
-  for_other_boards: Cause?,         // the first time that it was made or copied for them
+  pub readonly presence: Presence<Cause>,
+  for_other_boards: Cause?,  // the first time that it was made or copied for them
 }
 
-pub fn Trail.new() -> Trail {
-  Trail { presence: Presence(), brought_by: none, undone_by: Map(), for_other_boards: none }
-}
+pub fn Trail.new() -> Trail { Trail { presence: Presence(), for_other_boards: none } }
 
 // Adds the history's next change that's about this original.
 pub fn Trail.add(edit self, board: Board, effect: Effect, take cause: Cause) {
@@ -34,15 +30,11 @@ pub fn Trail.add(edit self, board: Board, effect: Effect, take cause: Cause) {
     timeline.stands_as_listed(events, line, effect.original)
   }
 
-  if not allows(effect.limit, board) {
-    if effect.action is :make and @for_other_boards is none { @for_other_boards = cause }
-    return
+  if allows(effect.limit, board) {
+    @presence.apply(board, effect, cause)
+  } else if effect.action is :make and @for_other_boards is none {
+    @for_other_boards = cause
   }
-
-  if effect.action is :undo(id) and not @presence.standing_undos.has(id) { @undone_by[id] = cause }
-  was_in_effect = @presence.status() == :in_effect
-  @presence.apply(board, effect)
-  if not was_in_effect and @presence.status() == :in_effect { @brought_by = cause }
 }
 
 pub fn Trail.state(self) -> State {
@@ -52,14 +44,10 @@ pub fn Trail.state(self) -> State {
     }
   }
 
-  match @presence.status() {
-    :in_effect => :in_effect(@brought_by else panic("nothing brought a change that's in effect"))
-    :withdrawn => {
-      undos = @presence.standing_undos.map(id => @undone_by[id])
-      :withdrawn(undos.min_by(undo => undo.line) else panic("no undo of a withdrawn change stands"))
-    }
-    :absent => :for_other_boards(@for_other_boards else return :absent)
-  }
+  oldest_undo = @presence.standing_undos.values().min_by(undo => undo.line)
+  if oldest_undo is some(cause) { return :withdrawn(cause) }
+  if @presence.brought_by is some(cause) { return :in_effect(cause) }
+  :for_other_boards(@for_other_boards else return :absent)
 }
 
 // ## What the claims mean

@@ -4,30 +4,28 @@ part of trail
 // What a trail holds once it has been given its original's events before `end`.
 pub spec fn is_trail(trail: Trail, events: [Event], end: Int, original: ChangeId) -> Bool {
   opaque
-  is_presence(trail.presence, events, end, original)
-    and has_undoers(trail, events, end, original)
-    and has_bringer(trail.brought_by, events, end, original)
+  has_standing(trail.presence.standing_undos, events, end, original)
+    and has_bringer(trail.presence.brought_by, events, end, original)
     and has_first_for_others(trail.for_other_boards, events, end, original)
 }
 
-// Each undo that stands has its oldest listing that does.
-spec fn has_undoers(trail: Trail, events: [Event], end: Int, original: ChangeId) -> Bool {
-  every id in trail.presence.standing_undos {
-    trail.undone_by.get(id) is some(cause)
-      and names_its_line(events, end, cause)
-      and is_standing_as(events, cause.line, end, original, id)
-      and every at in 0..cause.line { not is_standing_as(events, at, end, original, id) }
-  }
-}
-
-spec fn is_standing_as(
+spec fn has_standing(
+  standing: Map<ChangeId, Cause>,
   events: [Event],
-  at: Int,
   end: Int,
   original: ChangeId,
-  id: ChangeId,
 ) -> Bool {
-  action_at(events, at, original) == some(:undo(id)) and is_standing_undo(events, at, end, original)
+  (every id, cause in standing {
+    names_its_line(events, end, cause)
+      and action_at(events, cause.line, original) == some(:undo(id))
+      and is_standing_undo(events, cause.line, end, original)
+  })
+    and every at in 0..end {
+      if is_standing_undo(events, at, end, original)
+          and action_at(events, at, original) is some(:undo(id)) {
+        standing.get(id) is some(cause) and cause.line <= at
+      }
+    }
 }
 
 spec fn has_bringer(brought_by: Cause?, events: [Event], end: Int, original: ChangeId) -> Bool {
@@ -54,6 +52,4 @@ pub spec fn is_next(events: [Event], board: Board, effect: Effect, cause: Cause)
 pub proof fn status_is_right(trail: Trail, events: [Event], end: Int, original: ChangeId) {
   require is_trail(trail, events, end, original)
   claim trail.presence.status() == status_at(events, end, original)
-
-  presence.status_is_right(trail.presence, events, end, original)
 }
