@@ -33,8 +33,8 @@ pub fn Fix.new(board: Board, effects: Effects, ticket: Ticket) -> Fix {
 
   listed = ticket.requires.filter(need => allows(need.boards, board))
   parts = listed.map(need => part_for(effects, need.change))
-  actions = Set.of(parts.map(one => one.action))
-  required = parts.filter(one => not (one.action is :undo(id) and actions.has(:redo(id))))
+  redone = Set.of(parts.filter_map(one => if one.action is :redo(id) { id } else { none }))
+  required = parts.filter(one => not (one.action is :undo(id) and redone.has(id)))
   goals = Set.of(required.map(one => one.goal())).into_list()
   Fix { is_more_than_undos: goals.any(goal => not goal.is_undo), goals }
 }
