@@ -59,8 +59,11 @@ pub fn of(board: Board, gathered: Gathered, asked: [TicketId]) -> Accounts {
   }
 
   move = trust.checked_move(board, gathered)
+  ids = Set.of(asked).into_list()
+  accounts = ids.map(id => account_of(move, gathered, gathered.tickets[id]))
+  prove every at, one in accounts { one.id == ids[at] and asked.has(one.id) }
   Accounts {
-    accounts: Set.of(asked).into_list().map(id => account_of(move, gathered, gathered.tickets[id])),
+    accounts,
     strays: strays.in_just_one(board, gathered.before, gathered.after, move.effects),
   }
 }

@@ -3,6 +3,7 @@
 part proofs/assessment
 
 import ./lineage { Effects }
+import ./presence { Status }
 import ./records { Board, Build, BuildId, ChangeId }
 import ./requirements { Fix, Goal, meets }
 import ./timeline { Event, events_of, status_at, status_in }
@@ -123,7 +124,9 @@ fn replay(board: Board, history: [Build], effects: Effects, fix: Fix) -> Replay 
         followed.add(board, effect, cause)
         proof status_is_right(followed, events, line + 1, effect.original)
         status = followed.presence.status()
-        if goals_about[effect.original].any(goal => fix.is_held_back_by(goal, status)) {
+        is_held_back = goals_about[effect.original].any(goal => fix.is_held_back_by(goal, status))
+        prove is_held_back == holds_back(fix, effect.original, status)
+        if is_held_back {
           holding_back.add(effect.original)
         } else {
           holding_back.swap_remove(effect.original)

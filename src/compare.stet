@@ -166,7 +166,9 @@ pub fn Move.section_for(self, ticket: Ticket) -> Outcome? {
   }
 
   outcome = try @outcome(ticket)
-  change = @fix(ticket).required_both_ways() else return outcome
+  fix = @fix(ticket)
+  proof requirements.contradictions_agree(@board, @effects, ticket, fix.goals)
+  change = fix.required_both_ways() else return outcome
   fail Contradiction { ticket: ticket.id, change }
 }
 

@@ -32,11 +32,33 @@ pub fn Fix.new(board: Board, effects: Effects, ticket: Ticket) -> Fix {
   }
 
   listed = ticket.requires.filter(need => allows(need.boards, board))
-  parts = listed.map(need => part_for(effects, need.change))
-  redone = Set.of(parts.filter_map(one => if one.action is :redo(id) { id } else { none }))
-  required = parts.filter(one => not (one.action is :undo(id) and redone.has(id)))
-  goals = Set.of(required.map(one => one.goal())).into_list()
-  Fix { is_more_than_undos: goals.any(goal => not goal.is_undo), goals }
+  redone = redone_undos(effects, listed)
+  var goals = Set<Goal>()
+  for at, need in listed {
+    invariant every goal in goals { requires_as(board, effects, ticket, goal) }
+    invariant every done in listed[..at] {
+      if is_required(board, effects, ticket, done) { goals.has(goal_of(effects, done)) }
+    }
+
+    Part { original, action } = part_for(effects, need.change)
+    if action is :undo(id) and redone.has(id) { continue }
+    goals.add(Goal { original, is_undo: action is :undo(_) })
+  }
+
+  Fix { is_more_than_undos: goals.any(goal => not goal.is_undo), goals: goals.into_list() }
+}
+
+fn redone_undos(effects: Effects, listed: [Requirement]) -> Set<ChangeId> {
+  claim every id: ChangeId {
+    result.has(id) == any need in listed { effect_of(effects, need.change).action == :redo(id) }
+  }
+
+  var redone = Set<ChangeId>()
+  for need in listed {
+    if part_for(effects, need.change).action is :redo(id) { redone.add(id) }
+  }
+
+  redone
 }
 
 // What a change that a ticket lists does, and to which original.
@@ -48,8 +70,6 @@ fn part_for(effects: Effects, change: ChangeId) -> Part {
   Part { original: effect.original, action: effect.action }
 }
 
-fn Part.goal(self) -> Goal { Goal { original: @original, is_undo: @action is :undo(_) } }
-
 // A build has the fix unless one of its goals holds it back, given the status of that goal's
 // original. Beside other changes, an undo isn't needed in a build that never had what it undoes.
 pub fn Fix.is_held_back_by(self, goal: Goal, status: Status) -> Bool {
@@ -59,6 +79,12 @@ pub fn Fix.is_held_back_by(self, goal: Goal, status: Status) -> Bool {
 
 // Returns an original that's required both in effect and undone, if there is one.
 pub fn Fix.required_both_ways(self) -> ChangeId? {
+  claim if result is some(original) {
+    has_both_ways(@goals, original)
+  } else {
+    every goal in @goals { not has_both_ways(@goals, goal.original) }
+  }
+
   undone = Set.of(@goals.filter(goal => goal.is_undo).map(goal => goal.original))
   @goals.first_where(goal => not goal.is_undo and undone.has(goal.original))?.original
 }
@@ -74,14 +100,13 @@ pub spec fn is_required(board: Board, effects: Effects, ticket: Ticket, need: Re
     }
 }
 
-spec fn is_goal_of(effects: Effects, need: Requirement, goal: Goal) -> Bool {
-  goal.original == original_of(effects, need.change)
-    and goal.is_undo == is_undo(effects, need.change)
+spec fn goal_of(effects: Effects, need: Requirement) -> Goal {
+  Goal { original: original_of(effects, need.change), is_undo: is_undo(effects, need.change) }
 }
 
 spec fn requires_as(board: Board, effects: Effects, ticket: Ticket, goal: Goal) -> Bool {
   any need in ticket.requires {
-    is_required(board, effects, ticket, need) and is_goal_of(effects, need, goal)
+    is_required(board, effects, ticket, need) and goal_of(effects, need) == goal
   }
 }
 
@@ -89,9 +114,7 @@ spec fn requires_as(board: Board, effects: Effects, ticket: Ticket, goal: Goal) 
 pub spec fn are_goals_of(board: Board, effects: Effects, ticket: Ticket, goals: [Goal]) -> Bool {
   (every goal in goals { requires_as(board, effects, ticket, goal) })
     and every need in ticket.requires {
-      if is_required(board, effects, ticket, need) {
-        any goal in goals { is_goal_of(effects, need, goal) }
-      }
+      if is_required(board, effects, ticket, need) { goals.has(goal_of(effects, need)) }
     }
 }
 
@@ -103,6 +126,10 @@ pub spec fn requires_both_ways(
 ) -> Bool {
   requires_as(board, effects, ticket, Goal { original, is_undo: false })
     and requires_as(board, effects, ticket, Goal { original, is_undo: true })
+}
+
+pub spec fn has_both_ways(goals: [Goal], original: ChangeId) -> Bool {
+  goals.has(Goal { original, is_undo: false }) and goals.has(Goal { original, is_undo: true })
 }
 
 pub spec fn is_contradictory(board: Board, effects: Effects, ticket: Ticket) -> Bool {
@@ -161,4 +188,14 @@ pub proof fn goals_say_the_same(
   require are_goals_of(board, effects, ticket, goals)
   claim needs_more_than_undos(board, effects, ticket) == any goal in goals { not goal.is_undo }
   claim meets(events, goals) == is_fixed(board, effects, events, ticket)
+}
+
+pub proof fn contradictions_agree(board: Board, effects: Effects, ticket: Ticket, goals: [Goal]) {
+  require are_goals_of(board, effects, ticket, goals)
+  claim every original: ChangeId {
+    has_both_ways(goals, original) == requires_both_ways(board, effects, ticket, original)
+  }
+
+  claim is_contradictory(board, effects, ticket)
+    == any goal in goals { has_both_ways(goals, goal.original) }
 }

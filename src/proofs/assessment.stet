@@ -10,11 +10,16 @@ spec fn are_trails(trails: Map<ChangeId, Trail>, fix: Fix, events: [Event], end:
     and every original, kept in trails { is_trail(kept, events, end, original) }
 }
 
+spec fn holds_back(fix: Fix, original: ChangeId, status: Status) -> Bool {
+  opaque
+  any goal in fix.goals {
+    goal.original == original and fix.is_held_back_by(goal, status)
+  }
+}
+
 spec fn is_holding_back(originals: Set<ChangeId>, fix: Fix, events: [Event], end: Int) -> Bool {
   every original: ChangeId {
-    originals.has(original) == any goal in fix.goals {
-      goal.original == original and fix.is_held_back_by(goal, status_at(events, end, original))
-    }
+    originals.has(original) == holds_back(fix, original, status_at(events, end, original))
   }
 }
 
