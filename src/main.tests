@@ -1,64 +1,20 @@
-// These tests run the real main against fake servers, which begin with the records in example/.
+// These tests run the real main against fake servers.
 import json
 import server/scenarios {
-  CommandResult, FakeResponse, PeerRequest, Peers, checkpoint, peer_address, run_command, set_peer,
+  CommandResult, FakeResponse, Peers, checkpoint, peer_address, run_command, set_peer,
 }
 import ./generated_lab { Marks, Number, Plan, no_marks }
 import ./model { Line }
-import ./records { Boards, Build, Change, ChangeId, Requirement, Ticket, TicketId }
-import ./samples { copied, duplicate, ticket, undid }
+import ./records { Boards, Change, ChangeId, Requirement, Ticket, TicketId }
+import ./samples { build, copied, duplicate, requiring, ticket, undid }
+import ./scenes/answers {
+  accounts_for, both_ways, c_after_u, circle_at, listings, must_name_boards, notes_for, refusal,
+  stray_warning, upgrade, upgrade_notes,
+}
+import ./scenes/fake_lab { Lab, serve, serve_change, with_lab }
 
 with scenarios
-
-const example = embed "../example/"
-
-shared type Lab {
-  records: Map<Text, Text>,  // each under its path, such as "builds/desk-1.0"
-  broken: List<Text> = [],  // the paths that get a 500
-  first_answers: Map<Text, List<FakeResponse>> = Map(),  // what a path gets before its record
-  delay_ms: Int = 0,
-  asked: List<Text> = [],
-  times: Map<Text, List<Moment>> = Map(),  // when each path was asked for
-}
-
-Lab is Peers {
-  fn respond(edit self, request: PeerRequest) -> FakeResponse {
-    expect request.route[0] == "GET"
-    expect (request.peer == "tickets") == (request.route[1] == "tickets")
-    path = request.route[1..].join("/")
-    @asked.push(path)
-    @times.get_or_insert(path, []).push(request.at)
-    if @broken.has(path) { return FakeResponse { status: 500 } }
-    if @first_answers.get(path)?.get(@times[path].size - 1) is some(answer) {
-      return FakeResponse { ..answer, delay_ms: @delay_ms }
-    }
-
-    body = @records.get(path) else return FakeResponse { status: 404 }
-    FakeResponse { body, delay_ms: @delay_ms }
-  }
-}
-
-with Peers = Lab { records: Map.of(example, ((path, body)) => (Text(path), body.utf8_lossy())) }
-
-fn with_lab(scene: fn()) {
-  settings: [Str] = ["BUILDS_URL={peer_address("builds")}", "TICKETS_URL={peer_address("tickets")}"]
-  scenarios.run(main, autostart: false, settings: settings, scene)
-}
-
-const upgrade = "--board Z1 desk-1.1 pro-2.1"
-const upgrade_notes = """
-  Release notes for Z1, from build desk-1.1 to build pro-2.1
-
-  Fixes you gain
-    FW-6: Network boot times out
-
-  Fixes you lose
-    FW-3: A USB keyboard is missed at boot
-
-  Fixes you receive only in part
-    FW-5: Waking from sleep hangs (1 of 2 changes, was 0)
-
-  """
+with Peers = Lab()
 
 test "it writes the notes for a move to another line, and fetches each record once" {
   with_lab(() => {
@@ -184,10 +140,6 @@ test "it groups them so if many tickets are listed" (plan: Plan, marks: Marks) {
 }
 
 // ## Failures
-
-fn refusal(message: Str) -> CommandResult {
-  CommandResult { exit_code: 1, stderr: "build-notes: {message}\n" }
-}
 
 test "a misspelled build or board is refused" {
   with_lab(() => {
@@ -331,52 +283,8 @@ test "whatever calls fail, the notes are whole or there are none" {
 
 // ## Undos
 
-fn build(
-  take id: BuildId,
-  take follows: BuildId?,
-  changes: [Change],
-  take boards: Boards = ["Z1"],
-) -> Build {
-  Build { id, predecessor: some(follows), boards, changes }
-}
-
-// Replaces the example's records with these.
-fn serve(builds: [Build], tickets: [Ticket] = [ticket("T1", ["c"])]) {
-  Peers.records.clear()
-  for served in tickets {
-    Peers.records["tickets/{Str(served.id)}"] = json.encode(served)
-  }
-
-  for served in builds {
-    Peers.records["builds/{Str(served.id)}"] = json.encode(served)
-    for change in served.changes {
-      Peers.records["changes/{Str(change.id)}"] = json.encode(change)
-    }
-  }
-}
-
 const fix = Change { id: "c", tickets: ["T1"] }
 const t1 = "T1: About T1"
-
-// A run for Z1 that succeeds, with these lines under the three headings.
-fn notes_for(
-  from: Str,
-  to: Str,
-  gained: Str = "None.",
-  lost: Str = "None.",
-  in_part: Str = "None.",
-  warnings: [Str] = [],
-) -> CommandResult {
-  CommandResult {
-    stdout: "Release notes for Z1, from build {from} to build {to}\n"
-      + "\nFixes you gain\n  {gained}\n"
-      + "\nFixes you lose\n  {lost}\n"
-      + "\nFixes you receive only in part\n  {in_part}\n",
-    stderr: warnings.map(warning => "build-notes: warning: {warning}\n").join(""),
-  }
-}
-
-const c_after_u = "change c is listed after change u, which undoes it"
 
 test "a build that lists a fix after its undo is refused, whatever their boards" {
   undo = undid("u", "c", each<Boards?>(none, ["Z1"], ["Q7"]))
@@ -403,15 +311,6 @@ test "a change may be listed in one history though the other has its undo" {
     expect run_command("--board Z1 a b") == notes_for("a", "b", gained: t1)
   })
 }
-
-fn must_name_boards(stray: Str, listed_by: Str) -> CommandResult {
-  refusal(
-    "change {stray} in build {listed_by} has to name its boards: it inherits none of its build's, "
-      + "and may withdraw a change that was brought to this board"
-  )
-}
-
-fn stray_warning(id: Str) -> Text { "change {id} inherits none of its build's boards" }
 
 // Q7's undo is copied into a build without Q7, and the copy names these boards.
 fn serve_copied_undo(boards: Boards?) {
@@ -601,10 +500,6 @@ test "a ticket that requires an undo and its redo is gained and lost with the ch
         """,
     )
   })
-}
-
-fn both_ways(id: Str, change: Str) -> CommandResult {
-  refusal("ticket {id} requires change {change} both in effect and undone")
 }
 
 test "a ticket that requires a change and its undo stops the notes that would list it" {
@@ -881,10 +776,6 @@ test "the line keeps its place, and its duplicates are in the order of their num
   })
 }
 
-fn requiring(report: Ticket, changes: [ChangeId]) -> Ticket {
-  Ticket { ..report, requires: changes.map(change => Requirement { change }) }
-}
-
 test "duplicates come after the counts, which are the main ticket's" {
   required = each<List<ChangeId>>(["c", "w"], ["c", "w", "x"])
   serve_reports([requiring(fan_stalls, ["c", "w"]), requiring(fan_stops, required)])
@@ -947,10 +838,6 @@ test "so do all the duplicates of a ticket that isn't listed, or isn't fetched" 
   })
 }
 
-fn circle_at(id: Str) -> CommandResult {
-  refusal("ticket {id} is, in the end, a duplicate of itself")
-}
-
 test "marks that run in a circle are refused, even if the notes would list none of them" {
   command = "--board Z1 {each("a b", "b b")}"
   with_lab(() => {
@@ -989,13 +876,6 @@ test "a circle of marks doesn't stop the accounts" {
 }
 
 // ## Accounts
-
-// The lines of a run that say how each ticket is listed.
-fn listings(command: Str) -> List<Text> {
-  run = run_command(command)
-  expect run.exit_code == 0 and run.stderr == ""
-  run.stdout.lines().filter_map(line => Text(try line.strip_prefix("  In the notes: ")))
-}
 
 test "each ticket is listed as in the notes, once, and no other is fetched" {
   with_lab(() => {
@@ -1056,11 +936,6 @@ test "strays stop the accounts, or get a warning, as they do the notes" {
     run = run_command("--board Z1 --why T1 a b")
     expect run.exit_code == 0 and run.stderr == "build-notes: warning: {stray_warning("p")}\n"
   })
-}
-
-// A run for Z1 that succeeds with no warnings, and prints these accounts.
-fn accounts_for(from: Str, to: Str, accounts: Str) -> CommandResult {
-  CommandResult { stdout: "Tickets for Z1, from build {from} to build {to}\n\n{accounts}\n" }
 }
 
 test "accounts tell a fix that neither build has from one that both have" {
@@ -1378,14 +1253,9 @@ test "there are no accounts if any record that they need is cut short" (plan: Pl
 
 // ## The limits that README.md gives
 
-// Serves a change that neither history lists.
-fn serve_elsewhere(change: Change) {
-  Peers.records["changes/{Str(change.id)}"] = json.encode(change)
-}
-
 test "a port that names no boards gets no warning in a build that's also made for the old board" {
   serve([build("a", none, []), build("b", "a", [copied("p", "c")], ["Z1", "Q7"])], [fan_fault])
-  serve_elsewhere(Change { ..fan_fix, boards: ["Q7"] })
+  serve_change(Change { ..fan_fix, boards: ["Q7"] })
   with_lab(() => {
     expect run_command("--board Z1 a b") == notes_for("a", "b")
     expect run_command("--board Z1 --why FW-1 a b") == accounts_for(
@@ -1408,7 +1278,7 @@ test "the warning of an unexplained change comes before that of a stray" {
     [build("a", none, []), build("b", "a", [copied("p", "c"), Change { id: "d" }])],
     [fan_fault],
   )
-  serve_elsewhere(Change { ..fan_fix, boards: ["Q7"] })
+  serve_change(Change { ..fan_fix, boards: ["Q7"] })
   warnings: [Str] = ["change d differs, but no ticket accounts for it", stray_warning("p")]
   with_lab(() => {
     expect run_command("--board Z1 a b") == notes_for("a", "b", warnings: warnings)
@@ -1437,8 +1307,8 @@ test "a fix is received in part if one change arrives, though more of them go" {
 test "a fix that requires only undos stays in part if one of them is for other boards" {
   builds = [build("a", none, [fan_fix]), build("b", "a", [undid("u", "c")])]
   serve(builds, [requiring(fan_fault, ["u", "v"])])
-  serve_elsewhere(Change { id: "d", boards: ["Q7"] })
-  serve_elsewhere(undid("v", "d"))
+  serve_change(Change { id: "d", boards: ["Q7"] })
+  serve_change(undid("v", "d"))
   with_lab(() => {
     expect run_command("--board Z1 a b")
       == notes_for("a", "b", in_part: "{fw1} (1 of 2 changes, was 0)")
@@ -1451,7 +1321,7 @@ test "a required copy holds its fix back if it gets a 404, and otherwise counts 
     expect run_command("--board Z1 a b")
       == notes_for("a", "b", in_part: "{fw1} (1 of 2 changes, was 0)")
 
-    serve_elsewhere(copied("p", "c"))
+    serve_change(copied("p", "c"))
     expect run_command("--board Z1 a b") == notes_for("a", "b", gained: fw1)
   })
 }
@@ -1480,8 +1350,8 @@ test "an unlisted ticket that requires a change both ways has a line for each in
 
 test "a copy of a fix that's listed after a copy of its undo makes the fix afresh" {
   serve([build("a", none, []), build("b", "a", [copied("u2", "u"), copied("p", "c")])], [fan_fault])
-  serve_elsewhere(fan_fix)
-  serve_elsewhere(undid("u", "c"))
+  serve_change(fan_fix)
+  serve_change(undid("u", "c"))
   with_lab(() => {
     expect run_command("--board Z1 a b") == notes_for("a", "b", gained: fw1)
   })

@@ -11,6 +11,15 @@ pub fn undid(take id: ChangeId, take target: ChangeId, take boards: Boards? = no
   Change { id, undoes: target, boards }
 }
 
+pub fn build(
+  take id: BuildId,
+  take follows: BuildId?,
+  changes: [Change],
+  take boards: Boards = ["Z1"],
+) -> Build {
+  Build { id, predecessor: some(follows), boards, changes }
+}
+
 // A history for the boards Z1 and Z2, with one change in each build.
 pub fn history_of(changes: [Change]) -> List<Build> {
   List.filled_by(changes.size, at => Build {
@@ -31,4 +40,8 @@ pub fn ticket(take id: TicketId, required: [ChangeId]) -> Ticket {
 
 pub fn duplicate(take id: TicketId, take repeated: TicketId, required: [ChangeId]) -> Ticket {
   Ticket { ..ticket(id, required), duplicate_of: repeated }
+}
+
+pub fn requiring(report: Ticket, changes: [ChangeId]) -> Ticket {
+  Ticket { ..report, requires: changes.map(change => Requirement { change }) }
 }
