@@ -6,7 +6,9 @@ import server/scenarios {
 import ./generated_lab { Marks, Number, Plan, no_marks }
 import ./model { Line }
 import ./records { Boards, Change, ChangeId, Requirement, Ticket, TicketId }
-import ./samples { build, copied, duplicate, requiring, ticket, undid }
+import ./samples {
+  build, copied, duplicate, fan_fault, fan_fix, fan_line, requiring, ticket, undid,
+}
 import ./scenes/answers {
   accounts_for, both_ways, c_after_u, circle_at, listings, must_name_boards, notes_for, refusal,
   stray_warning, upgrade, upgrade_notes,
@@ -164,12 +166,12 @@ test "an id on the command line that can't be asked for is called invalid" {
 
 test "so is one in a record" {
   (follows, change, required, what) = each<(BuildId, Change, ChangeId, Text)>(
-    ("", fix, "c", `build ""`),
+    ("", fan_fix, "c", `build ""`),
     ("a", Change { id: "c", tickets: [""] }, "c", `ticket ""`),
-    ("a", fix, "", `change ""`),
-    ("a", Change { ..fix, copy_of: "." }, "c", "change ."),
+    ("a", fan_fix, "", `change ""`),
+    ("a", Change { ..fan_fix, copy_of: "." }, "c", "change ."),
   )
-  serve([build("a", none, []), build("b", follows, [change])], [ticket("T1", [required])])
+  serve([build("a", none, []), build("b", follows, [change])], [requiring(fan_fault, [required])])
   with_lab(() => {
     expect run_command("--board Z1 a b") == refusal("can't read {what}: that isn't a valid id")
   })
@@ -283,39 +285,36 @@ test "whatever calls fail, the notes are whole or there are none" {
 
 // ## Undos
 
-const fix = Change { id: "c", tickets: ["T1"] }
-const t1 = "T1: About T1"
-
 test "a build that lists a fix after its undo is refused, whatever their boards" {
   undo = undid("u", "c", each<Boards?>(none, ["Z1"], ["Q7"]))
-  serve([build("a", none, []), build("b", "a", [undo, fix])])
+  serve([build("a", none, []), build("b", "a", [undo, fan_fix])])
   with_lab(() => {
     expect run_command("--board Z1 {each("a b", "b a", "b b")}") == refusal(c_after_u)
   })
 }
 
 test "a later build can't list an undone fix again, but may list a copy" {
-  withdrawn = [build("a", none, []), build("m", "a", [fix, undid("u", "c")])]
+  withdrawn = [build("a", none, []), build("m", "a", [fan_fix, undid("u", "c")])]
   with_lab(() => {
-    serve(withdrawn + [build("b", "m", [fix])])
+    serve(withdrawn + [build("b", "m", [fan_fix])])
     expect run_command("--board Z1 a b") == refusal(c_after_u)
 
     serve(withdrawn + [build("b", "m", [copied("c2", "c")])])
-    expect run_command("--board Z1 a b") == notes_for("a", "b", gained: t1)
+    expect run_command("--board Z1 a b") == notes_for("a", "b", gained: fan_line)
   })
 }
 
 test "a change may be listed in one history though the other has its undo" {
-  serve([build("a", none, [undid("u", "c")]), build("b", none, [fix])])
+  serve([build("a", none, [undid("u", "c")]), build("b", none, [fan_fix])])
   with_lab(() => {
-    expect run_command("--board Z1 a b") == notes_for("a", "b", gained: t1)
+    expect run_command("--board Z1 a b") == notes_for("a", "b", gained: fan_line)
   })
 }
 
 // Q7's undo is copied into a build without Q7, and the copy names these boards.
 fn serve_copied_undo(boards: Boards?) {
   serve([
-    build("o", none, [fix], ["Z1", "Q7"]),
+    build("o", none, [fan_fix], ["Z1", "Q7"]),
     build("x", "o", [undid("u", "c", ["Q7"])], ["Q7"]),
     build("a", "o", []),
     build("b", "a", [copied("u2", "u", boards)]),
@@ -331,12 +330,12 @@ test "a copy of Q7's undo, in a build without Q7, has to name its boards" {
     expect run_command("--board Z1 a b") == notes_for("a", "b")
 
     serve_copied_undo(["Z1"])
-    expect run_command("--board Z1 a b") == notes_for("a", "b", lost: t1)
+    expect run_command("--board Z1 a b") == notes_for("a", "b", lost: fan_line)
   })
 }
 
 test "so does an undo of an old port to Q7, even if the fix has been withdrawn since" {
-  ported = [Change { ..fix, boards: ["Z1"] }, copied("p", "c", ["Q7"])]
+  ported = [Change { ..fan_fix, boards: ["Z1"] }, copied("p", "c", ["Q7"])]
   since = each<List<Change>>([], [undid("u", "c")])
   serve([build("a", none, ported + since, ["Z1", "Q7"]), build("b", "a", [undid("v", "p")])])
   with_lab(() => {
@@ -346,7 +345,7 @@ test "so does an undo of an old port to Q7, even if the fix has been withdrawn s
 
 test "any other stray does nothing, and gets a warning if just one history has it" {
   serve([
-    build("x", none, [Change { ..fix, boards: ["Q7"] }, undid("u", "c")], ["Q7"]),
+    build("x", none, [Change { ..fan_fix, boards: ["Q7"] }, undid("u", "c")], ["Q7"]),
     build("a", none, []),
     build("b", "a", [copied("p", "c"), copied("u2", "u")]),
     build("e", "b", []),
@@ -362,7 +361,7 @@ test "any other stray does nothing, and gets a warning if just one history has i
 test "a change that both histories list gets one warning if it's only a stray in one" {
   port = copied("p", "c")
   serve([
-    build("a", none, [Change { ..fix, boards: ["Q7"] }, port], ["Z1", "Q7"]),
+    build("a", none, [Change { ..fan_fix, boards: ["Q7"] }, port], ["Z1", "Q7"]),
     build("b", "a", [port, port]),
   ])
   with_lab(() => {
@@ -372,12 +371,12 @@ test "a change that both histories list gets one warning if it's only a stray in
 
 test "a stray undo that comes before the port to this board doesn't hold it back" {
   serve([
-    build("a", none, [Change { ..fix, boards: ["Q7"] }], ["Z1", "Q7"]),
+    build("a", none, [Change { ..fan_fix, boards: ["Q7"] }], ["Z1", "Q7"]),
     build("b", "a", [undid("u", "c"), copied("p", "c", ["Z1"])]),
   ])
   with_lab(() => {
     expect run_command("--board Z1 a b")
-      == notes_for("a", "b", gained: t1, warnings: [stray_warning("u")])
+      == notes_for("a", "b", gained: fan_line, warnings: [stray_warning("u")])
   })
 }
 
@@ -385,21 +384,21 @@ test "a stray undo that comes before the port to this board doesn't hold it back
 fn serve_second_try() {
   builds = [
     build("a", none, []),
-    build("x", "a", [fix]),
-    build("y", "x", [Change { id: "d", tickets: ["T1"] }]),
+    build("x", "a", [fan_fix]),
+    build("y", "x", [Change { id: "d", tickets: ["FW-1"] }]),
     build("z", "y", [undid("u", "c")]),
     build("b", "a", [copied("d2", "d")]),
   ]
-  serve(builds, [ticket("T1", ["u", "d"])])
+  serve(builds, [requiring(fan_fault, ["u", "d"])])
 }
 
 test "a fix that replaces a first try is whole in a line that never had that" {
   serve_second_try()
   with_lab(() => {
-    expect run_command("--board Z1 a b") == notes_for("a", "b", gained: t1)
-    expect run_command("--board Z1 x b") == notes_for("x", "b", gained: t1)
-    expect run_command("--board Z1 a z") == notes_for("a", "z", gained: t1)
-    expect run_command("--board Z1 b a") == notes_for("b", "a", lost: t1)
+    expect run_command("--board Z1 a b") == notes_for("a", "b", gained: fan_line)
+    expect run_command("--board Z1 x b") == notes_for("x", "b", gained: fan_line)
+    expect run_command("--board Z1 a z") == notes_for("a", "z", gained: fan_line)
+    expect run_command("--board Z1 b a") == notes_for("b", "a", lost: fan_line)
     expect run_command("--board Z1 b z") == notes_for("b", "z")
   })
 }
@@ -408,9 +407,9 @@ test "it's gained by leaving the first try behind, and lost by getting that" {
   serve_second_try()
   with_lab(() => {
     expect run_command("--board Z1 y b")
-      == notes_for("y", "b", gained: "{t1} (2 of 2 changes, was 1)")
+      == notes_for("y", "b", gained: "{fan_line} (2 of 2 changes, was 1)")
     expect run_command("--board Z1 b y")
-      == notes_for("b", "y", lost: "{t1} (1 of 2 changes, was 2)")
+      == notes_for("b", "y", lost: "{fan_line} (1 of 2 changes, was 2)")
   })
 }
 
@@ -420,26 +419,19 @@ test "if it's whole in neither build, only an undo that was made counts" {
   with_lab(() => {
     expect run_command("--board Z1 a x") == notes_for("a", "x", warnings: warnings)
     expect run_command("--board Z1 a y")
-      == notes_for("a", "y", in_part: "{t1} (1 of 2 changes, was 0)", warnings: warnings)
+      == notes_for("a", "y", in_part: "{fan_line} (1 of 2 changes, was 0)", warnings: warnings)
   })
 }
 
 test "a ticket that requires only an undo isn't lost by a customer who never had what it undoes" {
-  changes = [fix, Change { id: "u", tickets: ["T2"], undoes: "c" }, undid("r", "u")]
-  serve(
-    [build("a", none, []), build("b", "a", changes)],
-    [ticket("T1", ["c"]), ticket("T2", ["u"])],
-  )
+  changes = [fan_fix, Change { id: "u", tickets: ["FW-2"], undoes: "c" }, undid("r", "u")]
+  serve([build("a", none, []), build("b", "a", changes)], [fan_fault, ticket("FW-2", ["u"])])
   with_lab(() => {
-    expect run_command("--board Z1 a b") == notes_for("a", "b", gained: t1)
+    expect run_command("--board Z1 a b") == notes_for("a", "b", gained: fan_line)
   })
 }
 
 // ## Redos
-
-const fan_fault = Ticket { ..ticket("FW-1", ["c"]), title: "The fan stalls" }
-const fan_fix = Change { id: "c", tickets: ["FW-1"] }
-const fw1 = "FW-1: The fan stalls"
 
 test "a fix that was copied in again and withdrawn comes back if its first undo is undone" {
   builds = [
@@ -447,10 +439,10 @@ test "a fix that was copied in again and withdrawn comes back if its first undo 
     build("b", "a", [undid("r", "u")]),
     build("z", "b", [undid("w", "r")]),
   ]
-  serve(builds, [fan_fault])
+  serve(builds)
   with_lab(() => {
-    expect run_command("--board Z1 a b") == notes_for("a", "b", gained: fw1)
-    expect run_command("--board Z1 b z") == notes_for("b", "z", lost: fw1)
+    expect run_command("--board Z1 a b") == notes_for("a", "b", gained: fan_line)
+    expect run_command("--board Z1 b z") == notes_for("b", "z", lost: fan_line)
     expect run_command("--board Z1 --why FW-1 a b") == accounts_for(
       "a",
       "b",
@@ -471,7 +463,7 @@ test "redoing an undo that stands leaves another standing" {
     build("a", none, [fan_fix, undid("u", "c"), undid("v", "c")]),
     build("b", "a", [undid("r", "u")]),
   ]
-  serve(builds, [fan_fault])
+  serve(builds)
   with_lab(() => { expect run_command("--board Z1 a b") == notes_for("a", "b") })
 }
 
@@ -483,10 +475,10 @@ test "a ticket that requires an undo and its redo is gained and lost with the ch
   tickets = [requiring(fan_fault, ["c", "u", "r"])]
   with_lab(() => {
     serve([build("a", none, redone_fan_fix), build("b", "a", [undid("v", "r")])], tickets)
-    expect run_command("--board Z1 a b") == notes_for("a", "b", lost: fw1)
+    expect run_command("--board Z1 a b") == notes_for("a", "b", lost: fan_line)
 
     serve([build("a", none, []), build("b", "a", redone_fan_fix)], tickets)
-    expect run_command("--board Z1 a b") == notes_for("a", "b", gained: fw1)
+    expect run_command("--board Z1 a b") == notes_for("a", "b", gained: fan_line)
     expect run_command("--board Z1 --why FW-1 a b") == accounts_for(
       "a",
       "b",
@@ -520,7 +512,7 @@ test "it does so if it names a copy, is a duplicate, or would be listed for anot
     (["c", "u", "d"], Change { id: "d" }),
   )
   changes = [
-    Change { id: "c", tickets: ["FW-2", "FW-9"] },
+    Change { id: "c", tickets: ["FW-1", "FW-9"] },
     copied("p", "c"),
     undid("u", "c"),
     copied("u2", "u"),
@@ -529,12 +521,12 @@ test "it does so if it names a copy, is a duplicate, or would be listed for anot
   ]
   serve(
     [build("a", none, changes), build("b", "a", [listed_by_b])],
-    [requiring(fan_stalls, [listed_by_b.id]), requiring(fan_stops, required)],
+    [requiring(fan_fault, [listed_by_b.id]), requiring(fan_stops, required)],
   )
   with_lab(() => {
     expect run_command("--board Z1 a b") == both_ways("FW-9", "c")
-    expect run_command("--board Z1 --why FW-2 --why FW-9 a b") == both_ways("FW-9", "c")
-    expect listings("--board Z1 --why FW-2 a b") == ["gained"]
+    expect run_command("--board Z1 --why FW-1 --why FW-9 a b") == both_ways("FW-9", "c")
+    expect listings("--board Z1 --why FW-1 a b") == ["gained"]
   })
 }
 
@@ -566,7 +558,7 @@ fn serve_broken_requirement(boards: Boards) {
 test "a broken change that only other boards require stops nothing" {
   serve_broken_requirement(["Q7"])
   with_lab(() => {
-    expect run_command("--board Z1 a b") == notes_for("a", "b", gained: fw1)
+    expect run_command("--board Z1 a b") == notes_for("a", "b", gained: fan_line)
     expect listings("--board Z1 --why FW-1 a b") == ["gained"]
   })
 }
@@ -596,19 +588,19 @@ test "other boards' requirements change nothing, even if every record that just 
   })
 }
 
-const listed_for_two = Change { id: "c", tickets: ["FW-1", "T1"], boards: ["Z1", "Q7"] }
+const listed_for_two = Change { id: "c", tickets: ["FW-1", "FW-2"], boards: ["Z1", "Q7"] }
 
 // Two first builds each list c, and b lists it like this.
 fn serve_listed_twice(in_b: Change) {
   serve(
     [build("a", none, [listed_for_two]), build("b", none, [in_b])],
-    [fan_fault, ticket("T1", ["c"])],
+    [fan_fault, ticket("FW-2", ["c"])],
   )
 }
 
 test "two builds may list a change's boards or tickets in another order, or with repeats" {
   boards = each<Boards>(["Z1", "Q7"], ["Q7", "Z1"], ["Z1", "Q7", "Z1"])
-  tickets = each<List<TicketId>>(["FW-1", "T1"], ["T1", "FW-1"], ["T1", "T1", "FW-1"])
+  tickets = each<List<TicketId>>(["FW-1", "FW-2"], ["FW-2", "FW-1"], ["FW-2", "FW-2", "FW-1"])
   serve_listed_twice(Change { id: "c", tickets, boards })
   with_lab(() => {
     expect run_command("--board Z1 a b") == notes_for("a", "b")
@@ -621,7 +613,7 @@ test "any other difference between them is refused" {
     each(
       Change { ..listed_for_two, boards: ["Z1"] },
       Change { ..listed_for_two, boards: none },
-      Change { ..listed_for_two, tickets: ["T1", "T1"] },
+      Change { ..listed_for_two, tickets: ["FW-2", "FW-2"] },
       Change { ..listed_for_two, copy_of: "d" },
       Change { ..listed_for_two, undoes: "d" },
     )
@@ -740,8 +732,7 @@ test "it waits for just two minutes but not a second more, whichever of its trie
 
 // ## Duplicates
 
-const fan_stalls = Ticket { ..ticket("FW-2", ["c"]), title: "The fan stalls" }
-const fan_stops = Ticket { ..duplicate("FW-9", "FW-2", ["c"]), title: "Fan stops" }
+const fan_stops = Ticket { ..duplicate("FW-9", "FW-1", ["c"]), title: "Fan stops" }
 
 // Build a is empty. Build b follows it and lists c, which names these tickets.
 fn serve_reports(tickets: [Ticket]) {
@@ -750,8 +741,8 @@ fn serve_reports(tickets: [Ticket]) {
 }
 
 test "a duplicate is named on its main ticket's line" {
-  serve_reports([fan_stalls, fan_stops])
-  line = "FW-2: The fan stalls (also FW-9)"
+  serve_reports([fan_fault, fan_stops])
+  line = "{fan_line} (also FW-9)"
   with_lab(() => {
     expect run_command("--board Z1 a b") == notes_for("a", "b", gained: line)
     expect run_command("--board Z1 b a") == notes_for("b", "a", lost: line)
@@ -764,7 +755,7 @@ test "the line keeps its place, and its duplicates are in the order of their num
     Change { id: "d", tickets: ["FW-15"] },
   ]
   tickets = [
-    Ticket { ..fan_stalls, id: "FW-20" },
+    Ticket { ..fan_fault, id: "FW-20" },
     Ticket { ..fan_stops, duplicate_of: "FW-20" },
     Ticket { ..duplicate("FW-10", "FW-20", ["c"]), title: "No fan" },
     Ticket { ..ticket("FW-15", ["d"]), title: "Slow boot" },
@@ -778,79 +769,78 @@ test "the line keeps its place, and its duplicates are in the order of their num
 
 test "duplicates come after the counts, which are the main ticket's" {
   required = each<List<ChangeId>>(["c", "w"], ["c", "w", "x"])
-  serve_reports([requiring(fan_stalls, ["c", "w"]), requiring(fan_stops, required)])
+  serve_reports([requiring(fan_fault, ["c", "w"]), requiring(fan_stops, required)])
   with_lab(() => {
     expect run_command("--board Z1 a b")
-      == notes_for("a", "b", in_part: "FW-2: The fan stalls (1 of 2 changes, was 0) (also FW-9)")
+      == notes_for("a", "b", in_part: "{fan_line} (1 of 2 changes, was 0) (also FW-9)")
   })
 }
 
 test "a duplicate of a duplicate is named on the line where the marks end" {
   changes = [
-    Change { id: "c", tickets: ["FW-2"] },
+    Change { id: "c", tickets: ["FW-1"] },
     Change { id: "d", tickets: ["FW-9"] },
     Change { id: "e", tickets: ["FW-10"] },
   ]
   no_fan = Ticket { ..duplicate("FW-10", "FW-9", ["e"]), title: "No fan" }
   serve(
     [build("a", none, []), build("b", "a", changes)],
-    [fan_stalls, requiring(fan_stops, ["d"]), no_fan],
+    [fan_fault, requiring(fan_stops, ["d"]), no_fan],
   )
   with_lab(() => {
     expect run_command("--board Z1 a b")
-      == notes_for("a", "b", gained: "FW-2: The fan stalls (also FW-9, FW-10)")
+      == notes_for("a", "b", gained: "{fan_line} (also FW-9, FW-10)")
   })
 }
 
 test "a duplicate that wouldn't be listed isn't named, though marks lead through it" {
-  tickets = [fan_stalls, requiring(fan_stops, [])]
+  tickets = [fan_fault, requiring(fan_stops, [])]
   with_lab(() => {
     serve_reports(tickets)
-    expect run_command("--board Z1 a b") == notes_for("a", "b", gained: "FW-2: The fan stalls")
+    expect run_command("--board Z1 a b") == notes_for("a", "b", gained: fan_line)
 
     serve_reports(tickets + [duplicate("FW-10", "FW-9", ["c"])])
-    expect run_command("--board Z1 a b")
-      == notes_for("a", "b", gained: "FW-2: The fan stalls (also FW-10)")
+    expect run_command("--board Z1 a b") == notes_for("a", "b", gained: "{fan_line} (also FW-10)")
   })
 }
 
 test "a duplicate keeps its line if its main ticket is in another section" {
   counts = "(1 of 2 changes, was 0)"
   with_lab(() => {
-    serve_reports([fan_stalls, requiring(fan_stops, ["c", "w"])])
+    serve_reports([fan_fault, requiring(fan_stops, ["c", "w"])])
     expect run_command("--board Z1 a b")
-      == notes_for("a", "b", gained: "FW-2: The fan stalls", in_part: "FW-9: Fan stops {counts}")
+      == notes_for("a", "b", gained: fan_line, in_part: "FW-9: Fan stops {counts}")
 
-    serve_reports([requiring(fan_stalls, ["c", "w"]), fan_stops])
+    serve_reports([requiring(fan_fault, ["c", "w"]), fan_stops])
     expect run_command("--board Z1 a b")
-      == notes_for("a", "b", gained: "FW-9: Fan stops", in_part: "FW-2: The fan stalls {counts}")
+      == notes_for("a", "b", gained: "FW-9: Fan stops", in_part: "{fan_line} {counts}")
   })
 }
 
 test "so do all the duplicates of a ticket that isn't listed, or isn't fetched" {
-  main_ticket = each<List<Ticket>>([requiring(fan_stalls, ["w"])], [])
-  no_fan = duplicate("FW-10", each(TicketId("FW-2"), TicketId("FW-9")), ["c"])
+  main_ticket = each<List<Ticket>>([requiring(fan_fault, ["w"])], [])
+  no_fan = duplicate("FW-10", each(TicketId("FW-1"), TicketId("FW-9")), ["c"])
   serve_reports(main_ticket + [fan_stops, no_fan])
   with_lab(() => {
     expect run_command("--board Z1 a b")
       == notes_for("a", "b", gained: "FW-9: Fan stops\n  FW-10: About FW-10")
-    expect Peers.asked.has("tickets/FW-2") == not main_ticket.is_empty()
+    expect Peers.asked.has("tickets/FW-1") == not main_ticket.is_empty()
   })
 }
 
 test "marks that run in a circle are refused, even if the notes would list none of them" {
   command = "--board Z1 {each("a b", "b b")}"
   with_lab(() => {
-    serve_reports([Ticket { ..fan_stalls, duplicate_of: "FW-9" }, fan_stops])
-    expect run_command(command) == circle_at("FW-2")
+    serve_reports([Ticket { ..fan_fault, duplicate_of: "FW-9" }, fan_stops])
+    expect run_command(command) == circle_at("FW-1")
 
-    serve_reports([fan_stalls, Ticket { ..fan_stops, duplicate_of: "FW-9" }])
+    serve_reports([fan_fault, Ticket { ..fan_stops, duplicate_of: "FW-9" }])
     expect run_command(command) == circle_at("FW-9")
   })
 }
 
 test "a duplicate's account is its own, and its main ticket isn't fetched" {
-  serve_reports([fan_stalls, fan_stops])
+  serve_reports([fan_fault, fan_stops])
   with_lab(() => {
     expect run_command("--board Z1 --why FW-9 a b") == accounts_for(
       "a",
@@ -869,9 +859,9 @@ test "a duplicate's account is its own, and its main ticket isn't fetched" {
 }
 
 test "a circle of marks doesn't stop the accounts" {
-  serve_reports([Ticket { ..fan_stalls, duplicate_of: "FW-9" }, fan_stops])
+  serve_reports([Ticket { ..fan_fault, duplicate_of: "FW-9" }, fan_stops])
   with_lab(() => {
-    expect listings("--board Z1 --why FW-2 --why FW-9 a b") == ["gained", "gained"]
+    expect listings("--board Z1 --why FW-1 --why FW-9 a b") == ["gained", "gained"]
   })
 }
 
@@ -893,14 +883,19 @@ test "a ticket that the notes never fetch isn't listed, though its fix arrives" 
   })
 }
 
-// The change c names T3, which only needs it on Q7. T2 needs it too, and one that isn't written.
+// The change c names FW-3, which only needs it on Q7. FW-2 needs it too, and one that isn't
+// written.
 fn serve_misnamed_fix(before_it: [Change] = []) {
-  changes = before_it + [Change { id: "c", tickets: ["T3"] }]
+  changes = before_it + [Change { id: "c", tickets: ["FW-3"] }]
   serve(
     [build("a", none, []), build("b", "a", changes)],
     [
-      Ticket { ..ticket("T2", ["c", "w"]), title: "Crash" },
-      Ticket { id: "T3", title: "Noise", requires: [Requirement { change: "c", boards: ["Q7"] }] },
+      Ticket { ..ticket("FW-2", ["c", "w"]), title: "Crash" },
+      Ticket {
+        id: "FW-3",
+        title: "Noise",
+        requires: [Requirement { change: "c", boards: ["Q7"] }],
+      },
     ],
   )
 }
@@ -908,11 +903,11 @@ fn serve_misnamed_fix(before_it: [Change] = []) {
 test "there are no accounts if one of the tickets is missing, or a history is out of order" {
   with_lab(() => {
     serve_misnamed_fix()
-    expect run_command("--board Z1 --why T3 --why T9 a b")
-      == refusal("can't read ticket T9: the server doesn't have it")
+    expect run_command("--board Z1 --why FW-3 --why FW-9 a b")
+      == refusal("can't read ticket FW-9: the server doesn't have it")
 
     serve_misnamed_fix([undid("u", "c")])
-    expect run_command("--board Z1 --why T3 a b") == refusal(c_after_u)
+    expect run_command("--board Z1 --why FW-3 a b") == refusal(c_after_u)
   })
 }
 
@@ -926,14 +921,14 @@ test "--why needs a ticket" {
 test "strays stop the accounts, or get a warning, as they do the notes" {
   with_lab(() => {
     serve_copied_undo(none)
-    expect run_command("--board Z1 --why T1 a b") == must_name_boards("u2", "b")
+    expect run_command("--board Z1 --why FW-1 a b") == must_name_boards("u2", "b")
 
     serve([
-      build("x", none, [Change { ..fix, boards: ["Q7"] }], ["Q7"]),
+      build("x", none, [Change { ..fan_fix, boards: ["Q7"] }], ["Q7"]),
       build("a", none, []),
       build("b", "a", [copied("p", "c")]),
     ])
-    run = run_command("--board Z1 --why T1 a b")
+    run = run_command("--board Z1 --why FW-1 a b")
     expect run.exit_code == 0 and run.stderr == "build-notes: warning: {stray_warning("p")}\n"
   })
 }
@@ -982,23 +977,21 @@ test "an account names a change for other boards, even if every other ticket is 
   })
 }
 
-fn hang(required: [ChangeId]) -> Ticket { Ticket { ..ticket("T1", required), title: "Hang" } }
-
 test "a fix with two undos comes back with the second redo, and a later copy doesn't count" {
   builds = [
-    build("a", none, [fix]),
+    build("a", none, [fan_fix]),
     build("m", "a", [undid("u", "c"), undid("v", "c")]),
     build("n", "m", [undid("r", "u")]),
     build("p", "n", [undid("s", "v")]),
     build("q", "p", [copied("c2", "c")]),
   ]
-  serve(builds, [hang(["c"])])
+  serve(builds)
   with_lab(() => {
-    expect run_command("--board Z1 --why T1 n q") == accounts_for(
+    expect run_command("--board Z1 --why FW-1 n q") == accounts_for(
       "n",
       "q",
       """
-        T1: Hang
+        FW-1: The fan stalls
           In the notes: gained
           Build n: not fixed (0 of 1 changes), last fixed in build a
             needs c: withdrawn by v in build m
@@ -1011,20 +1004,20 @@ test "a fix with two undos comes back with the second redo, and a later copy doe
 
 test "builds for other boards neither have a fix nor interrupt it" {
   builds = [
-    build("o", none, [fix], ["Q7"]),
+    build("o", none, [fan_fix], ["Q7"]),
     build("a", "o", []),
     build("x", "a", [undid("u", "c")], ["Q7"]),
     build("b", "x", [undid("r", "u")]),
     build("y", "b", [], ["Q7"]),
     build("e", "y", [undid("v", "c")]),
   ]
-  serve(builds, [hang(["c"])])
+  serve(builds)
   with_lab(() => {
-    expect run_command("--board Z1 --why T1 b e") == accounts_for(
+    expect run_command("--board Z1 --why FW-1 b e") == accounts_for(
       "b",
       "e",
       """
-        T1: Hang
+        FW-1: The fan stalls
           In the notes: lost
           Build b: fixed since build a
             needs c: in effect by r in build b
@@ -1035,25 +1028,29 @@ test "builds for other boards neither have a fix nor interrupt it" {
   })
 }
 
-// T1 requires the undo of c, and d by two names. T2 requires just the undo, which alone names it.
+// FW-1 requires the undo of c, and d by two names. FW-2 requires just the undo, which alone names
+// it.
 fn serve_required_undo() {
   builds = [
     build("a", none, []),
-    build("y", "a", [fix, Change { id: "d", tickets: ["T1"] }]),
-    build("z", "y", [Change { id: "u", tickets: ["T2"], undoes: "c" }]),
+    build("y", "a", [fan_fix, Change { id: "d", tickets: ["FW-1"] }]),
+    build("z", "y", [Change { id: "u", tickets: ["FW-2"], undoes: "c" }]),
     build("b", "a", [copied("d2", "d")]),
   ]
-  serve(builds, [hang(["u", "d2", "d"]), Ticket { ..ticket("T2", ["u"]), title: "Crash" }])
+  serve(builds, [
+    requiring(fan_fault, ["u", "d2", "d"]),
+    Ticket { ..ticket("FW-2", ["u"]), title: "Crash" },
+  ])
 }
 
 test "a build that never had what's undone has a whole fix, or isn't affected" {
   serve_required_undo()
   with_lab(() => {
-    expect run_command("--board Z1 --why T1 --why T2 y b") == accounts_for(
+    expect run_command("--board Z1 --why FW-1 --why FW-2 y b") == accounts_for(
       "y",
       "b",
       """
-        T1: Hang
+        FW-1: The fan stalls
           In the notes: gained
           Build y: not fixed (1 of 2 changes)
             needs c undone: in effect by c in build y
@@ -1062,7 +1059,7 @@ test "a build that never had what's undone has a whole fix, or isn't affected" {
             needs c undone: absent
             needs d: in effect by d2 in build b
 
-        T2: Crash
+        FW-2: Crash
           In the notes: not listed, as neither history names it
           Build y: not fixed (0 of 1 changes)
             needs c undone: in effect by c in build y
@@ -1076,11 +1073,11 @@ test "a build that never had what's undone has a whole fix, or isn't affected" {
 test "a ticket that requires only an undo is fixed since the build that made it" {
   serve_required_undo()
   with_lab(() => {
-    expect run_command("--board Z1 --why T2 b z") == accounts_for(
+    expect run_command("--board Z1 --why FW-2 b z") == accounts_for(
       "b",
       "z",
       """
-        T2: Crash
+        FW-2: Crash
           In the notes: not listed
           Build b: not affected
             needs c undone: absent
@@ -1094,11 +1091,11 @@ test "a ticket that requires only an undo is fixed since the build that made it"
 test "a ticket may need an unknown change, or nothing, and an unexplained change gets no warning" {
   serve_misnamed_fix()
   with_lab(() => {
-    expect run_command("--board Z1 --why T2 --why T3 a b") == accounts_for(
+    expect run_command("--board Z1 --why FW-2 --why FW-3 a b") == accounts_for(
       "a",
       "b",
       """
-        T2: Crash
+        FW-2: Crash
           In the notes: not listed, as neither history names it
           Build a: not fixed (0 of 2 changes)
             needs c: absent
@@ -1107,7 +1104,7 @@ test "a ticket may need an unknown change, or nothing, and an unexplained change
             needs c: in effect by c in build b
             needs w: unknown to the build server
 
-        T3: Noise
+        FW-3: Noise
           In the notes: not listed
           Build a: nothing required
           Build b: nothing required
@@ -1118,16 +1115,16 @@ test "a ticket may need an unknown change, or nothing, and an unexplained change
 
 test "no title or id can add a line to an account, or control the terminal" {
   serve(
-    [build("a\n", none, [Change { id: "c\r", tickets: ["T1"] }]), build("b", "a\n", [])],
-    [Ticket { ..ticket("T1", ["c\r"]), title: "Hang\n\u{1b}[2J" }],
+    [build("a\n", none, [Change { id: "c\r", tickets: ["FW-1"] }]), build("b", "a\n", [])],
+    [Ticket { ..requiring(fan_fault, ["c\r"]), title: "Hang\n\u{1b}[2J" }],
   )
   assessed = "  Build b: fixed since build a\u{fffd}\n"
     + "    needs c\u{fffd}: in effect by c\u{fffd} in build a\u{fffd}"
   with_lab(() => {
-    expect run_command("--board Z1 --why T1 b b") == accounts_for(
+    expect run_command("--board Z1 --why FW-1 b b") == accounts_for(
       "b",
       "b",
-      "T1: Hang\u{fffd}\u{fffd}[2J\n  In the notes: not listed\n{assessed}\n{assessed}",
+      "FW-1: Hang\u{fffd}\u{fffd}[2J\n  In the notes: not listed\n{assessed}\n{assessed}",
     )
   })
 }
@@ -1254,7 +1251,7 @@ test "there are no accounts if any record that they need is cut short" (plan: Pl
 // ## The limits that README.md gives
 
 test "a port that names no boards gets no warning in a build that's also made for the old board" {
-  serve([build("a", none, []), build("b", "a", [copied("p", "c")], ["Z1", "Q7"])], [fan_fault])
+  serve([build("a", none, []), build("b", "a", [copied("p", "c")], ["Z1", "Q7"])])
   serve_change(Change { ..fan_fix, boards: ["Q7"] })
   with_lab(() => {
     expect run_command("--board Z1 a b") == notes_for("a", "b")
@@ -1274,10 +1271,7 @@ test "a port that names no boards gets no warning in a build that's also made fo
 }
 
 test "the warning of an unexplained change comes before that of a stray" {
-  serve(
-    [build("a", none, []), build("b", "a", [copied("p", "c"), Change { id: "d" }])],
-    [fan_fault],
-  )
+  serve([build("a", none, []), build("b", "a", [copied("p", "c"), Change { id: "d" }])])
   serve_change(Change { ..fan_fix, boards: ["Q7"] })
   warnings: [Str] = ["change d differs, but no ticket accounts for it", stray_warning("p")]
   with_lab(() => {
@@ -1286,9 +1280,9 @@ test "the warning of an unexplained change comes before that of a stray" {
 }
 
 test "an undo with a misspelled board withdraws nothing, and gets no warning" {
-  serve([build("a", none, []), build("b", "a", [fan_fix, undid("u", "c", ["z1"])])], [fan_fault])
+  serve([build("a", none, []), build("b", "a", [fan_fix, undid("u", "c", ["z1"])])])
   with_lab(() => {
-    expect run_command("--board Z1 a b") == notes_for("a", "b", gained: fw1)
+    expect run_command("--board Z1 a b") == notes_for("a", "b", gained: fan_line)
   })
 }
 
@@ -1300,7 +1294,7 @@ test "a fix is received in part if one change arrives, though more of them go" {
   serve(builds, [requiring(fan_fault, ["c", "d", "e"])])
   with_lab(() => {
     expect run_command("--board Z1 a b")
-      == notes_for("a", "b", in_part: "{fw1} (1 of 3 changes, was 2)")
+      == notes_for("a", "b", in_part: "{fan_line} (1 of 3 changes, was 2)")
   })
 }
 
@@ -1311,7 +1305,7 @@ test "a fix that requires only undos stays in part if one of them is for other b
   serve_change(undid("v", "d"))
   with_lab(() => {
     expect run_command("--board Z1 a b")
-      == notes_for("a", "b", in_part: "{fw1} (1 of 2 changes, was 0)")
+      == notes_for("a", "b", in_part: "{fan_line} (1 of 2 changes, was 0)")
   })
 }
 
@@ -1319,10 +1313,10 @@ test "a required copy holds its fix back if it gets a 404, and otherwise counts 
   serve([build("a", none, []), build("b", "a", [fan_fix])], [requiring(fan_fault, ["c", "p"])])
   with_lab(() => {
     expect run_command("--board Z1 a b")
-      == notes_for("a", "b", in_part: "{fw1} (1 of 2 changes, was 0)")
+      == notes_for("a", "b", in_part: "{fan_line} (1 of 2 changes, was 0)")
 
     serve_change(copied("p", "c"))
-    expect run_command("--board Z1 a b") == notes_for("a", "b", gained: fw1)
+    expect run_command("--board Z1 a b") == notes_for("a", "b", gained: fan_line)
   })
 }
 
@@ -1349,10 +1343,10 @@ test "an unlisted ticket that requires a change both ways has a line for each in
 }
 
 test "a copy of a fix that's listed after a copy of its undo makes the fix afresh" {
-  serve([build("a", none, []), build("b", "a", [copied("u2", "u"), copied("p", "c")])], [fan_fault])
+  serve([build("a", none, []), build("b", "a", [copied("u2", "u"), copied("p", "c")])])
   serve_change(fan_fix)
   serve_change(undid("u", "c"))
   with_lab(() => {
-    expect run_command("--board Z1 a b") == notes_for("a", "b", gained: fw1)
+    expect run_command("--board Z1 a b") == notes_for("a", "b", gained: fan_line)
   })
 }

@@ -1,6 +1,11 @@
 // Short ways for tests to write records.
 import ./records { Boards, Build, BuildId, Change, ChangeId, Requirement, Ticket, TicketId }
 
+// The usual ticket, which requires c, and its line in the notes. The change c names it.
+pub const fan_fault = Ticket { ..ticket("FW-1", ["c"]), title: "The fan stalls" }
+pub const fan_line = "FW-1: The fan stalls"
+pub const fan_fix = Change { id: "c", tickets: ["FW-1"] }
+
 pub fn made(take id: ChangeId, take boards: Boards? = none) -> Change { Change { id, boards } }
 
 pub fn copied(take id: ChangeId, take source: ChangeId, take boards: Boards? = none) -> Change {

@@ -4,7 +4,7 @@ import json
 import server/scenarios { FakeResponse, PeerRequest, Peers, peer_address }
 import ../main
 import ../records { Build, Change, Ticket }
-import ../samples { ticket }
+import ../samples { fan_fault }
 
 with scenarios
 with Peers = Lab()
@@ -47,7 +47,7 @@ pub fn with_lab(scene: fn()) {
 }
 
 // Replaces the example's records with these.
-pub fn serve(builds: [Build], tickets: [Ticket] = [ticket("T1", ["c"])]) {
+pub fn serve(builds: [Build], tickets: [Ticket] = [fan_fault]) {
   Peers.records.clear()
   for served in tickets {
     Peers.records["tickets/{Str(served.id)}"] = json.encode(served)
