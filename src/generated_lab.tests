@@ -168,10 +168,15 @@ fn Plan.required_on_z1(self, number: Number) -> List<Int> {
   model.required_of(@story(), @needs_on_z1(number).map(need => @place_of(need)))
 }
 
-// The paths that it should ask for, sorted.
-pub fn Plan.expected_calls(self) -> List<Text> { @calls_for(@found_tickets()) }
+// Here and below, `asked` is the tickets that --why asks about. With none, the run is for the
+// notes.
+fn Plan.fetched_tickets(self, asked: [Number]) -> List<Number> {
+  if asked.is_empty() { @found_tickets() } else { asked }
+}
 
-pub fn Plan.calls_for(self, fetched: [Number]) -> List<Text> {
+// The paths that it should ask for, sorted.
+pub fn Plan.expected_calls(self, asked: [Number]) -> List<Text> {
+  fetched = @fetched_tickets(asked)
   needs = fetched.flat_map(number => @needs_on_z1(number))
   wanted = @with_sources(@in_histories() + needs.map(need => @place_of(need)))
   paths = @builds()
@@ -189,9 +194,9 @@ pub fn Plan.expected_refusal(self) -> (ChangeId, BuildId)? {
   (stray, (try builds.first_where(build => build.changes.any(change => change.id == stray))).id)
 }
 
-// Those of these tickets that would be listed but require a change both ways, each with such a
-// change.
-pub fn Plan.contradictions(self, fetched: [Number]) -> List<(Number, ChangeId)> {
+// The tickets that would be listed but require a change both ways, each with such a change.
+pub fn Plan.contradictions(self, asked: [Number]) -> List<(Number, ChangeId)> {
+  fetched = @fetched_tickets(asked)
   fetched.filter(number => not @listing(number).starts_with("not listed")).flat_map(number => {
     model.required_both_ways(@story(), @required_on_z1(number)).map(at => (number, id_of(at)))
   })

@@ -10,8 +10,8 @@ import ./samples {
   build, copied, duplicate, fan_fault, fan_fix, fan_line, requiring, ticket, undid,
 }
 import ./scenes/answers {
-  accounts_for, both_ways, c_after_u, circle_at, listings, must_name_boards, notes_for, refusal,
-  stray_warning, upgrade, upgrade_notes,
+  accounts_for, both_ways, c_after_u, circle_at, expect_unreadable, listings, must_name_boards,
+  notes_for, refusal, stray_warning, upgrade, upgrade_notes,
 }
 import ./scenes/fake_lab { Lab, serve, serve_change, with_lab }
 
@@ -87,58 +87,98 @@ test "the lab is warned of a difference that the notes don't show" {
   })
 }
 
-// Whether there are any such contradictions, in which case the run has to name one.
-fn is_rightly_refused(run: CommandResult, contradictions: [(Number, ChangeId)]) -> Bool {
-  if contradictions.is_empty() { return false }
-  expect contradictions.any(((number, change)) => run == both_ways("FW-{number}", Str(change)))
-  true
+// Runs the command on the generated builds. With no tickets to ask about, it writes the notes.
+fn ask_why(asked: [Number]) -> CommandResult {
+  run_command("--board Z1 old new" + asked.map(number => " --why FW-{number}").join(""))
 }
 
-fn expect_run_as_modeled(plan: Plan, marks: Marks = no_marks) {
+// Each error that the model would accept. There are none if the run should succeed.
+fn modeled_refusals(plan: Plan, asked: [Number], marks: Marks) -> List<CommandResult> {
+  if plan.expected_refusal() is some((stray, listed_by)) {
+    return [must_name_boards(Str(stray), Str(listed_by))]
+  }
+
+  contradictions = plan.contradictions(asked)
+  if not contradictions.is_empty() {
+    return contradictions.map(((number, change)) => both_ways("FW-{number}", Str(change)))
+  }
+
+  if asked.is_empty() {
+    plan.in_circles(marks).map(number => circle_at("FW-{number}"))
+  } else {
+    []
+  }
+}
+
+fn expect_as_modeled(plan: Plan, asked: [Number] = [], marks: Marks = no_marks) {
   Peers.records = plan.records(marks)
   with_lab(() => {
-    run = run_command("--board Z1 old new")
-    expect Peers.asked.sorted() == plan.expected_calls()
-    if plan.expected_refusal() is some((stray, listed_by)) {
-      expect run == must_name_boards(Str(stray), Str(listed_by))
+    run = ask_why(asked)
+    expect Peers.asked.sorted() == plan.expected_calls(asked)
+
+    refusals = modeled_refusals(plan, asked, marks)
+    if not refusals.is_empty() {
+      expect refusals.has(run)
       return
     }
 
-    if is_rightly_refused(run, plan.contradictions([8, 9, 10, 11])) { return }
-
-    in_circles = plan.in_circles(marks)
-    if not in_circles.is_empty() {
-      expect in_circles.any(number => run == circle_at("FW-{number}"))
-      return
+    (output, warnings) = if asked.is_empty() {
+      (plan.expected_notes(marks), plan.expected_warnings())
+    } else {
+      (plan.expected_accounts(asked), plan.stray_warnings())
     }
 
     expect run.exit_code == 0
-    expect run.stdout == plan.expected_notes(marks)
-    expect run.stderr.lines().map(line => copy line).sorted() == plan.expected_warnings()
+    expect run.stdout == output
+    expect run.stderr.lines().map(line => copy line).sorted() == warnings
   })
 }
 
+fn expect_cut_short_record_to_stop_it(plan: Plan, asked: [Number], pick: u8) {
+  paths = plan.expected_calls(asked)
+  Peers.records = plan.records()
+  Peers.records[paths[Int(pick) % paths.size]] = `{"id": `
+  with_lab(() => expect_unreadable(ask_why(asked)))
+}
+
+// What an account should say of the ticket that the notes name with this text.
+fn listing_in(notes: Str, text: Str) -> Text {
+  sections = notes.split_text("\n\n").list()[1..].map(section => copy section)
+  at = sections.find_where(section => section.contains(text)) else return "not listed"
+  ["gained", "lost", "received only in part"][at]
+}
+
+// How many of the required changes an account says that this build has.
+fn count_in(account: Str, tip: Str, required: Int) -> Int {
+  if account.contains("  Build {tip}: fixed since") { return required }
+  for met in 0..required {
+    if account.contains("  Build {tip}: not fixed ({met} of {required} changes)") { return met }
+  }
+
+  panic("no count for the build {tip}")
+}
+
 test "on generated records, it fetches and prints just what the model says" (plan: Plan) {
-  expect_run_as_modeled(plan)
+  expect_as_modeled(plan)
 }
 
 test "and it refuses or warns of a stray just as the model says" (plan: Plan, ported_on: Line) {
-  expect_run_as_modeled(plan.with_stray(ported_on))
+  expect_as_modeled(plan.with_stray(ported_on))
 }
 
 test "and it judges tickets that require much of one change just as the model says" (
   plan: Plan,
   fork: u8,
 ) {
-  expect_run_as_modeled(plan.about_one_change().forked_at(fork))
+  expect_as_modeled(plan.about_one_change().forked_at(fork))
 }
 
 test "and it groups duplicates just as the model says" (plan: Plan, marks: Marks) {
-  expect_run_as_modeled(plan, marks)
+  expect_as_modeled(plan, marks: marks)
 }
 
 test "it groups them so if many tickets are listed" (plan: Plan, marks: Marks) {
-  expect_run_as_modeled(plan.with_many_listed(), marks)
+  expect_as_modeled(plan.with_many_listed(), marks: marks)
 }
 
 // ## Failures
@@ -248,22 +288,13 @@ test "there are no notes if a record is missing" {
 }
 
 test "there are no notes if any record that it needs is cut short" (plan: Plan, pick: u8) {
-  paths = plan.expected_calls()
-  Peers.records = plan.records()
-  Peers.records[paths[Int(pick) % paths.size]] = `{"id": `
-  with_lab(() => {
-    run = run_command("--board Z1 old new")
-    expect run.exit_code == 1 and run.stdout == ""
-    expect run.stderr.starts_with("build-notes: can't read ") and run.stderr.count("\n") == 1
-  })
+  expect_cut_short_record_to_stop_it(plan, [], pick)
 }
 
 test "there are no notes if a server doesn't answer" {
   with_lab(() => {
     set_peer(each("builds", "tickets"), each(:down, :stall, :drop, :status(401), :status(500)))
-    run = run_command(upgrade)
-    expect run.exit_code == 1 and run.stdout == ""
-    expect run.stderr.starts_with("build-notes: can't read ") and run.stderr.count("\n") == 1
+    expect_unreadable(run_command(upgrade))
   })
 }
 
@@ -667,8 +698,7 @@ test "one that asks for an hour isn't" {
   with_lab(() => {
     start = Clock.now()
     run = run_command("--board Z1 a b")
-    expect run.exit_code == 1 and run.stdout == ""
-    expect run.stderr.starts_with("build-notes: can't read ticket FW-100: ")
+    expect_unreadable(run, "ticket FW-100: ")
     expect Clock.now() - start < 1s
   })
 }
@@ -708,8 +738,7 @@ fn expect_four_tries_and_two_minutes(setbacks: [Setback], others: Int) {
     if tries > setbacks.size {
       expect run == notes
     } else {
-      expect run.exit_code == 1 and run.stdout == ""
-      expect run.stderr.starts_with("build-notes: can't read ticket FW-{others}: ")
+      expect_unreadable(run, "ticket FW-{others}: ")
     }
   })
 }
@@ -1131,46 +1160,24 @@ test "no title or id can add a line to an account, or control the terminal" {
 
 // ## Accounts of generated records
 
-fn ask_why(asked: [Number]) -> CommandResult {
-  run_command("--board Z1 old new" + asked.map(number => " --why FW-{number}").join(""))
-}
-
-fn expect_accounts_as_modeled(plan: Plan, asked: [Number], marks: Marks = no_marks) {
-  Peers.records = plan.records(marks)
-  with_lab(() => {
-    run = ask_why(asked)
-    expect Peers.asked.sorted() == plan.calls_for(asked)
-    if plan.expected_refusal() is some((stray, listed_by)) {
-      expect run == must_name_boards(Str(stray), Str(listed_by))
-      return
-    }
-
-    if is_rightly_refused(run, plan.contradictions(asked)) { return }
-
-    expect run.exit_code == 0
-    expect run.stdout == plan.expected_accounts(asked)
-    expect run.stderr.lines().map(line => copy line).sorted() == plan.stray_warnings()
-  })
-}
-
 test "--why fetches and prints just what the model says" (plan: Plan, asked: [Number; 4]) {
-  expect_accounts_as_modeled(plan, asked)
+  expect_as_modeled(plan, asked)
 }
 
 test "it does so if much happens to one change" (plan: Plan) {
-  expect_accounts_as_modeled(plan.about_one_change(), [8, 9, 10, 11])
+  expect_as_modeled(plan.about_one_change(), [8, 9, 10, 11])
 }
 
 test "it does so if just the new line has the last of that" (plan: Plan, fork: u8, asked: Number) {
-  expect_accounts_as_modeled(plan.about_one_change().forked_at(fork), [asked])
+  expect_as_modeled(plan.about_one_change().forked_at(fork), [asked])
 }
 
 test "it does so if there's a stray" (plan: Plan, ported_on: Line, asked: Number) {
-  expect_accounts_as_modeled(plan.with_stray(ported_on), [asked])
+  expect_as_modeled(plan.with_stray(ported_on), [asked])
 }
 
 test "marks make no difference to it" (plan: Plan, asked: [Number; 4], marks: Marks) {
-  expect_accounts_as_modeled(plan, asked, marks)
+  expect_as_modeled(plan, asked, marks)
 }
 
 test "a ticket's account gives the section that names it, whatever the marks" (
@@ -1182,11 +1189,9 @@ test "a ticket's account gives the section that names it, whatever the marks" (
     notes = ask_why([])
     if notes.stderr.ends_with("a duplicate of itself\n") { return }
 
-    sections = notes.stdout.split_text("\n\n").list()[1..].map(section => copy section)
     for number in 8..=11 {
-      at = sections.find_where(section => section.contains("FW-{number}")) else 3
       expect listings("--board Z1 --why FW-{number} old new")
-        == [["gained", "lost", "received only in part", "not listed"][at]]
+        == [listing_in(notes.stdout, "FW-{number}")]
     }
   })
 }
@@ -1206,13 +1211,12 @@ test "an account's listing and counts are those that the notes print" (plan: Pla
     expect why.exit_code == notes.exit_code
     if notes.exit_code != 0 { return }
 
-    sections = notes.stdout.split_text("\n\n").list()[1..].map(section => copy section)
-    at = sections.find_where(section => section.contains("FW-{asked}:")) else {
+    listing = listing_in(notes.stdout, "FW-{asked}:")
+    if listing == "not listed" {
       expect why.stdout.contains("  In the notes: not listed")
       return
     }
 
-    listing = ["gained", "lost", "received only in part"][at]
     expect why.stdout.contains("  In the notes: {listing}\n")
 
     required = why.stdout.count("    needs ") / 2
@@ -1223,29 +1227,13 @@ test "an account's listing and counts are those that the notes print" (plan: Pla
       " ({after} of {required} changes, was {before})"
     }
 
-    expect sections[at].lines().has("  FW-{asked}: About FW-{asked}{counts}")
+    expect notes.stdout.lines().filter(line => line.starts_with("  FW-{asked}:"))
+      == ["  FW-{asked}: About FW-{asked}{counts}"]
   })
-}
-
-// How many of the required changes an account says that this build has.
-fn count_in(account: Str, tip: Str, required: Int) -> Int {
-  if account.contains("  Build {tip}: fixed since") { return required }
-  for met in 0..required {
-    if account.contains("  Build {tip}: not fixed ({met} of {required} changes)") { return met }
-  }
-
-  panic("no count for the build {tip}")
 }
 
 test "there are no accounts if any record that they need is cut short" (plan: Plan, pick: u8) {
-  paths = plan.calls_for([8, 11])
-  Peers.records = plan.records()
-  Peers.records[paths[Int(pick) % paths.size]] = `{"id": `
-  with_lab(() => {
-    run = ask_why([8, 11])
-    expect run.exit_code == 1 and run.stdout == ""
-    expect run.stderr.starts_with("build-notes: can't read ") and run.stderr.count("\n") == 1
-  })
+  expect_cut_short_record_to_stop_it(plan, [8, 11], pick)
 }
 
 // ## The limits that README.md gives

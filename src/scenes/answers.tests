@@ -59,6 +59,12 @@ pub fn refusal(message: Str) -> CommandResult {
   CommandResult { exit_code: 1, stderr: "build-notes: {message}\n" }
 }
 
+// The run has to print nothing, and fail with one line that begins "can't read" and then `what`.
+pub fn expect_unreadable(run: CommandResult, what: Str = "") {
+  expect run.exit_code == 1 and run.stdout == ""
+  expect run.stderr.starts_with("build-notes: can't read {what}") and run.stderr.count("\n") == 1
+}
+
 pub const c_after_u = "change c is listed after change u, which undoes it"
 
 pub fn must_name_boards(stray: Str, listed_by: Str) -> CommandResult {
