@@ -87,7 +87,7 @@ test "an undo isn't required beside its redo, whichever copies of them the ticke
   expect move_between(changes, changes[..3]).outcome_requiring(required) == :lost
 }
 
-test "it's still required if only other boards require the redo" {
+test "an undo is still required if only other boards require its redo" {
   changes = [made("a"), undid("u", "a"), undid("r", "u")]
   requires = [Requirement { change: "u" }, Requirement { change: "r", boards: ["Z2"] }]
   move = move_between(changes[..2], changes)

@@ -18,7 +18,7 @@ import ./scenes/fake_lab { Lab, serve, serve_change, with_lab }
 with scenarios
 with Peers = Lab()
 
-test "it writes the notes for a move to another line, and fetches each record once" {
+test "the notes for a move to another line are written, and each record is fetched once" {
   with_lab(() => {
     since = checkpoint()
     expect run_command(upgrade) == CommandResult { stdout: upgrade_notes }
@@ -28,7 +28,7 @@ test "it writes the notes for a move to another line, and fetches each record on
   })
 }
 
-test "another board gets the whole of a fix that this one gets in part" {
+test "Z2 gets the whole of a fix that Z1 gets in part" {
   with_lab(() => {
     expect run_command("--board Z2 desk-1.1 pro-2.1").stdout
       .contains("Fixes you gain\n  FW-5: Waking from sleep hangs\n  FW-6:")
@@ -158,26 +158,29 @@ fn count_in(account: Str, tip: Str, required: Int) -> Int {
   panic("no count for the build {tip}")
 }
 
-test "on generated records, it fetches and prints just what the model says" (plan: Plan) {
+test "the calls, notes and warnings for generated records are the model's" (plan: Plan) {
   expect_as_modeled(plan)
 }
 
-test "and it refuses or warns of a stray just as the model says" (plan: Plan, ported_on: Line) {
+test "the notes refuse or warn of a stray as the model does" (plan: Plan, ported_on: Line) {
   expect_as_modeled(plan.with_stray(ported_on))
 }
 
-test "and it judges tickets that require much of one change just as the model says" (
+test "the notes judge tickets that require much of one change as the model does" (
   plan: Plan,
   fork: u8,
 ) {
   expect_as_modeled(plan.about_one_change().forked_at(fork))
 }
 
-test "and it groups duplicates just as the model says" (plan: Plan, marks: Marks) {
+test "the notes group duplicates as the model does" (plan: Plan, marks: Marks) {
   expect_as_modeled(plan, marks: marks)
 }
 
-test "it groups them so if many tickets are listed" (plan: Plan, marks: Marks) {
+test "the notes group duplicates as the model does if many tickets are listed" (
+  plan: Plan,
+  marks: Marks,
+) {
   expect_as_modeled(plan.with_many_listed(), marks: marks)
 }
 
@@ -204,7 +207,7 @@ test "an id on the command line that can't be asked for is called invalid" {
   })
 }
 
-test "so is one in a record" {
+test "an id in a record that can't be asked for is called invalid" {
   (follows, change, required, what) = each<(BuildId, Change, ChangeId, Text)>(
     ("", fan_fix, "c", `build ""`),
     ("a", Change { id: "c", tickets: [""] }, "c", `ticket ""`),
@@ -287,7 +290,7 @@ test "there are no notes if a record is missing" {
   with_lab(() => { expect run_command(upgrade) == refusal(message) })
 }
 
-test "there are no notes if any record that it needs is cut short" (plan: Plan, pick: u8) {
+test "there are no notes if any record that they need is cut short" (plan: Plan, pick: u8) {
   expect_cut_short_record_to_stop_it(plan, [], pick)
 }
 
@@ -365,7 +368,7 @@ test "a copy of Q7's undo, in a build without Q7, has to name its boards" {
   })
 }
 
-test "so does an undo of an old port to Q7, even if the fix has been withdrawn since" {
+test "an undo of an old port to Q7 has to name its boards, even if the fix was withdrawn since" {
   ported = [Change { ..fan_fix, boards: ["Z1"] }, copied("p", "c", ["Q7"])]
   since = each<List<Change>>([], [undid("u", "c")])
   serve([build("a", none, ported + since, ["Z1", "Q7"]), build("b", "a", [undid("v", "p")])])
@@ -374,7 +377,7 @@ test "so does an undo of an old port to Q7, even if the fix has been withdrawn s
   })
 }
 
-test "any other stray does nothing, and gets a warning if just one history has it" {
+test "a stray that can't withdraw anything does nothing, and gets a warning if one history has it" {
   serve([
     build("x", none, [Change { ..fan_fix, boards: ["Q7"] }, undid("u", "c")], ["Q7"]),
     build("a", none, []),
@@ -423,7 +426,7 @@ fn serve_second_try() {
   serve(builds, [requiring(fan_fault, ["u", "d"])])
 }
 
-test "a fix that replaces a first try is whole in a line that never had that" {
+test "a fix that replaces a first try is whole in a line that never had the first try" {
   serve_second_try()
   with_lab(() => {
     expect run_command("--board Z1 a b") == notes_for("a", "b", gained: fan_line)
@@ -434,7 +437,7 @@ test "a fix that replaces a first try is whole in a line that never had that" {
   })
 }
 
-test "it's gained by leaving the first try behind, and lost by getting that" {
+test "a fix that replaces a first try is gained by leaving that behind, and lost by getting it" {
   serve_second_try()
   with_lab(() => {
     expect run_command("--board Z1 y b")
@@ -444,7 +447,7 @@ test "it's gained by leaving the first try behind, and lost by getting that" {
   })
 }
 
-test "if it's whole in neither build, only an undo that was made counts" {
+test "a fix that's whole in neither build only counts an undo that was made" {
   serve_second_try()
   warnings: [Str] = ["change c differs, but no ticket accounts for it"]
   with_lab(() => {
@@ -536,7 +539,7 @@ test "a ticket that requires a change and its undo stops the notes that would li
   })
 }
 
-test "it does so if it names a copy, is a duplicate, or would be listed for another change" {
+test "a contradictory ticket is refused through a copy, as a duplicate, or for another change" {
   (required, listed_by_b) = each<(List<ChangeId>, Change)>(
     (["p", "u2"], copied("p2", "p")),
     (["c", "u", "r", "v"], copied("p2", "p")),
@@ -561,7 +564,7 @@ test "it does so if it names a copy, is a duplicate, or would be listed for anot
   })
 }
 
-test "it stops nothing if they wouldn't list it" {
+test "a contradictory ticket stops nothing if the notes wouldn't list it" {
   builds = [
     build("a", none, [fan_fix, undid("u", "c")]),
     build("b", "a", [Change { id: "d", tickets: ["FW-2"] }]),
@@ -594,7 +597,7 @@ test "a broken change that only other boards require stops nothing" {
   })
 }
 
-test "one that this board requires too stops the notes and the account" {
+test "a broken change that this board requires too stops the notes and the account" {
   serve_broken_requirement(["Q7", "Z1"])
   with_lab(() => {
     run = run_command("--board Z1 {each("", "--why FW-1")} a b")
@@ -639,7 +642,7 @@ test "two builds may list a change's boards or tickets in another order, or with
   })
 }
 
-test "any other difference between them is refused" {
+test "two listings of a change are refused if they differ in more than order and repeats" {
   serve_listed_twice(
     each(
       Change { ..listed_for_two, boards: ["Z1"] },
@@ -692,7 +695,7 @@ test "a server that allows 100 calls in a minute is waited for" {
   })
 }
 
-test "one that asks for an hour isn't" {
+test "a server that asks for an hour's wait isn't waited for" {
   _ = serve_many_tickets(150)
   Peers.first_answers["tickets/FW-100"] = [come_back_in(3600)]
   with_lab(() => {
@@ -750,7 +753,7 @@ test "a call gets four tries and two minutes of waiting, however other calls far
   expect_four_tries_and_two_minutes(setbacks, if has_others { 24 } else { 0 })
 }
 
-test "it waits for just two minutes but not a second more, whichever of its tries are asked to" {
+test "a call waits two minutes but not a second more, whichever of its tries are asked to" {
   waits: [Seconds?; 3] = [
     each<Seconds?>(none, 40, 60, 120, 121),
     each<Seconds?>(none, 40, 60, 61),
@@ -778,7 +781,7 @@ test "a duplicate is named on its main ticket's line" {
   })
 }
 
-test "the line keeps its place, and its duplicates are in the order of their numbers" {
+test "a main ticket's line keeps its place, with its duplicates in the order of their numbers" {
   changes = [
     Change { id: "c", tickets: ["FW-10", "FW-20", "FW-9"] },
     Change { id: "d", tickets: ["FW-15"] },
@@ -846,7 +849,7 @@ test "a duplicate keeps its line if its main ticket is in another section" {
   })
 }
 
-test "so do all the duplicates of a ticket that isn't listed, or isn't fetched" {
+test "all the duplicates of a ticket that isn't listed, or isn't fetched, keep their lines" {
   main_ticket = each<List<Ticket>>([requiring(fan_fault, ["w"])], [])
   no_fan = duplicate("FW-10", each(TicketId("FW-1"), TicketId("FW-9")), ["c"])
   serve_reports(main_ticket + [fan_stops, no_fan])
@@ -896,7 +899,7 @@ test "a circle of marks doesn't stop the accounts" {
 
 // ## Accounts
 
-test "each ticket is listed as in the notes, once, and no other is fetched" {
+test "--why lists each given ticket as the notes do, once, and fetches no other" {
   with_lab(() => {
     since = checkpoint()
     expect listings("{upgrade} --why FW-6 --why FW-3 --why FW-6 --why FW-5 --why FW-2")
@@ -1164,19 +1167,23 @@ test "--why fetches and prints just what the model says" (plan: Plan, asked: [Nu
   expect_as_modeled(plan, asked)
 }
 
-test "it does so if much happens to one change" (plan: Plan) {
+test "--why agrees with the model if much happens to one change" (plan: Plan) {
   expect_as_modeled(plan.about_one_change(), [8, 9, 10, 11])
 }
 
-test "it does so if just the new line has the last of that" (plan: Plan, fork: u8, asked: Number) {
+test "--why agrees with the model if much happens to one change, and the last of it in one line" (
+  plan: Plan,
+  fork: u8,
+  asked: Number,
+) {
   expect_as_modeled(plan.about_one_change().forked_at(fork), [asked])
 }
 
-test "it does so if there's a stray" (plan: Plan, ported_on: Line, asked: Number) {
+test "--why agrees with the model if there's a stray" (plan: Plan, ported_on: Line, asked: Number) {
   expect_as_modeled(plan.with_stray(ported_on), [asked])
 }
 
-test "marks make no difference to it" (plan: Plan, asked: [Number; 4], marks: Marks) {
+test "duplicate marks make no difference to --why" (plan: Plan, asked: [Number; 4], marks: Marks) {
   expect_as_modeled(plan, asked, marks)
 }
 

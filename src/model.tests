@@ -337,18 +337,18 @@ fn every_story(kinds: [Kind], lines: [Line]) -> List<List<Step>> {
   stories
 }
 
-test "they agree on a change that's undone and redone, for any lines and boards" {
+test "the notes agree with the model on a change that's undone and redone, for any lines and boards" {
   for story in every_story([:original, :undoes(1), :undoes(1)], Line.all) {
     expect_agreement(story)
   }
 }
 
-test "they agree on a first try that's undone and replaced, for any lines and boards" {
+test "the notes agree with the model on a first try that's replaced, for any lines and boards" {
   for story in every_story([:original, :undoes(1), :original], Line.all) { expect_agreement(story) }
 }
 
 // Generated stories seldom have a chain this long.
-test "they agree on the boards of a port's undo, a copy of that, a redo and a second undo" {
+test "the notes agree with the model on a port's undo, a copy of that, a redo and a second undo" {
   kinds: [Kind; 6] = [:original, :copy_of(1), :undoes(2), :copy_of(1), :undoes(2), :undoes(1)]
   for story in every_story(kinds[..each(4, 5, 6)], [each(Line.old_line, Line.new_line)]) {
     move = move_in(story) else continue
@@ -457,6 +457,8 @@ test "changes for other boards might as well be on another line" (story: Story) 
   expect_other_boards_dont_matter(story)
 }
 
-test "so might those that follow a redo" (sequels: Sequels) {
+test "changes for other boards that follow a redo might as well be on another line" (
+  sequels: Sequels,
+) {
   for story in after_a_redo(sequels) { expect_other_boards_dont_matter(story) }
 }

@@ -76,7 +76,7 @@ test "a title can't pass for another ticket's line" {
   expect text.contains("  FW-1: Fan\u{fffd}  FW-2: Boot\n")
 }
 
-test "nor can a duplicate's id, and it can't control the terminal" {
+test "a duplicate's id can't pass for another ticket's line, or control the terminal" {
   expect listing([gained("FW-1", also: ["FW-2\n\u{1b}[2J"])], :gained)
     == ["  FW-1: Fan stalls (also FW-2\u{fffd}\u{fffd}[2J)"]
 }

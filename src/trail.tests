@@ -32,7 +32,7 @@ test "a copy or a redo that arrives while it's in effect doesn't count" {
     == "in effect by b"
 }
 
-test "it's withdrawn by the oldest undo that still stands" {
+test "a change is withdrawn by the oldest undo that still stands" {
   undone = [made("a"), undid("u", "a"), undid("v", "a"), undid("w", "a"), copied("v2", "v")]
   expect state_of_a(undone) == "withdrawn by u"
   expect state_of_a(undone + [undid("r", "u")]) == "withdrawn by v"
@@ -47,7 +47,7 @@ test "an undo and its redo leave a change absent if the board never had it" {
   expect state_of_a(changes, [made("a")]) == "absent"
 }
 
-test "it's for other boards as its oldest copy, until it's ported or undone for this one" {
+test "a change is for other boards as its oldest copy, until it's ported or undone for this one" {
   others = [copied("b", "a"), copied("c", "a", ["Q7"]), undid("u", "b")]
   elsewhere = [made("a", ["Z2"])]
   expect state_of_a(others, elsewhere) == "for other boards as b"
