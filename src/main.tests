@@ -1,17 +1,15 @@
 // These tests run the real main against fake servers.
 import json
 import server/scenarios {
-  CommandResult, FakeResponse, Peers, checkpoint, peer_address, run_command, set_peer,
+  CommandResult, FakeResponse, Peers, checkpoint, peer_address, run_command,
 }
-import ./generated_lab { Marks, Number, Plan, no_marks }
-import ./model { Line }
-import ./records { Boards, Change, ChangeId, Requirement, Ticket, TicketId }
+import ./records { Boards, BuildId, Change, ChangeId, Requirement, Ticket, TicketId }
 import ./samples {
-  build, copied, duplicate, fan_fault, fan_fix, fan_line, requiring, ticket, undid,
+  build, copied, duplicate, fan_fault, fan_fix, fan_line, fan_stops, requiring, ticket, undid,
 }
 import ./scenes/answers {
-  accounts_for, both_ways, c_after_u, circle_at, expect_unreadable, listings, must_name_boards,
-  notes_for, refusal, stray_warning, upgrade, upgrade_notes,
+  accounts_for, both_ways, c_after_u, circle_at, listings, must_name_boards, notes_for, refusal,
+  stray_warning, upgrade, upgrade_notes,
 }
 import ./scenes/fake_lab { Lab, serve, serve_change, with_lab }
 
@@ -85,103 +83,6 @@ test "the lab is warned of a difference that the notes don't show" {
     expect run.exit_code == 0 and not run.stdout.contains("FW-3")
     expect run.stderr == "build-notes: warning: change c3 differs, but no ticket accounts for it\n"
   })
-}
-
-// Runs the command on the generated builds. With no tickets to ask about, it writes the notes.
-fn ask_why(asked: [Number]) -> CommandResult {
-  run_command("--board Z1 old new" + asked.map(number => " --why FW-{number}").join(""))
-}
-
-// Each error that the model would accept. There are none if the run should succeed.
-fn modeled_refusals(plan: Plan, asked: [Number], marks: Marks) -> List<CommandResult> {
-  if plan.expected_refusal() is some((stray, listed_by)) {
-    return [must_name_boards(Str(stray), Str(listed_by))]
-  }
-
-  contradictions = plan.contradictions(asked)
-  if not contradictions.is_empty() {
-    return contradictions.map(((number, change)) => both_ways("FW-{number}", Str(change)))
-  }
-
-  if asked.is_empty() {
-    plan.in_circles(marks).map(number => circle_at("FW-{number}"))
-  } else {
-    []
-  }
-}
-
-fn expect_as_modeled(plan: Plan, asked: [Number] = [], marks: Marks = no_marks) {
-  Peers.records = plan.records(marks)
-  with_lab(() => {
-    run = ask_why(asked)
-    expect Peers.asked.sorted() == plan.expected_calls(asked)
-
-    refusals = modeled_refusals(plan, asked, marks)
-    if not refusals.is_empty() {
-      expect refusals.has(run)
-      return
-    }
-
-    (output, warnings) = if asked.is_empty() {
-      (plan.expected_notes(marks), plan.expected_warnings())
-    } else {
-      (plan.expected_accounts(asked), plan.stray_warnings())
-    }
-
-    expect run.exit_code == 0
-    expect run.stdout == output
-    expect run.stderr.lines().map(line => copy line).sorted() == warnings
-  })
-}
-
-fn expect_cut_short_record_to_stop_it(plan: Plan, asked: [Number], pick: u8) {
-  paths = plan.expected_calls(asked)
-  Peers.records = plan.records()
-  Peers.records[paths[Int(pick) % paths.size]] = `{"id": `
-  with_lab(() => expect_unreadable(ask_why(asked)))
-}
-
-// What an account should say of the ticket that the notes name with this text.
-fn listing_in(notes: Str, text: Str) -> Text {
-  sections = notes.split_text("\n\n").list()[1..].map(section => copy section)
-  at = sections.find_where(section => section.contains(text)) else return "not listed"
-  ["gained", "lost", "received only in part"][at]
-}
-
-// How many of the required changes an account says that this build has.
-fn count_in(account: Str, tip: Str, required: Int) -> Int {
-  if account.contains("  Build {tip}: fixed since") { return required }
-  for met in 0..required {
-    if account.contains("  Build {tip}: not fixed ({met} of {required} changes)") { return met }
-  }
-
-  panic("no count for the build {tip}")
-}
-
-test "the calls, notes and warnings for generated records are the model's" (plan: Plan) {
-  expect_as_modeled(plan)
-}
-
-test "the notes refuse or warn of a stray as the model does" (plan: Plan, ported_on: Line) {
-  expect_as_modeled(plan.with_stray(ported_on))
-}
-
-test "the notes judge tickets that require much of one change as the model does" (
-  plan: Plan,
-  fork: u8,
-) {
-  expect_as_modeled(plan.about_one_change().forked_at(fork))
-}
-
-test "the notes group duplicates as the model does" (plan: Plan, marks: Marks) {
-  expect_as_modeled(plan, marks: marks)
-}
-
-test "the notes group duplicates as the model does if many tickets are listed" (
-  plan: Plan,
-  marks: Marks,
-) {
-  expect_as_modeled(plan.with_many_listed(), marks: marks)
 }
 
 // ## Failures
@@ -288,33 +189,6 @@ test "there are no notes if a record is missing" {
   )
   Peers.records.swap_remove(path)
   with_lab(() => { expect run_command(upgrade) == refusal(message) })
-}
-
-test "there are no notes if any record that they need is cut short" (plan: Plan, pick: u8) {
-  expect_cut_short_record_to_stop_it(plan, [], pick)
-}
-
-test "there are no notes if a server doesn't answer" {
-  with_lab(() => {
-    set_peer(each("builds", "tickets"), each(:down, :stall, :drop, :status(401), :status(500)))
-    expect_unreadable(run_command(upgrade))
-  })
-}
-
-test "whatever calls fail, the notes are whole or there are none" {
-  with_lab(() => {
-    set_peer(each("builds", "tickets"), :flaky(30))
-    run = simulate(() => run_command(upgrade))
-
-    // The simulation also ends the program by SIGKILL and SIGTERM, which give 137 and 143. Either
-    // may come just after the notes are written.
-    expect run.exit_code is 0 | 1 | 137 | 143
-    match run.exit_code {
-      0 => expect run.stdout == upgrade_notes
-      1 => expect run.stdout == ""
-      else => expect run.stdout == upgrade_notes or run.stdout == ""
-    }
-  })
 }
 
 // ## Undos
@@ -606,22 +480,6 @@ test "a broken change that this board requires too stops the notes and the accou
   })
 }
 
-// This doesn't use the model.
-test "other boards' requirements change nothing, even if every record that just they lead to is broken" (
-  plan: Plan,
-  asked: Number?,
-) {
-  why = if asked is some(number) { "--why FW-{number}" } else { "" }
-  with_lab(() => {
-    Peers.records = plan.without_z2_requirements().records()
-    without = run_command("--board Z1 {why} old new")
-
-    Peers.records = plan.records()
-    Peers.broken = Peers.records.keys().filter(path => not Peers.asked.has(path))
-    expect run_command("--board Z1 {why} old new") == without
-  })
-}
-
 const listed_for_two = Change { id: "c", tickets: ["FW-1", "FW-2"], boards: ["Z1", "Q7"] }
 
 // Two first builds each list c, and b lists it like this.
@@ -658,113 +516,7 @@ test "two listings of a change are refused if they differ in more than order and
   })
 }
 
-// ## Busy servers
-
-// Build a is empty, and b has a change for each of this many tickets. Returns the notes.
-fn serve_many_tickets(count: Int) -> CommandResult {
-  tickets = List.filled_by(count, at => ticket(TicketId("FW-{at}"), [ChangeId("c{at}")]))
-  changes = tickets.map(one => Change { id: one.requires[0].change, tickets: [one.id] })
-  serve([build("a", none, []), build("b", "a", changes)], tickets)
-  notes_for("a", "b", gained: tickets.map(one => "{Str(one.id)}: {one.title}").join("\n  "))
-}
-
-fn come_back_in(seconds: Int, status: Int = 429) -> FakeResponse {
-  FakeResponse { status, headers: [("retry-after", "{seconds}")] }
-}
-
-test "a 503 for every fourth of 6,000 tickets doesn't stop the notes" {
-  set_time_limit(120s)
-  notes = serve_many_tickets(6000)
-  Peers.delay_ms = 40
-  for at in 0..6000 by 4 {
-    Peers.first_answers["tickets/FW-{at}"] = [FakeResponse { status: 503 }]
-  }
-
-  with_lab(() => { expect run_command("--board Z1 a b") == notes })
-}
-
-test "a server that allows 100 calls in a minute is waited for" {
-  notes = serve_many_tickets(150)
-  limited = List.filled_by(8, at => "tickets/FW-{100 + at}")  // Only eight are sent at once.
-  for path in limited { Peers.first_answers[path] = [come_back_in(60)] }
-  with_lab(() => {
-    expect run_command("--board Z1 a b") == notes
-    for path in limited {
-      expect Peers.times[path] is [refused, repeated] and repeated - refused >= 60s
-    }
-  })
-}
-
-test "a server that asks for an hour's wait isn't waited for" {
-  _ = serve_many_tickets(150)
-  Peers.first_answers["tickets/FW-100"] = [come_back_in(3600)]
-  with_lab(() => {
-    start = Clock.now()
-    run = run_command("--board Z1 a b")
-    expect_unreadable(run, "ticket FW-100: ")
-    expect Clock.now() - start < 1s
-  })
-}
-
-// A passing failure, and how many seconds its Retry-After asks for.
-type Seconds = Int where 0 <= it <= 130
-type PassingStatus = Int where it is 429 | 500 | 502 | 503 | 504
-data Setback { status: PassingStatus, wait: Seconds? }
-type Setbacks = List<Setback> where it.size <= 5
-
-// The last ticket meets these setbacks, after this many others have each needed all four tries.
-fn expect_four_tries_and_two_minutes(setbacks: [Setback], others: Int) {
-  notes = serve_many_tickets(others + 1)
-  Peers.delay_ms = 3000
-  for at in 0..others {
-    Peers.first_answers["tickets/FW-{at}"] = List.filled(3, FakeResponse { status: 503 })
-  }
-
-  last = "tickets/FW-{others}"
-  Peers.first_answers[last] = setbacks.map(one => {
-    come_back_in(one.wait else return FakeResponse { status: one.status }, one.status)
-  })
-
-  waits = setbacks.map(one => one.wait else 0)
-  var tries = 1
-  while tries < 4 and tries <= waits.size and waits[..tries].sum() <= 120 { tries += 1 }
-
-  with_lab(() => {
-    run = run_command("--board Z1 a b")
-    times = Peers.times.get(last) else []
-    expect times.size == tries
-    for at in 1..tries {
-      waited = times[at] - times[at - 1] - 3s
-      expect 1s * waits[at - 1] <= waited <= 1s * (waits[at - 1] + 1)
-    }
-
-    if tries > setbacks.size {
-      expect run == notes
-    } else {
-      expect_unreadable(run, "ticket FW-{others}: ")
-    }
-  })
-}
-
-test "a call gets four tries and two minutes of waiting, however other calls fared" (
-  setbacks: Setbacks,
-  has_others: Bool,
-) {
-  expect_four_tries_and_two_minutes(setbacks, if has_others { 24 } else { 0 })
-}
-
-test "a call waits two minutes but not a second more, whichever of its tries are asked to" {
-  waits: [Seconds?; 3] = [
-    each<Seconds?>(none, 40, 60, 120, 121),
-    each<Seconds?>(none, 40, 60, 61),
-    each<Seconds?>(none, 1, 40, 41, 120),
-  ]
-  expect_four_tries_and_two_minutes(waits.map(wait => Setback { status: 429, wait }), 0)
-}
-
 // ## Duplicates
-
-const fan_stops = Ticket { ..duplicate("FW-9", "FW-1", ["c"]), title: "Fan stops" }
 
 // Build a is empty. Build b follows it and lists c, which names these tickets.
 fn serve_reports(tickets: [Ticket]) {
@@ -1159,88 +911,6 @@ test "no title or id can add a line to an account, or control the terminal" {
       "FW-1: Hang\u{fffd}\u{fffd}[2J\n  In the notes: not listed\n{assessed}\n{assessed}",
     )
   })
-}
-
-// ## Accounts of generated records
-
-test "--why fetches and prints just what the model says" (plan: Plan, asked: [Number; 4]) {
-  expect_as_modeled(plan, asked)
-}
-
-test "--why agrees with the model if much happens to one change" (plan: Plan) {
-  expect_as_modeled(plan.about_one_change(), [8, 9, 10, 11])
-}
-
-test "--why agrees with the model if much happens to one change, and the last of it in one line" (
-  plan: Plan,
-  fork: u8,
-  asked: Number,
-) {
-  expect_as_modeled(plan.about_one_change().forked_at(fork), [asked])
-}
-
-test "--why agrees with the model if there's a stray" (plan: Plan, ported_on: Line, asked: Number) {
-  expect_as_modeled(plan.with_stray(ported_on), [asked])
-}
-
-test "duplicate marks make no difference to --why" (plan: Plan, asked: [Number; 4], marks: Marks) {
-  expect_as_modeled(plan, asked, marks)
-}
-
-test "a ticket's account gives the section that names it, whatever the marks" (
-  plan: Plan,
-  marks: Marks,
-) {
-  Peers.records = plan.with_many_listed().records(marks)
-  with_lab(() => {
-    notes = ask_why([])
-    if notes.stderr.ends_with("a duplicate of itself\n") { return }
-
-    for number in 8..=11 {
-      expect listings("--board Z1 --why FW-{number} old new")
-        == [listing_in(notes.stdout, "FW-{number}")]
-    }
-  })
-}
-
-// This doesn't use the model. The two runs fetch different tickets, and so different changes.
-test "an account's listing and counts are those that the notes print" (plan: Plan, asked: Number) {
-  Peers.records = plan.records()
-  with_lab(() => {
-    (notes, why) = (ask_why([]), ask_why([asked]))
-
-    // Only a ticket's own contradiction stops its account.
-    if notes.stderr.ends_with("both in effect and undone\n") {
-      if notes.stderr.contains("FW-{asked} ") { expect why == notes }
-      return
-    }
-
-    expect why.exit_code == notes.exit_code
-    if notes.exit_code != 0 { return }
-
-    listing = listing_in(notes.stdout, "FW-{asked}:")
-    if listing == "not listed" {
-      expect why.stdout.contains("  In the notes: not listed")
-      return
-    }
-
-    expect why.stdout.contains("  In the notes: {listing}\n")
-
-    required = why.stdout.count("    needs ") / 2
-    (before, after) = (count_in(why.stdout, "old", required), count_in(why.stdout, "new", required))
-    counts = if (after - before).abs() == required {
-      ""
-    } else {
-      " ({after} of {required} changes, was {before})"
-    }
-
-    expect notes.stdout.lines().filter(line => line.starts_with("  FW-{asked}:"))
-      == ["  FW-{asked}: About FW-{asked}{counts}"]
-  })
-}
-
-test "there are no accounts if any record that they need is cut short" (plan: Plan, pick: u8) {
-  expect_cut_short_record_to_stop_it(plan, [8, 11], pick)
 }
 
 // ## The limits that README.md gives

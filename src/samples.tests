@@ -6,6 +6,9 @@ pub const fan_fault = Ticket { ..ticket("FW-1", ["c"]), title: "The fan stalls" 
 pub const fan_line = "FW-1: The fan stalls"
 pub const fan_fix = Change { id: "c", tickets: ["FW-1"] }
 
+// A second report of the same fault.
+pub const fan_stops = Ticket { ..duplicate("FW-9", "FW-1", ["c"]), title: "Fan stops" }
+
 pub fn made(take id: ChangeId, take boards: Boards? = none) -> Change { Change { id, boards } }
 
 pub fn copied(take id: ChangeId, take source: ChangeId, take boards: Boards? = none) -> Change {
