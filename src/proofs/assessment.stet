@@ -94,9 +94,5 @@ proof fn events_are_listed(board: Board, history: [Build], effects: Effects) {
 
 proof fn ends_of_trails(trails: Map<ChangeId, Trail>, events: [Event]) {
   require every original, kept in trails { is_trail(kept, events, events.size, original) }
-  claim every original, kept in trails {
-    kept.presence.status() == status_in(events, original)
-  } by {
-    status_is_right(kept, events, events.size, original)
-  }
+  claim every original, kept in trails { kept.presence.status() == status_in(events, original) }
 }
