@@ -22,13 +22,10 @@
 
 ## Other rules
 ### What a ticket requires
-- A ticket that isn't complete in the new build is "in part" if any of its changes arrives, and
-  otherwise "lost" if any goes, even if the customer only ever had a part. One that requires nothing on
-  this board is never listed.
+- A ticket that requires nothing on this board is never listed.
 - A ticket may name a required change by any copy of it. Copies of one change count as one, and so do
-  undos of one change, but a change and its undo count as two. An account has a line for each.
+  undos of one change, but a change and its undo count as two, with a line each in an account.
 - A required change that's limited to other boards holds a fix back, unless the ticket limits it too.
-  One that gets a 404 from the build server is taken as not yet made.
 - A required undo is met while the change that it undoes is withdrawn on this board, whichever boards
   the undo is for. It only gets its ticket listed if that change is in effect in just one of the builds.
   - A ticket that requires only undos is fixed where they're all met, even if the undone changes were
@@ -42,7 +39,6 @@
   when one of its parts comes or goes. If several would be, the error names one.
 
 ### Copies, undos and redos
-- A copy or an undo that names no boards inherits those of the change that it copies or undoes.
 - An undo takes out every copy of its change on its boards, so undoing a second copy withdraws the
   first too. It stands until it's undone itself, or the change is copied in again, so redoing an undo
   that stands leaves any other standing.
@@ -56,31 +52,25 @@
   brought its change.
 - An account calls a stray copy "for other boards", by the boards that it inherits. It says `absent` if
   the history has only a redo for other boards, and neither the change nor a copy.
-- A history is out of order if it lists a change after one whose `undoes` is that very id, whatever
-  their boards, and even if the undo has been undone since. The error names both changes.
-- A change that differs between the builds, but that no ticket accounts for, gets a warning on
-  standard error, under its original's id. The exit code is still 0.
+- A change that's listed after its own undo is refused whatever their boards, and even if the undo has
+  been undone since. The error names both changes.
+- The warning for a change that no ticket accounts for gives its original's id.
 
 ### Duplicates
-- A duplicate that keeps its own line does so even if it repeats another duplicate in its section. One
-  whose counts alone differ from its main ticket's doesn't keep it, so only `--why` gives its counts.
+- A duplicate that keeps its own line does so even if it repeats another duplicate in its section.
 - A ticket isn't fetched just because a mark names it, so the marks end at one that wasn't fetched. They
   do lead through a fetched ticket that isn't listed.
-- A circle of marks stops the notes even if none of its tickets would be listed.
+- The error for a circle of marks names a ticket of the circle.
 - A `duplicate_of` of null is no mark. One that's neither null nor a string makes its ticket unreadable.
 
 ### Records and calls
-- Both histories are read back to their first builds, with every ticket that's named by their changes,
-  or by what those copy or undo. One that the server doesn't have stops the notes, even an old one.
-- `--why` reads the given tickets in place of those, so a broken change that only another ticket
-  requires doesn't stop it.
+- Both histories are read back to their first builds.
+- A broken change that only other tickets require doesn't stop `--why`.
 - Ids are compared exactly, including case. A record has to have the id that was asked for.
 - An id can't be asked for if it's empty, has a NUL, or has a part that a server could read as `.` or
   `..`. It's called invalid, but only once its record is needed.
 - An empty list of boards is refused, and so is a change that two builds list differently. The order of
   its boards and tickets makes no difference, and nor do repeats.
-- Each call is tried up to four times, for 10 s each, however other calls fared. It waits as
-  Retry-After asks, for up to two minutes in all, not counting its tries. If it's asked for a wait that
-  would go past that, it fails at once.
-- A record may be up to 16 MiB, and redirects aren't followed.
+- A call's tries don't depend on how other calls fared, and don't count toward its two minutes of
+  waiting. If it's asked for a wait that would go past those, it fails at once.
 - Each section is sorted by ticket id, with FW-9 before FW-10. Control characters print as U+FFFD.

@@ -1,10 +1,15 @@
 # Notes Between Two Builds
 
-`build-notes --board BOARD FROM TO` prints the fixes that a customer with that motherboard gains,
-loses and receives only in part by moving from one firmware build to another. The builds may be in
-different product lines, and TO may be the older one. Copies of a change count as that change, and a
-change that was made and then undone counts for nothing. With `--why TICKET`, it says instead where
-that ticket stands in each build, and why.
+`build-notes` tells a customer what will be different if they move their motherboard from one firmware
+build to another. It reads the builds' change lists from the lab's build server, and the tickets that
+they name from its ticket server. It then prints the fixes that the customer gains, loses and receives
+only in part.
+
+    build-notes --board BOARD [--why TICKET]... FROM TO
+
+The two builds may be in different product lines, and TO may be the older one. A copy of a change
+counts as that change, and a change that was made and then undone counts for nothing. A change is
+redone by undoing its undo, or by copying it in again under a new id.
 
 ## Running it
 Build it, and serve the sample records in example/ in place of the lab's two servers:
@@ -29,22 +34,36 @@ Then, in another terminal:
 
 FW-2 isn't listed because the pro line has a copy of its fix, and FW-4 because its fix was withdrawn.
 
-It exits with 2 for a wrong command line or setting. It prints no notes, and exits with 1, if a record
-can't be read, the records contradict each other, a history lists a change after its own undo, an undo
-has to name its boards or a listed ticket requires a change both ways (see the limits below), or FROM or
-TO isn't made for the board.
+The command exits with 2 for a wrong command line or setting. It prints no notes, and exits with 1, if
+a record can't be read, the records contradict each other, or FROM or TO isn't made for the board. The
+[limits](#limits) give the other cases that it refuses. A warning goes to standard error, and leaves
+the exit code at 0. There's one for each change that's in effect in just one of the builds, but that no
+ticket accounts for.
 
-## Duplicate tickets
-A ticket may have `duplicate_of`, the id of the ticket that it repeats. Its *main ticket* is where
-those marks end. The notes name a duplicate at the end of its main ticket's line, after any counts:
+## Reading the notes
+A ticket's fix is the changes that it requires on your board. A change is *in effect* in a build if
+that build's history made it for your board, and no undo of it still stands there.
+
+| Section | A ticket is listed there if |
+|-|-|
+| Fixes you gain | TO has the whole fix, and FROM doesn't. |
+| Fixes you lose | FROM has some or all of the fix, part of that goes, and no other part arrives. |
+| Fixes you receive only in part | A part of the fix arrives, but TO doesn't have the whole of it. Other parts may go, so TO can even have less than FROM. |
+
+Any other ticket is left out. A ticket may also require that a change is undone. If it requires other
+changes too, a build that never had the undone change doesn't need the undo. If it requires only undos,
+it isn't always listed as the table says (see the limits).
+
+"(1 of 2 changes, was 0)" means that the ticket requires two changes on your board, of which TO has one
+and FROM has none. The counts are left out if one build has all the changes and the other has none.
+
+A ticket may be marked as a duplicate of another, and its *main ticket* is where those marks end. The
+notes name a duplicate at the end of its main ticket's line, after any counts:
 
     FW-2: The fan stalls (also FW-9, FW-10)
 
 The line keeps the main ticket's title, counts and place. A duplicate is judged by the changes that it
-requires itself, and is only named if those get it listed. It keeps a line of its own if its main
-ticket is in another section, isn't listed or wasn't fetched, so that no fix is hidden or wrongly
-announced. If the fetched tickets' marks run in a circle, there are no notes, and the error names a
-ticket of the circle.
+requires itself, and is only named if those get it listed.
 
 ## Asking about a ticket
 `--why`, which may be repeated, prints an account of each ticket in place of the notes:
@@ -62,10 +81,10 @@ ticket of the circle.
 In the notes, a ticket is `gained`, `lost`, `received only in part` or `not listed`. If they would
 never fetch it, it's `not listed, as neither history names it`.
 
-A build's standing is the first of these that fits. Only builds that are made for your board count,
+A build's verdict is the first of these that fits. Only builds that are made for your board count,
 each judged by its own whole history.
 
-| Standing | Meaning |
+| Verdict | Meaning |
 |-|-|
 | `nothing required` | The ticket requires nothing on your board |
 | `fixed since build B` | Every build from B on has had the fix, and B is the oldest such build |
@@ -89,34 +108,44 @@ duplicate gets its own account, with its own counts, even in a circle. Anything 
 notes stops the accounts too. Strays get their warning, but a change that no ticket accounts for gets
 none.
 
-## A limit: changes that don't say which board they're for
-A *stray* is a copy, an undo or a redo that names no boards, and inherits neither your board nor any
-of its own build's. A copy of Q7's undo, in a build without Q7, is one. The records can't say which
-board was meant, and the command doesn't guess.
-- A stray undo, or a stray copy of an undo, is refused if its history has already brought that change
-  to your board, even if it has been withdrawn since. The error names the stray and its build, and
-  there are no notes until the stray names its boards.
-- Any other stray does nothing on your board. **So if it's a port that forgot its boards, the notes
-  miss it.** If it's a stray in just one of the two histories, standard error gets this line once, and
-  the exit code is still 0:
+## Limits
+These can make the notes miss a fix, or announce one wrongly.
+- **A ticket that no change names is left out, even if its fix comes or goes.** The notes only find a
+  ticket through the two histories' changes, or what those copy or undo. `--why` can still assess it.
+- **A misspelled board, such as `z1` for `Z1`, counts as another board, and gets no warning.** On a
+  change, it hides the fix. On an undo or a requirement, it can get a withdrawn or partial fix announced.
+- **A port that names no boards is missed.** A copy, an undo or a redo that names no boards inherits
+  those of its source, so a copy of a change for Q7 does nothing on Z1. It's a *stray* if it inherits
+  neither your board nor any of its own build's, and the command doesn't guess which board was meant.
+  - A stray undo, or a stray copy of an undo, is refused if its history has already brought that change
+    to your board, even if it has been withdrawn since. The error names the stray and its build.
+  - Any other stray does nothing. If it's a stray in just one of the two histories, it gets the warning
+    `change ID inherits none of its build's boards`, once.
+  - In a build that's also made for the old board, such a change is no stray. So a port gets no warning
+    there, and nor does an undo that was meant for your board too.
+- **A change that's listed after its undo can pass for being made afresh.** That's only refused if the
+  undo names that very id. If the undo names another copy, or is itself a copy, the fix is announced.
+- **A required copy that gets a 404 holds its fix back,** even if the build has its original. Any change
+  that the build server doesn't know is taken as not yet made, and only `--why` says that it's unknown.
+- **A fix that requires only undos can stay "in part" for ever.** Each of its undos has to stand on your
+  board, even one of a change that your board never had. Such a ticket is also only listed if an undone
+  change is in effect in one of your builds and withdrawn in the other. So you aren't told that its
+  fault arrives if you come from a build that never had that change.
+- **One fault can get several lines.** A duplicate keeps its own line if its main ticket is in another
+  section, isn't listed or wasn't fetched, so that no fix is hidden or wrongly announced. One that does
+  share a line is shown beside its main ticket's counts, and only `--why` gives its own.
 
-      build-notes: warning: change ID inherits none of its build's boards
-
-## A limit: tickets that require a change both ways
-If a ticket requires an undo and also a redo of that undo, both on your board, the undo isn't required.
-So a ticket may list a change, its undo and the redo, or copies of them, and it just requires the change.
-
-If it then still requires one change both in effect and undone, the records can't say which is meant.
-Where the notes would list that ticket, there are none, and no accounts if `--why` asks about it:
-
-    build-notes: ticket FW-1 requires change c both in effect and undone
-
-Where they wouldn't list it, it stops nothing, and its account has a line for each of the two.
-
-## A limit: misspelled boards
-Boards are compared exactly. **A misspelled board, such as `z1` for `Z1`, counts as another board, and
-gets no warning.** On a change, it hides the fix. On an undo or a requirement, it can get a withdrawn or
-partial fix announced.
+These stop the notes.
+- **A ticket can't require a change both in effect and undone.** It may list a change, its undo and the
+  redo, or copies of them, since an undo isn't required beside its redo. But if it still requires one
+  change both ways, and the notes would list it, there are none, and no accounts if `--why` asks about
+  it. If they wouldn't list it, it stops nothing.
+- **One bad ticket stops the notes, however old it is,** even if it wouldn't be listed. That's so if a
+  ticket that they fetch is missing or unreadable, or if those tickets' marks run in a circle.
+- **A slow server with one worker can time out,** since the command makes up to eight calls at once and
+  they wait in that server's queue. Each call gets four tries of 10 seconds, and also waits as
+  `Retry-After` asks for up to two minutes in all.
+- **A record may be up to 16 MiB,** and redirects aren't followed.
 
 ## What the servers send
 Each answers a GET with JSON. Fields marked `?` may be left out, and any others are ignored.
@@ -126,11 +155,6 @@ Each answers a GET with JSON. Fields marked `?` may be left out, and any others 
 | `BUILDS_URL/builds/ID` | `id`, `predecessor` (null for a first build), the `boards` that it's made for, and its `changes` since the predecessor, oldest first |
 | `BUILDS_URL/changes/ID` | One change, as in a build's list: `id`, `tickets?`, the `boards?` that it's limited to, and either `copy_of?` or `undoes?`. It's asked only for changes that are in neither build's history, and not for those that only other boards' requirements lead to |
 | `TICKETS_URL/tickets/ID` | `id`, `title`, the id that it's a `duplicate_of?`, and what it `requires`: a list of a `change` and the `boards?` that need it |
-
-A change is redone by undoing its undo, or by copying it in again under a new id.
-
-A busy server only slows the notes down. Each call gets four tries, and waits as `Retry-After` asks for
-up to two minutes in all. A call that still fails stops the notes.
 
 ## What's proved and what's tested
 The proofs begin at the records as they were read. Three limits apply to all of them:
