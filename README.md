@@ -157,112 +157,44 @@ Each answers a GET with JSON. Fields marked `?` may be left out, and any others 
 | `TICKETS_URL/tickets/ID` | `id`, `title`, the id that it's a `duplicate_of?`, and what it `requires`: a list of a `change` and the `boards?` that need it |
 
 ## What's proved and what's tested
-The proofs begin at the records as they were read. Three limits apply to all of them:
-- They cover only the tickets that are fetched. The notes find a ticket through the histories' changes,
-  or what those copy or undo. **If none of those names it, it's left out, even if its fix comes or goes.**
-- They cover what's decided about each ticket, and which line of the notes it gets. Putting that into
-  words, with the right ids, titles, builds and counts, is only tested.
-- They don't rule out a panic, or say how long a run takes.
+The proofs begin at the records as they were read, and cover only the tickets that are fetched. They
+don't rule out a panic, or say how long a run takes. `stet prove --list-claims` prints every claim.
 
-**Proved about gathering** (src/gather.stet, src/lineage.stet)
-- Each history runs link by link from a first build to the one that was asked for.
-- The notes fetch every ticket that a history's own changes name. `--why` fetches the given tickets
-  and no others.
-- Two listings of one change are refused just if they differ in more than the order of their boards
-  and tickets, and repeats among those.
-- The search for other changes starts only from what the histories' changes copy or undo, and from what
-  the fetched tickets require on this board. That it follows just their links is only tested.
-- There are no notes or accounts if a fetch fails for good. Which answers count as failures is only
-  tested. A 404 for a change isn't one.
-- Every change is traced to its original and its boards, and a redo to the undo that it reverses.
-  Tracing never refuses changes whose links are all there and run in no circle.
+These things are proved:
+- **The records are whole.** Each history runs back to a first build, and the notes fetch every ticket
+  that its own changes name. There are no notes or accounts if a fetch fails for good.
+- **A change is in effect just when it should be,** by the definition in src/timeline.stet, whichever
+  copies, undos, redos and boards are involved.
+- **Each ticket is in the right section.** It's announced as fixed only if the new build has all that it
+  requires, apart from an undo that it doesn't need. It's listed only if a change that it depends on is
+  in effect in just one of the builds. A fix that requires more than undos is always listed if just one
+  build has all of it. In case the definition is wrong, these are proved again straight from the change
+  lists, for the changes that are plainly in or out of a build (src/difference.stet).
+- **Each listed ticket is named just once,** in its own section, whatever the duplicate marks say. It
+  comes after "also" just when its main ticket is in that section.
+- **Doubtful records are refused.** There are no notes if a history lists a change after its own undo,
+  a stray undo may withdraw your change, a listed ticket requires a change both ways, or marks run in a
+  circle. Once the records are gathered and their links traced, nothing else is refused.
+- **An account follows the tables above,** apart from its counts. Unless it says that neither history
+  names the ticket, it has the section and counts that the notes work out from the same changes. It may
+  still give those where another ticket's records would stop the notes.
+- **No title or id can add a line** to the notes or the accounts, or pass for a heading of the notes.
 
-**Proved about what's in effect** (src/firmware.stet, by the definition in src/timeline.stet)
-- A change is in effect just when the build's history made it for the board, and no undo of it for
-  that board still stands. A change that names or inherits only other boards counts for nothing.
-
-**Proved about the fetched tickets** (src/compare.stet)
-
-Here and below, a ticket doesn't require an undo on a board where it requires a redo of that undo.
-- A ticket is announced as fixed only if every change that it requires for the board is in effect. A
-  required undo is met if any undo of that change stands. If the ticket requires more than undos, it's
-  also met if the build never had that change.
-- A ticket is listed only if a change that it depends on is in effect in just one of the two builds.
-- Each ticket is listed at most once.
-- If a fix requires more than undos, and just one build has all of it, it's listed as gained or lost.
-- Otherwise, if a part of a fix arrives, the ticket is listed as gained if the fix is then whole, and
-  as in part if it isn't. If parts only go, it's listed as lost. Here the undo of a change that one of
-  the builds never had doesn't count as arriving or going.
-
-**Proved about duplicates** (src/duplicates.stet)
-- Whatever the marks say, each listed ticket is named just once, in its own section, and no other
-  ticket is named.
-- A ticket is named after "also" just when its main ticket is in the same section, and then on that
-  ticket's line. Marks aren't followed through a ticket that wasn't fetched, so a duplicate of one
-  keeps its own line.
-- Where no ticket is marked, each listed ticket has a line to itself, with its own title and counts.
-
-**Proved about refusals** (src/order.stet, src/firmware.stet, src/difference.stet, src/duplicates.stet)
-- There are no notes if either history lists a change after one that undoes that very id. If the undo
-  names another copy of the change, or is itself a copy, the change counts as made afresh.
-- There are none if a history has a stray undo of a change that it had brought to the board.
-- There are none if they would list a ticket that requires a change both in effect and undone.
-- There are none if the fetched tickets' marks run in a circle, and the error names one of its tickets.
-- Once the records are gathered and their changes traced, nothing else is refused.
-
-**Proved again from the change lists,** in case "in effect" is defined wrongly (src/difference.stet)
-
-A change is *plainly in* a build if it was made or copied for this board, with no later undo for it. A
-redo of this board's change counts as a copy if the board never got its undo, or has had the change
-copied in since. A change is *plainly out* if it's in no build of the history, is there only for other
-boards, or was undone for this board after it was last made, copied or redone for it.
-- A fix isn't announced if, in the new build, one of its changes is plainly out, or one that it has to
-  undo is plainly in.
-- A ticket isn't listed if each of its changes is plainly in both builds, or plainly out of both. So
-  a change that was made and then undone lists nothing, unless the older build already had a copy.
-- A fix that requires more than undos is listed as gained or lost if, in one build, its changes are
-  plainly in and those that it has to undo are plainly out, while the other build has one of them
-  plainly the other way.
-
-**Proved about accounts** (src/account.stet, src/standing.stet, src/trail.stet)
-- Each given ticket has one account. The same histories are refused as for the notes, and so is a given
-  ticket that they would list though it requires a change both ways. But an account may say "gained"
-  where another ticket's records would stop the notes altogether.
-- Unless it says "neither history names it", an account gives the section and counts that the notes
-  work out for that ticket from the same changes. But a duplicate that's named after "also" is printed
-  beside its main ticket's counts, which may differ.
-- "Neither history names it" is never said of a ticket that a history's own change names.
-- A build is named as having a fix only if it's made for the board, and its own history has the fix
-  by the rule that the notes use.
-- A change that's named as a cause is listed by the build that's named with it, in that history.
-- Each standing and each state is the one that the tables above give, apart from the counts.
-
-**Proved about printing** (src/report.stet, src/main.stet)
-- The notes are written once. Each listed ticket, with any duplicates that join it, gets exactly one
-  line, under its own heading, and no title or id can add a line or pass for a heading.
-- The accounts are written once too, and no title or id can add a line to them.
-
-**Only tested**
-- Reading the command line, the HTTP calls with their tries, waits and JSON, and that a record is passed
-  on as it was sent. These run against fake servers, which also fail.
-- That gathering succeeds when the records are sound, and that `main` prints nothing else.
-- Fetching the changes that are in neither history, and the tickets that only they name. The proofs
-  take a required change that wasn't fetched as not yet made, and "unknown to the build server".
-- That the changes which the notes fetch for other tickets make no difference to a ticket's account.
-- The "(1 of 2 changes, was 0)" counts, the order of tickets in a section and after "also", the
-  warnings, and which changes an error names.
-- In an account, the order of the "needs" lines, that copies share one, which tickets are said to be
-  named by neither history, and that marks make no difference.
+These things are only tested:
+- The command line, the HTTP calls with their tries, waits and JSON, and which answers count as failures
+  are tested against fake servers, which also fail. So is that gathering succeeds on sound records.
+- So is fetching the changes that are in neither history, and the tickets that only they name. The
+  proofs take a required change that wasn't fetched as not yet made. That the changes which are fetched
+  for other tickets make no difference to an account is only tested too.
+- So are the counts, the order of tickets and of "needs" lines, the warnings, and the wording of the
+  output and the errors, with the right ids, titles and builds.
+- In an account, so are that copies share a line, which tickets neither history names, and that marks
+  make no difference.
 
 For those, the whole command runs on generated builds and tickets, and its calls, notes, accounts and
-warnings are compared with a slow model's. Accounts are also compared with the notes that a second run
-prints. A script runs the built command on 4,000 builds with 89,000 changes, with and without `--why`,
-with a ticket that lists 50,000 undos and redos, and with a chain of marks through 2,000 tickets.
+warnings are compared with a slow model's. Some laws are tested without the model, such as that an undo
+which is then undone changes nothing. A script runs the built command on 4,000 builds with 89,000
+changes. `stet test --thorough --scripts` runs all of these.
 
-Five laws are tested without the model: an undo that's then undone changes nothing, a withdrawn fix
-comes back if what brought it is ported in again, a change that goes back and forth is where its last
-turn left it, changes for other boards make no difference unless they're refused, and nor do other
-boards' requirements.
-
-**Checked on every run:** circular links, a copy or an undo of a missing change, a change that two
-builds list differently, a record with the wrong id, and that both builds are made for the board.
+Every run checks for circular links, a copy or an undo of a missing change, a change that two builds
+list differently, a record with the wrong id, and that both builds are made for the board.
