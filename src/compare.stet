@@ -172,6 +172,7 @@ pub fn Move.section_for(self, ticket: Ticket) -> Outcome? {
   fail Contradiction { ticket: ticket.id, change }
 }
 
+// This is private so that no other module can list a ticket without the check above.
 fn Move.outcome(self, ticket: Ticket) -> Outcome? {
   claim if result is some(outcome) {
     (outcome == :gained) == is_fixed(@board, @effects, @after.events, ticket)
