@@ -1,6 +1,7 @@
 # Notes
 
 ## Rules that must always hold
+These go by the records as they're read. The limits in README.md say where that falls short.
 1. I'm told that a ticket is fixed only if every change that it requires is in effect for my board.
    A fix that's whole, as below, counts as having them all.
 2. A change that was made and then undone between my two builds isn't listed.

@@ -113,7 +113,8 @@ These can make the notes miss a fix, or announce one wrongly.
 - **A ticket that no change names is left out, even if its fix comes or goes.** The notes only find a
   ticket through the two histories' changes, or what those copy or undo. `--why` can still assess it.
 - **A misspelled board, such as `z1` for `Z1`, counts as another board, and gets no warning.** On a
-  change, it hides the fix. On an undo or a requirement, it can get a withdrawn or partial fix announced.
+  change, it hides the fix. On an undo or a requirement, it can get a withdrawn or partial fix
+  announced.
 - **A port that names no boards is missed.** A copy, an undo or a redo that names no boards inherits
   those of its source, so a copy of a change for Q7 does nothing on Z1. It's a *stray* if it inherits
   neither your board nor any of its own build's, and the command doesn't guess which board was meant.
@@ -128,9 +129,9 @@ These can make the notes miss a fix, or announce one wrongly.
 - **A required copy that gets a 404 holds its fix back,** even if the build has its original. Any change
   that the build server doesn't know is taken as not yet made, and only `--why` says that it's unknown.
 - **A fix that requires only undos can stay "in part" for ever.** Each of its undos has to stand on your
-  board, even one of a change that your board never had. Such a ticket is also only listed if an undone
-  change is in effect in one of your builds and withdrawn in the other. So you aren't told that its
-  fault arrives if you come from a build that never had that change.
+  board, even one of a change that your board never had. Such a ticket is also only listed if an
+  undone change is in effect in one of your builds and withdrawn in the other. So you aren't told that
+  its fault arrives if you come from a build that never had that change.
 - **One fault can get several lines.** A duplicate keeps its own line if its main ticket is in another
   section, isn't listed or wasn't fetched, so that no fix is hidden or wrongly announced. One that does
   share a line is shown beside its main ticket's counts, and only `--why` gives its own.
@@ -139,7 +140,8 @@ These stop the notes.
 - **A ticket can't require a change both in effect and undone.** It may list a change, its undo and the
   redo, or copies of them, since an undo isn't required beside its redo. But if it still requires one
   change both ways, and the notes would list it, there are none, and no accounts if `--why` asks about
-  it. If they wouldn't list it, it stops nothing.
+  it. The error is `ticket FW-1 requires change c both in effect and undone`. If they wouldn't list it,
+  it stops nothing, and its account has a line for each of the two.
 - **One bad ticket stops the notes, however old it is,** even if it wouldn't be listed. That's so if a
   ticket that they fetch is missing or unreadable, or if those tickets' marks run in a circle.
 - **A slow server with one worker can time out,** since the command makes up to eight calls at once and
@@ -161,10 +163,10 @@ The proofs begin at the records as they were read, and cover only the tickets th
 don't rule out a panic, or say how long a run takes. `stet prove --list-claims` prints every claim.
 
 These things are proved:
-- **The records are whole.** Each history runs back to a first build, and the notes fetch every ticket
+- **Each history is whole.** It runs back to a first build, and the notes fetch every ticket
   that its own changes name. There are no notes or accounts if a fetch fails for good.
-- **A change is in effect just when it should be,** by the definition in src/timeline.stet, whichever
-  copies, undos, redos and boards are involved.
+- **A change is in effect just when** its history made it for your board and no undo of it stands,
+  as src/timeline.stet defines that for copies, undos and redos.
 - **Each ticket is in the right section.** It's announced as fixed only if the new build has all that it
   requires, apart from an undo that it doesn't need. It's listed only if a change that it depends on is
   in effect in just one of the builds. A fix that requires more than undos is always listed if just one
@@ -172,7 +174,7 @@ These things are proved:
   lists, for the changes that are plainly in or out of a build (src/difference.stet).
 - **Each listed ticket is named just once,** in its own section, whatever the duplicate marks say. It
   comes after "also" just when its main ticket is in that section.
-- **Doubtful records are refused.** There are no notes if a history lists a change after its own undo,
+- **Four things are always refused.** There are no notes if a history lists a change after its own undo,
   a stray undo may withdraw your change, a listed ticket requires a change both ways, or marks run in a
   circle. Once the records are gathered and their links traced, nothing else is refused.
 - **An account follows the tables above,** apart from its counts. Unless it says that neither history
