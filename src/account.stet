@@ -60,6 +60,9 @@ pub fn of(board: Board, gathered: Gathered, asked: [TicketId]) -> Accounts {
 
   move = trust.checked_move(board, gathered)
   ids = Set.of(asked).into_list()
+
+  // So a ticket that stops the accounts is one that was asked about.
+  prove every id in ids { asked.has(id) }
   accounts = ids.map(id => account_of(move, gathered, gathered.tickets[id]))
   prove every at, one in accounts { one.id == ids[at] and asked.has(one.id) }
   Accounts {

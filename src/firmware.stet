@@ -3,7 +3,7 @@ import ./lineage { Effects }
 import ./presence { Presence, Status }
 import ./records { Board, Build, ChangeId, allows }
 import ./strays { UnclearUndo, is_stray }
-import ./timeline { Event, events_of, is_clear, status_in }
+import ./timeline { Event, action_at, events_of, is_clear, status_in }
 
 // The notes don't say which change put an original where it is, so they don't keep that.
 data NoCause {}
@@ -35,7 +35,11 @@ pub fn Firmware.new(board: Board, history: [Build], effects: Effects) -> Firmwar
       proof timeline.event_at(board, history, effects, build_at, change_at)
       effect = effects[change.id]
       if allows(effect.limit, board) {
-        presences.get_or_insert(effect.original, Presence()).apply(board, effect, NoCause {})
+        edit so_far = presences.get_or_insert(effect.original, Presence())
+
+        // The code and the timeline agree on whether a redo counts as a copy.
+        prove action_at(events, done, effect.original) == some(so_far.action_of(board, effect))
+        so_far.apply(board, effect, NoCause {})
       } else if is_stray(board, build, change, effect)
           and effect.action is :undo(_)
           and presences.get(effect.original) is some(had)

@@ -32,7 +32,7 @@ pub fn Presence.apply(edit self, board: Board, effect: Effect, take cause: Cause
 }
 
 // With no standing undo to reverse on this board, a redo is just a copy of the original.
-fn Presence.action_of(self, board: Board, effect: Effect) -> Action {
+pub fn Presence.action_of(self, board: Board, effect: Effect) -> Action {
   :redo(id) = effect.action else return effect.action
   is_copy = not @standing_undos.has(id) and allows(effect.target_limit, board)
   if is_copy { :make } else { effect.action }

@@ -28,6 +28,13 @@ pub fn Trail.add(edit self, board: Board, effect: Effect, take cause: Cause) {
     }
   } by {
     timeline.stands_as_listed(events, line, effect.original)
+
+    // The code and the timeline agree on whether a redo counts as a copy.
+    prove if is_trail(old self, events, line, effect.original)
+        and is_next(events, board, effect, old cause)
+        and allows(effect.limit, board) {
+      action_at(events, line, effect.original) == some((old self).presence.action_of(board, effect))
+    }
   }
 
   if allows(effect.limit, board) {
